@@ -1,0 +1,24 @@
+# Notes
+
+## Open questions
+- **What does "never receives a duplicate twice" allow?** The spec also says that a message which
+  isn't acknowledged is sent again, and that a station may receive copies. So each fetch says how far
+  the station has received, and the reply has two lists. `messages` carries on from exactly there, and
+  is all that a station acts on. `copies` has what it already holds and hasn't acknowledged in time,
+  once for each deadline that's missed.
+- **May any supervisor post to any channel?** The spec doesn't divide them up, so yes: one relay
+  serves one plant.
+- **Should an old setpoint expire?** Dropping one would leave a gap, so none does. A station that
+  comes back after a week gets the whole week, in order, each message with the time of its posting.
+
+## What must always hold
+1. A channel's messages are numbered 1, 2, 3 and so on, and one that was accepted is never lost or
+   changed.
+2. No more messages are in flight than the window's size, and the first in the window is the oldest
+   one unacknowledged.
+3. An acknowledgement of n covers every message up to n, and no other. One beyond the highest number
+   sent is refused, and an older one changes nothing.
+4. A message that isn't acknowledged by its deadline is sent again.
+5. A station is given messages to act on in order, with no gaps, and never one that it already has.
+6. Only a station's own key fetches or acknowledges its messages, and only a supervisor, or someone
+   above one, posts them.
