@@ -1,0 +1,46 @@
+// A relay that carries control messages from plant supervisors to remote stations. Any number of
+// copies can share the database. NOTES.md lists the rules that must always hold.
+
+import cores
+import settings
+import system
+import server/config
+import server/db { Db }
+import server/http
+import server/members
+import server/session
+import server/session_sql
+import ./access { Role }
+import ./accounts
+import ./database
+import ./stations
+
+fn add_routes(edit router: http.Router<Text>) {
+  accounts.add_routes(edit router)
+  stations.add_routes(edit router)
+  router.health("/healthz", () => true)
+}
+
+// HOSTS lists the names that the server answers to, and DATABASE_URL names the database.
+fn main() {
+  system.private_file_modes()  // so that this machine's other users can't read what it saves
+  host = settings.host("HOST") else "127.0.0.1"
+  port = settings.port("PORT") else 8080
+  http_config = http.Config { max_body: 65_536, staff_role: Int(Role.admin) }
+
+  // Check the settings first, since a migration can't be undone.
+  http_config.validate(host)
+
+  // A channel's writes all change one row, so they take turns under its lock. At serializable, they
+  // would keep aborting each other instead.
+  var opened = db.open_from_settings(db.all_read_committed())
+  opened.migrate<database.Migrations>()
+
+  session.bearer_only()
+  with Db = opened, session.Sessions = session_sql.in_db() {
+    members.add_admin_from_env("OWNER_NAME", "OWNER_PASSWORD", access.people, Int(Role.owner))
+    cores.each(config.core_count(port), _ => {
+      http.serve(host, port, http_config, access.sign_in, http.json_errors, add_routes)
+    })
+  }
+}
