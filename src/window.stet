@@ -1,0 +1,169 @@
+// One channel's sliding window, as a plain value. Its messages fall into three runs:
+//
+//     1 ..= acknowledged          done
+//     acknowledged + 1 ..= sent   in flight, and at most `window_size` of them
+//     sent + 1 ..= posted         waiting for room, or for the link to fetch them
+
+// A message's number, or 0 for none. The limit is what any JSON reader holds exactly.
+pub type Number = Int where 0 <= it < 1 << 53
+
+// A window is loaded whole for each change, and a fetch may return all of it.
+pub type WindowSize = Int where 1 <= it <= 256
+
+// From a second to a day.
+pub type TimeoutMs = Int where 1_000 <= it <= 86_400_000
+
+pub data Channel {
+  window_size: WindowSize = 16,
+  ack_timeout_ms: TimeoutMs = 30_000,
+  posted: Number = 0,
+  sent: Number = 0,
+  acknowledged: Number = 0,
+}
+
+// A message that has been sent, and not yet acknowledged.
+pub data Flight { sends: Int, deadline: Moment, is_overdue: Bool }
+
+// `in_flight` is keyed by the messages' numbers.
+pub data Window { channel: Channel = Channel {}, in_flight: Map<Int, Flight> = Map() }
+
+pub type Refusal = beyond_sent | behind_acknowledged
+
+// What's in flight is exactly the run after the last acknowledgement, and fits the window.
+pub fn Window.is_valid(self) -> Bool {
+  Channel { window_size, posted, sent, acknowledged, .. } = @channel
+  acknowledged <= sent <= posted
+    and sent - acknowledged <= window_size
+    and (every number in acknowledged + 1..sent + 1 { @in_flight.has(number) })
+    and every number, _ in @in_flight { acknowledged < number <= sent }
+}
+
+// Returns the new message's number.
+pub fn Window.post(edit self) -> Number {
+  claim result == old @channel.posted + 1
+  claim @channel == Channel { ..old @channel, posted: result }
+  claim identical(@in_flight, old @in_flight)
+
+  @channel.posted += 1
+  @channel.posted
+}
+
+// Records that the station is done with every message up to `through`.
+pub fn Window.acknowledge(edit self, through: Number) {
+  claim fails == (through > old @channel.sent)
+  claim if fails or through <= old @channel.acknowledged { identical(self, old self) }
+  claim if succeeds and through > old @channel.acknowledged {
+    @channel == Channel { ..old @channel, acknowledged: through } and every number: Int {
+      @in_flight.get(number) == if number <= through { none } else { (old @in_flight).get(number) }
+    }
+  }
+
+  if through > @channel.sent { fail Refusal.beyond_sent }
+  if through <= @channel.acknowledged { return }
+  @channel.acknowledged = through
+  @in_flight.retain((number, _) => number > through)
+}
+
+// Marks each message whose deadline has come, so that the next fetch sends it again.
+pub fn Window.mark_overdue(edit self, now: Moment) {
+  claim @channel == old @channel
+  claim every number: Int { @in_flight.has(number) == (old @in_flight).has(number) }
+  claim every number, before in old @in_flight {
+    @in_flight.get(number)
+      == Flight { ..before, is_overdue: before.is_overdue or before.deadline <= now }
+  }
+
+  for _, edit flight in @in_flight {
+    if flight.deadline <= now { flight.is_overdue = true }
+  }
+}
+
+// The numbers of the messages that a fetch sends. The station already holds those in `copies`.
+pub data Batch { copies: List<Int> = [], fresh: List<Int> = [] }
+
+// Sends what's due to a station that holds every message up to `received`.
+//
+// A station can't use what comes after a gap. So once any message is overdue, the whole window is
+// sent again (go-back-N), and until then a station that has missed one is sent nothing.
+pub fn Window.fetch(edit self, received: Number, now: Moment) -> Batch {
+  spec before = old self
+  claim fails == (received > before.channel.sent or received < before.channel.acknowledged)
+  claim if fails { identical(self, before) }
+
+  // The station gets no gap, nothing that it has, and nothing that wasn't posted.
+  claim if succeeds {
+    every at, number in result.fresh {
+      number == received + 1 + at and number <= before.channel.posted
+    }
+  }
+
+  claim if succeeds {
+    every number in result.copies { number <= received }
+  }
+
+  // Whatever it's sent is in flight, so it may be acknowledged, and has a full timeout.
+  claim if succeeds and before.is_valid() {
+    every number: Int {
+      if result.fresh.has(number) or result.copies.has(number) {
+        @in_flight.get(number) is some(flight)
+          and not flight.is_overdue
+          and flight.deadline == now + Duration.from_ms(before.channel.ack_timeout_ms)
+      } else {
+        @in_flight.get(number) == before.in_flight.get(number)
+      }
+    }
+  }
+
+  // Every overdue message is sent again, and nothing is sent again unless one is overdue.
+  claim if succeeds and before.is_valid() {
+    every number, flight in before.in_flight {
+      if flight.is_overdue { result.fresh.has(number) or result.copies.has(number) }
+    }
+  }
+
+  claim if succeeds and not before.in_flight.any((_, flight) => flight.is_overdue) {
+    result.copies.is_empty() and every number in result.fresh { number > before.channel.sent }
+  }
+
+  // A station that has missed nothing is sent all that there's room for.
+  claim if succeeds and before.is_valid() and received == before.channel.sent {
+    received + result.fresh.size
+      == min(before.channel.posted, before.channel.acknowledged + before.channel.window_size)
+  }
+
+  Channel { window_size, ack_timeout_ms, posted, sent, acknowledged } = copy @channel
+  if received > sent { fail Refusal.beyond_sent }
+  if received < acknowledged { fail Refusal.behind_acknowledged }
+
+  goes_back = @in_flight.any((_, flight) => flight.is_overdue)
+  if received < sent and not goes_back { return Batch {} }
+
+  first = if goes_back { acknowledged + 1 } else { sent + 1 }
+  last = min(posted, acknowledged + window_size)
+  deadline = now + Duration.from_ms(ack_timeout_ms)
+  for number in first..last + 1 {
+    invariant every other: Int {
+      if first <= other < number {
+        @in_flight.get(other) is some(flight)
+          and not flight.is_overdue
+          and flight.deadline == deadline
+      } else {
+        @in_flight.get(other) == before.in_flight.get(other)
+      }
+    }
+
+    earlier_sends = @in_flight.get(number)?.sends else 0
+    @in_flight[number] = Flight { sends: earlier_sends + 1, deadline, is_overdue: false }
+  }
+
+  @channel.sent = last
+  Batch { copies: numbers(first, received), fresh: numbers(received + 1, last) }
+}
+
+fn numbers(first: Int, last: Int) -> List<Int> {
+  claim every number: Int { result.has(number) == (first <= number <= last) }
+
+  run = List.filled_by(max(last + 1 - first, 0), at => first + at)
+  prove every number in first..last + 1 { run[number - first] == number }
+  run
+}
