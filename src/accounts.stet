@@ -1,14 +1,75 @@
-// People log in with a name and a password.
-import server/http { Anyone, NoLimit, Request }
+// People log in with a name and a password. Admins add their accounts, and shut them out.
+import json { Json }
+import server/account
+import server/db { Tx }
+import server/http { Anyone, NoLimit, Request, Response, SignedIn }
 import server/members
+import server/members_sql
 import server/verbs { Verbs }
-import ./access { people }
+import ./access { Admin, Role, people }
 
 pub fn add_routes(edit router: http.Router<Text>) {
-  router.with(members.slow, group => { group.write("POST /login", log_in) })
+  // These hash a password, which may have to wait its turn.
+  router.with(members.slow, group => {
+    group.write("POST /login", log_in)
+    group.write("POST /password", change_password)
+    group.change_after("POST /accounts", hash_password, add_account)
+  })
+
+  router.write("POST /logout", log_out)
+  router.read("GET /accounts", list_accounts)
+  router.change("POST /accounts/:id/disable", disable_account)
 }
 
 // The library slows down anyone who guesses.
-fn log_in(_: Anyone<NoLimit>, request: Request) -> http.Response {
-  members.log_in_by_name(request, people)
+fn log_in(_: Anyone<NoLimit>, request: Request) -> Response {
+  members.log_in(request, members.login_in(request, "name"), people, (_, member) => {
+    http.json(200, json.encode(Account.of(member)))
+  })
+}
+
+fn log_out(caller: SignedIn<Text>, request: Request) -> Response {
+  members.log_out(request, caller, people)
+}
+
+data PasswordChange is Json { password: account.Password, new_password: account.Password }
+
+// Ends all of the caller's sessions, and replies with the token of a new one.
+fn change_password(caller: SignedIn<Text>, request: Request, form: PasswordChange) -> Response {
+  members.new_password(request, caller, form.password, form.new_password, people, (_, member) => {
+    http.json(200, json.encode(Account.of(member)))
+  })
+}
+
+data Account is Json { id: Text, name: Text, role: Role, is_disabled: Bool }
+
+fn Account.of(member: members.Member) -> Account {
+  role = Role.all.get(member.role) else panic("an account's role is one of Role's")
+  Account { id: member.id, name: member.name, role, is_disabled: member.disabled }
+}
+
+data Accounts is Json { items: List<Account> }
+
+fn list_accounts(_: Admin) -> Accounts {
+  Accounts { items: members_sql.list().items.map(member => Account.of(member)) }
+}
+
+data NewAccount is Json { name: Text, password: Text, role: Role }
+data HashedAccount { name: Text, password: members.PasswordHash, role: Role }
+
+fn hash_password(_: Admin, take _key: http.CallKey, new: NewAccount) -> HashedAccount {
+  password = members.hash_password(new.password, people)
+  HashedAccount { name: new.name, password, role: new.role }
+}
+
+// An admin can give any role up to their own.
+fn add_account(admin: Admin, edit tx: Tx, new: HashedAccount) -> Response {
+  member = members.add_account(edit tx, new.name, new.password, people).to_member()
+  members.set_role(edit tx, member.id, Int(new.role), members.as_staff(admin), people)
+  http.json(201, json.encode(Account { ..Account.of(member), role: new.role }))
+}
+
+// Only someone of a lower role can be disabled, so the last owner can't be.
+fn disable_account(admin: Admin, edit tx: Tx, id: Str) {
+  members.disable(edit tx, id, members.as_staff(admin), people)
 }

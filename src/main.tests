@@ -23,6 +23,18 @@ fn try_log_in(name: Str, typed: Str) -> Reply {
 
 fn log_in(name: Str) -> TestClient { as_user(name).with_login(try_log_in(name, password)) }
 
+fn add_account(admin: TestClient, name: Str, role: Str) -> Reply {
+  body = json.object().put("name", name).put("password", password).put("role", role).finish()
+  admin.post("/accounts", body)
+}
+
+fn add_person(admin: TestClient, name: Str, role: Str) -> TestClient {
+  expect add_account(admin, name, role).status() == 201
+  log_in(name)
+}
+
+// ## People
+
 test "the owner logs in and registers a station, whose name is its own" {
   with_server(() => {
     expect try_log_in("owner", "a wrong guess").status() == 401
@@ -32,5 +44,36 @@ test "the owner logs in and registers a station, whose name is its own" {
     expect owner.post("/stations", `{"name":"North"}`).text_at("name") == "North"
     expect owner.post("/stations", `{"name":"North"}`).status() == 409
     expect owner.post("/stations", `{"name":""}`).status() == 400
+  })
+}
+
+test "only an admin adds accounts, and none above their own role" {
+  with_server(() => {
+    admin = add_person(log_in("owner"), "ada", "admin")
+    supervisor = add_person(admin, "sam", "supervisor")
+    expect add_account(supervisor, "eve", "operator").status() == 403
+    expect add_account(admin, "eve", "owner").status() == 403
+    expect add_account(admin, "sam", "operator").status() == 409
+
+    listed = admin.get("/accounts")
+    expect listed.int_at("items.size") == 3 and listed.contains(`"name":"sam","role":"supervisor"`)
+  })
+}
+
+test "a session ends at a logout, at a new password, and when its account is disabled" {
+  with_server(() => {
+    owner = log_in("owner")
+    id = add_account(owner, "ada", "admin").text_at("id")
+    (first, second) = (log_in("ada"), log_in("ada"))
+    expect first.post("/logout", "").status() == 204
+    expect first.get("/accounts").status() == 401 and second.get("/accounts").status() == 200
+
+    change = json.object().put("password", password).put("new_password", "another one").finish()
+    third = as_user("ada").with_login(second.post("/password", change))
+    expect second.get("/accounts").status() == 401 and third.get("/accounts").status() == 200
+
+    expect owner.post("/accounts/{id}/disable", "").status() == 204
+    expect third.get("/accounts").status() == 401
+    expect try_log_in("ada", "another one").status() == 403
   })
 }
