@@ -3,8 +3,9 @@
 
 import json { Json }
 import sql
+import server/api_keys_sql
 import server/auth
-import server/http { Staff }
+import server/http { SignedIn, Staff }
 import server/members
 import server/members_sql
 import server/row_ids
@@ -22,8 +23,22 @@ pub type Admin = Staff<Text>
 
 pub const people = members_sql.Accounts { options: members.Options {} }
 
+// A person's session and a station's key are both bearer tokens.
 pub fn sign_in(request: http.SignInRequest) -> auth.SignIn<Text> {
-  members_sql.identify_caller(request, people)
+  by_key = api_keys_sql.by_api_key(request.bearer(), members_sql.account_of)
+  if by_key is :unknown { members_sql.identify_caller(request, people) } else { by_key }
+}
+
+// A station's key works only on routes with these options, and a person's session doesn't.
+pub const for_links = http.Options { caller_kinds: ["device"] }
+
+// A station's link, signed in with that station's key.
+pub check Link { pub readonly station_id: Int }
+
+pub fn Link.of(caller: SignedIn<Text>) -> Link { Link.of_device(api_keys_sql.device_of(caller)) }
+
+fn Link.of_device(device_id: Str) -> Link {
+  Link { station_id: device_id.to_int() else panic("a key's device is a station's id") }
 }
 
 // ## Tables
@@ -37,3 +52,9 @@ pub Stations is row_ids.Table {
 }
 
 pub fn stations_to_manage(_: Admin) -> sql.Writable<Stations, sql.Everyone> { Stations.rows() }
+
+pub fn all_stations(_: SignedIn<Text>) -> sql.Rows<Stations> { Stations.rows().read_only() }
+
+pub fn own_station(link: Link) -> sql.Rows<Stations> {
+  Stations.rows().where("id = {link.station_id}").read_only()
+}

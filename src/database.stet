@@ -1,4 +1,5 @@
 // The tables. Every statement in the program is checked against them.
+import server/api_keys_sql
 import server/db
 import server/idempotency_sql
 import server/members_sql
@@ -19,5 +20,6 @@ pub Migrations is db.Schema {
       "create_station",
       "create table station (id bigserial primary key, name text not null unique)",
     ),
+    api_keys_sql.create_table,
   ]
 }

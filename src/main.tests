@@ -1,6 +1,7 @@
 // These tests run the real server beside an empty database, on a simulated network and clock.
 import json
 import keys { FakeKeys }
+import tasks
 import server/db { Schema }
 import server/scenarios { Reply, TestClient, anonymous, as_user }
 import server/test_db
@@ -35,18 +36,6 @@ fn add_person(admin: TestClient, name: Str, role: Str) -> TestClient {
 
 // ## People
 
-test "the owner logs in and registers a station, whose name is its own" {
-  with_server(() => {
-    expect try_log_in("owner", "a wrong guess").status() == 401
-    expect anonymous().post("/stations", `{"name":"North"}`).status() == 401
-
-    owner = log_in("owner")
-    expect owner.post("/stations", `{"name":"North"}`).text_at("name") == "North"
-    expect owner.post("/stations", `{"name":"North"}`).status() == 409
-    expect owner.post("/stations", `{"name":""}`).status() == 400
-  })
-}
-
 test "only an admin adds accounts, and none above their own role" {
   with_server(() => {
     admin = add_person(log_in("owner"), "ada", "admin")
@@ -75,5 +64,68 @@ test "a session ends at a logout, at a new password, and when its account is dis
     expect owner.post("/accounts/{id}/disable", "").status() == 204
     expect third.get("/accounts").status() == 401
     expect try_log_in("ada", "another one").status() == 403
+  })
+}
+
+// ## Stations and their keys
+
+fn add_station(admin: TestClient, name: Str) -> Int {
+  admin.post("/stations", json.object().put("name", name).finish()).int_at("id")
+}
+
+fn ask_for_key(admin: TestClient, station_id: Int, typed: Str = password) -> Reply {
+  admin.post("/stations/{station_id}/key", json.object().put("password", typed).finish())
+}
+
+fn new_link(admin: TestClient, station_id: Int) -> TestClient {
+  key = ask_for_key(admin, station_id).text_at("key")
+  as_user("link {station_id}").with_header("authorization", "Bearer {key}")
+}
+
+test "the owner logs in and registers a station, whose name is its own" {
+  with_server(() => {
+    expect try_log_in("owner", "a wrong guess").status() == 401
+    expect anonymous().post("/stations", `{"name":"North"}`).status() == 401
+
+    owner = log_in("owner")
+    expect owner.post("/stations", `{"name":"North"}`).text_at("name") == "North"
+    expect owner.post("/stations", `{"name":"North"}`).status() == 409
+    expect owner.post("/stations", `{"name":""}`).status() == 400
+  })
+}
+
+test "a key signs in as its own station, until it's replaced or revoked" {
+  with_server(() => {
+    owner = log_in("owner")
+    (north, south) = (add_station(owner, "North"), add_station(owner, "South"))
+    (first, other) = (new_link(owner, north), new_link(owner, south))
+    expect first.get("/link").text_at("name") == "North"
+
+    second = new_link(owner, north)
+    expect first.get("/link").status() == 401 and second.get("/link").status() == 200
+    expect owner.delete("/stations/{north}/key").status() == 204
+    expect second.get("/link").status() == 401 and other.get("/link").text_at("name") == "South"
+  })
+}
+
+test "a key needs an admin and their password, and isn't a person's session" {
+  with_server(() => {
+    owner = log_in("owner")
+    north = add_station(owner, "North")
+    expect ask_for_key(add_person(owner, "sam", "supervisor"), north).status() == 403
+    expect ask_for_key(owner, north, "a wrong guess").status() == 403
+    expect ask_for_key(owner, north + 1).status() == 404
+
+    expect new_link(owner, north).get("/stations").status() == 401
+    expect owner.get("/link").status() == 401 and owner.get("/stations").int_at("items.size") == 1
+  })
+}
+
+test "two replacements at once leave one key" {
+  with_server(() => {
+    owner = log_in("owner")
+    north = add_station(owner, "North")
+    links = tasks.map_index(2, _ => new_link(owner, north))
+    expect links.map(link => link.get("/link").status()).sorted() == [200, 401]
   })
 }

@@ -1,14 +1,26 @@
-// Admins register the remote stations.
+// Admins register the remote stations, and give each one's link a key.
 import error
 import json { Json }
 import sql { Row }
-import server/db { Tx }
-import server/http { Created }
+import server/account
+import server/api_keys_sql
+import server/auth
+import server/db { Page, Tx }
+import server/http { Created, Request, Response, SignedIn }
+import server/idempotency_sql
+import server/members
+import server/owned
 import server/row_ids { Id }
 import server/verbs { Verbs }
-import ./access { Admin, Stations }
+import ./access { Admin, Link, Stations, people }
 
-pub fn add_routes(edit router: http.Router<Text>) { router.change("POST /stations", add_station) }
+pub fn add_routes(edit router: http.Router<Text>) {
+  router.change("POST /stations", add_station)
+  router.read("GET /stations", list_stations)
+  router.with(members.slow, group => group.write("POST /stations/:id/key", replace_key))
+  router.change("DELETE /stations/:id/key", revoke_key)
+  router.with(access.for_links, group => group.read("GET /link", show_own_station))
+}
 
 pub type Name = Text where 1 <= it.char_count() <= 100
 
@@ -22,4 +34,38 @@ fn add_station(admin: Admin, edit tx: Tx, new: NewStation) -> Created<Station> {
     """)
 
   Created(added else fail error.conflict("A station already has that name.", code: "name_taken"))
+}
+
+// Reads a list's `after` and `limit` from the query string.
+pub type Paging = owned.Wanted<100>
+
+fn list_stations(person: SignedIn<Text>, paging: Paging) -> Page<Station> {
+  db.page<Station>(access.all_stations(person), "id", paging.page())
+}
+
+fn show_own_station(caller: SignedIn<Text>) -> Station {
+  error.found(db.one<Station>("select * from {access.own_station(Link.of(caller))}"))
+}
+
+data Confirmation is Json { password: account.Password }
+
+// A station has one key at a time, which is only shown here. It outlasts the admin's session, so a
+// stolen session mustn't be enough to make one.
+fn replace_key(admin: Admin, request: Request, id: Int, form: Confirmation) -> Response {
+  caller = http.caller_of_staff(admin)
+  members.confirm_caller(request, caller, form.password, people)
+  idempotency_sql.write(request, caller, tx => {
+    revoke_key(admin, edit tx, id)
+    token = auth.new_prefixed_token("link_")
+    options = api_keys_sql.Options { sessions: people.sessions() }
+    rights = api_keys_sql.device_key_rights("{id}")
+    _ = api_keys_sql.add(edit tx, caller, "link", token, options, rights)
+    http.json_with_token(201, "key", token)
+  })
+}
+
+// The station is locked, so that two replacements at once can't leave it with two keys.
+fn revoke_key(admin: Admin, edit tx: Tx, id: Int) {
+  _ = error.found(tx.find_for_update<Station>(access.stations_to_manage(admin), id))
+  api_keys_sql.revoke_device_keys(edit tx, "{id}")
 }
