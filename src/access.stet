@@ -10,6 +10,7 @@ import server/members
 import server/members_sql
 import server/row_ids
 import server/tables
+import server/verbs
 
 // ## Callers
 
@@ -17,6 +18,9 @@ import server/tables
 // it may. The owner is the account that the settings name.
 pub type Role = operator | supervisor | admin | owner
 pub Role is Json
+
+pub type Supervisor = verbs.HasRole<Text, 1>
+expect Int(Role.supervisor) == 1
 
 // The server's staff are its admins and owners.
 pub type Admin = Staff<Text>
@@ -58,3 +62,30 @@ pub fn all_stations(_: SignedIn<Text>) -> sql.Rows<Stations> { Stations.rows().r
 pub fn own_station(link: Link) -> sql.Rows<Stations> {
   Stations.rows().where("id = {link.station_id}").read_only()
 }
+
+pub type Channels {}
+
+Channels is tables.Shared {
+  name = "channel"
+  fixed = ["station_id"]
+}
+
+pub Channels is row_ids.Table {
+  Key = Int
+  fn column() -> row_ids.Column { Channels.whole().ids_in("id") }
+}
+
+pub fn channels_to_manage(_: Admin) -> sql.Writable<Channels, sql.Everyone> { Channels.rows() }
+
+pub fn channels_to_post_to(_: Supervisor) -> sql.Writable<Channels, sql.Everyone> {
+  Channels.rows()
+}
+
+pub fn all_channels(_: SignedIn<Text>) -> sql.Rows<Channels> { Channels.rows().read_only() }
+
+pub type Messages {}
+Messages is tables.Shared { name = "message" }
+
+pub fn messages_to_post(_: Supervisor) -> sql.Writable<Messages, sql.Everyone> { Messages.rows() }
+
+pub fn all_messages(_: SignedIn<Text>) -> sql.Rows<Messages> { Messages.rows().read_only() }

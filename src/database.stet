@@ -1,6 +1,8 @@
 // The tables. Every statement in the program is checked against them.
 import server/api_keys_sql
 import server/db
+import server/db_group
+import server/db_rules
 import server/idempotency_sql
 import server/members_sql
 import server/session_sql
@@ -21,5 +23,55 @@ pub Migrations is db.Schema {
       "create table station (id bigserial primary key, name text not null unique)",
     ),
     api_keys_sql.create_table,
+    db_group.create_table,
+    db.step(
+      "create_channel",
+      """
+        create table channel (
+          id bigserial primary key,
+          station_id bigint not null references station,
+          name text not null,
+          window_size bigint not null,
+          ack_timeout_ms bigint not null,
+          posted bigint not null default 0,
+          sent bigint not null default 0,
+          acknowledged bigint not null default 0,
+          unique (station_id, name),
+          constraint counts_in_order check (0 <= acknowledged and acknowledged <= sent and sent <= posted),
+          constraint window_fits check (sent - acknowledged <= window_size));
+        create table message (
+          channel_id bigint not null references channel,
+          number bigint not null,
+          body text not null,
+          posted_by text not null references st_member,
+          posted_at timestamptz not null default now(),
+          primary key (channel_id, number));
+        create table in_flight (
+          channel_id bigint not null,
+          number bigint not null,
+          sends bigint not null,
+          deadline timestamptz not null,
+          is_overdue boolean not null,
+          primary key (channel_id, number),
+          foreign key (channel_id, number) references message)
+        """,
+    ),
+
+    // A channel has too many messages to load with its window, so these tie the two together.
+    db_rules.always(
+      "last_message_is_counted",
+      "channel",
+      "posted = (select coalesce(max(number), 0) from message where channel_id = channel.id)",
+    ),
+    db_rules.on_insert(
+      "messages_are_consecutive",
+      "message",
+      """
+        new.number = 1 or exists (
+          select 1 from message where channel_id = new.channel_id and number = new.number - 1)
+        """,
+    ),
+    db_rules.on_update("message_is_final", "message", "false"),
+    db_rules.on_delete("message_is_kept", "message", "false"),
   ]
 }

@@ -12,12 +12,14 @@ import server/session
 import server/session_sql
 import ./access { Role }
 import ./accounts
+import ./channels
 import ./database
 import ./stations
 
 fn add_routes(edit router: http.Router<Text>) {
   accounts.add_routes(edit router)
   stations.add_routes(edit router)
+  channels.add_routes(edit router)
   router.health("/healthz", () => true)
 }
 

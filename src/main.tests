@@ -1,6 +1,7 @@
 // These tests run the real server beside an empty database, on a simulated network and clock.
 import json
 import keys { FakeKeys }
+import sql
 import tasks
 import server/db { Schema }
 import server/scenarios { Reply, TestClient, anonymous, as_user }
@@ -127,5 +128,116 @@ test "two replacements at once leave one key" {
     north = add_station(owner, "North")
     links = tasks.map_index(2, _ => new_link(owner, north))
     expect links.map(link => link.get("/link").status()).sorted() == [200, 401]
+  })
+}
+
+// ## Posting
+
+// A plant with one station, whose channel has a window of three and a timeout of ten seconds.
+data Plant { owner: TestClient, link: TestClient, station_id: Int, channel: Int }
+
+fn add_channel(admin: TestClient, station_id: Int, name: Str, window_size: Int = 3) -> Reply {
+  body = json.object()
+    .put("station_id", station_id)
+    .put("name", name)
+    .put("window_size", window_size)
+    .put("ack_timeout_ms", 10_000)
+
+  admin.post("/channels", body.finish())
+}
+
+fn new_plant(name: Str = "North") -> Plant {
+  owner = log_in("owner")
+  station_id = add_station(owner, name)
+  channel = add_channel(owner, station_id, "pumps").int_at("id")
+  Plant { link: new_link(owner, station_id), owner, station_id, channel }
+}
+
+fn post(sender: TestClient, channel: Int, body: Str) -> Reply {
+  sender.post("/channels/{channel}/messages", json.object().put("body", body).finish())
+}
+
+// Posts messages whose bodies are "set 1", "set 2" and so on.
+fn Plant.post_up_to(self, last: Int, from: Int = 1) {
+  for number in from..=last {
+    expect post(@owner, @channel, "set {number}").int_at("number") == number
+  }
+}
+
+test "a channel needs a station, a name of its own there, and a window of 1 to 256" {
+  with_server(() => {
+    Plant { owner, station_id, .. } = new_plant()
+    expect add_channel(owner, station_id, "pumps").status() == 409
+    expect add_channel(owner, station_id + 1, "valves").status() == 404
+    for size in [-1, 0, 257] {
+      expect add_channel(owner, station_id, "valves", size).status() == 400
+    }
+
+    plain = owner.post("/channels", `{"station_id":1,"name":"valves"}`)
+    expect plain.int_at("window_size") == 16 and plain.int_at("ack_timeout_ms") == 30_000
+  })
+}
+
+test "each channel numbers its messages from one, and a refused post uses no number" {
+  with_server(() => {
+    plant = new_plant()
+    valves = add_channel(plant.owner, plant.station_id, "valves").int_at("id")
+    plant.post_up_to(2)
+    expect post(plant.owner, valves, "open").int_at("number") == 1
+    expect post(plant.owner, valves + 1, "open").status() == 404
+
+    for body in ["", "x".repeat(4_097), "a\0b"] {
+      expect post(plant.owner, plant.channel, body).status() == 400
+    }
+
+    plant.post_up_to(3, from: 3)
+    listed = plant.owner.get("/channels/{plant.channel}/messages")
+    expect listed.int_at("items.size") == 3 and listed.text_at("items.2.body") == "set 3"
+  })
+}
+
+test "a supervisor posts, and an operator or a link can't" {
+  with_server(() => {
+    Plant { owner, link, channel, station_id } = new_plant()
+    supervisor = add_person(owner, "sam", "supervisor")
+    expect post(add_person(owner, "olga", "operator"), channel, "stop").status() == 403
+    expect post(link, channel, "stop").status() == 401
+    expect post(supervisor, channel, "stop").int_at("number") == 1
+    expect add_channel(supervisor, station_id, "valves").status() == 403
+  })
+}
+
+test "posts at the same time get consecutive numbers, and a repeat gets its first one" {
+  with_server(() => {
+    Plant { owner, channel, .. } = new_plant()
+    numbers = tasks.map_index(8, i => {
+      post(owner.with_header("idempotency-key", "key {i % 4}"), channel, "stop").int_at("number")
+    })
+
+    expect numbers[..4] == numbers[4..] and numbers[..4].sorted() == [1, 2, 3, 4]
+  })
+}
+
+fn is_refused(statement: sql.Statement) -> Bool {
+  with db.Pool = db.new_pool(), db.Db = test_db.of_scene() {
+    db.transaction(tx => tx.execute(statement)) catch _ { return true }
+  }
+
+  false
+}
+
+test "the database refuses a gap, a changed message and an overfull window" {
+  with_server(() => {
+    new_plant().post_up_to(5)
+    expect not is_refused("update channel set name = 'renamed'")
+    expect is_refused("update channel set posted = 6")
+    expect is_refused("update channel set sent = 4")
+    expect is_refused("update channel set acknowledged = 1")
+    expect is_refused("update message set body = 'other'")
+    expect is_refused("delete from message where number = 2")
+    expect is_refused("""
+      with counted as (update channel set posted = 7)
+      insert into message select channel_id, 7, body, posted_by from message where number = 1
+      """)
   })
 }

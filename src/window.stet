@@ -4,6 +4,8 @@
 //     acknowledged + 1 ..= sent   in flight, and at most `window_size` of them
 //     sent + 1 ..= posted         waiting for room, or for the link to fetch them
 
+import sql
+
 // A message's number, or 0 for none. The limit is what any JSON reader holds exactly.
 pub type Number = Int where 0 <= it < 1 << 53
 
@@ -13,16 +15,22 @@ pub type WindowSize = Int where 1 <= it <= 256
 // From a second to a day.
 pub type TimeoutMs = Int where 1_000 <= it <= 86_400_000
 
+pub const default_size: WindowSize = 16
+pub const default_timeout_ms: TimeoutMs = 30_000
+
 pub data Channel {
-  window_size: WindowSize = 16,
-  ack_timeout_ms: TimeoutMs = 30_000,
+  window_size: WindowSize = default_size,
+  ack_timeout_ms: TimeoutMs = default_timeout_ms,
   posted: Number = 0,
   sent: Number = 0,
   acknowledged: Number = 0,
 }
 
+pub Channel is sql.Row
+
 // A message that has been sent, and not yet acknowledged.
 pub data Flight { sends: Int, deadline: Moment, is_overdue: Bool }
+pub Flight is sql.Row
 
 // `in_flight` is keyed by the messages' numbers.
 pub data Window { channel: Channel = Channel {}, in_flight: Map<Int, Flight> = Map() }

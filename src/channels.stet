@@ -1,0 +1,76 @@
+// Admins open channels to stations, and supervisors post messages to them.
+import error
+import json { Json }
+import sql { Row }
+import server/db { Page, Tx }
+import server/http { Created, SignedIn }
+import server/row_ids { Id }
+import server/verbs { Verbs }
+import ./access { Admin, Channels, Supervisor }
+import ./stations { Name, Paging }
+import ./window { Number, TimeoutMs, WindowSize }
+import ./window_store
+
+pub fn add_routes(edit router: http.Router<Text>) {
+  router.change("POST /channels", add_channel)
+  router.change("POST /channels/:id/messages", post_message)
+  router.query("GET /channels/:id/messages", list_messages)
+}
+
+data NewChannel is Json {
+  station_id: Int,
+  name: Name,
+  window_size: WindowSize = window.default_size,
+  ack_timeout_ms: TimeoutMs = window.default_timeout_ms,
+}
+
+data AddedChannel is Json, Row {
+  id: Id<Channels>,
+  station_id: Int,
+  name: Text,
+  window_size: Int,
+  ack_timeout_ms: Int,
+}
+
+fn add_channel(admin: Admin, edit tx: Tx, new: NewChannel) -> Created<AddedChannel> {
+  all_stations = access.stations_to_manage(admin)
+  _ = error.found(tx.one<Int>("select id from {all_stations} where id = {new.station_id}"))
+  added = tx.execute_one<AddedChannel>("""
+    insert into {access.channels_to_manage(admin)} (station_id, name, window_size, ack_timeout_ms)
+    values ({new.station_id}, {new.name}, {new.window_size}, {new.ack_timeout_ms})
+    on conflict (station_id, name) do nothing returning *
+    """)
+
+  Created(added else fail error.conflict("The station has such a channel.", code: "name_taken"))
+}
+
+// The relay doesn't look inside a message.
+type Body = Text where 1 <= it.size <= 4_096
+
+data NewMessage is Json { body: Body }
+data Posted is Json { number: Number }
+
+// A request that's repeated under its idempotency key gets the same number, and adds nothing.
+fn post_message(sender: Supervisor, edit tx: Tx, id: Int, new: NewMessage) -> Created<Posted> {
+  channels = access.channels_to_post_to(sender)
+  (number, _) = window_store.update(edit tx, channels, id, window => window.post())
+  tx.execute("""
+    insert into {access.messages_to_post(sender)} (channel_id, number, body, posted_by)
+    values ({id}, {number}, {new.body}, {sender.caller.id})
+    """)
+
+  Created(Posted { number })
+}
+
+data PostedMessage is Json, Row { number: Int, body: Text, posted_by: Text, posted_at: Moment }
+
+fn list_messages(
+  person: SignedIn<Text>,
+  edit tx: Tx,
+  id: Int,
+  paging: Paging,
+) -> Page<PostedMessage> {
+  _ = error.found(tx.one<Int>("select id from {access.all_channels(person)} where id = {id}"))
+  messages = access.all_messages(person).where("channel_id = {id}")
+  tx.page<PostedMessage>(messages, "number", paging.page())
+}

@@ -1,0 +1,44 @@
+// The one way to change a channel's window. Its rows are locked, loaded, changed and saved as a
+// group, and the rules here are proved for every change that the program makes.
+import error
+import sql
+import server/db { Tx }
+import server/db_group
+import ./access { Channels }
+import ./window { Window }
+
+fn tables(edit window: Window, edit group: db_group.Tables) {
+  group.required_row("channel (id)", edit window.channel)
+  group.rows("in_flight (channel_id, number)", edit window.in_flight)
+}
+
+fn keep_rules<T: Owned, E>(edit window: Window, change: pure fn(edit Window) -> T fails E) -> T {
+  spec before = (old window).channel
+  claim if succeeds and (old window).is_valid() { window.is_valid() }
+
+  // No number is used twice or skipped.
+  claim if succeeds { before.posted <= window.channel.posted <= before.posted + 1 }
+
+  // No acknowledgement is undone, and none covers a message that hadn't been sent.
+  claim if succeeds and (old window).is_valid() {
+    before.acknowledged <= window.channel.acknowledged <= before.sent <= window.channel.sent
+  }
+
+  change(edit window)
+}
+
+data Locked is sql.Row { id: Int }
+
+// Changes the window of the channel `id`, and fails with 404 unless that's one of `channels`.
+// Returns what `change` returns, and the window as it's now stored.
+pub fn update<T: Owned, E>(
+  edit tx: Tx,
+  channels: sql.Writable<Channels, sql.Everyone>,
+  id: Int,
+  change: pure fn(edit Window) -> T fails E,
+) -> (T, Window) {
+  _ = error.found(tx.find_for_update<Locked>(channels, id))
+  db_group.update(edit tx, db_group.key(["{id}"]), Window {}, tables, Window.is_valid, window => {
+    keep_rules(edit window, change)
+  })
+}
