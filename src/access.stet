@@ -5,6 +5,7 @@ import json { Json }
 import sql
 import server/api_keys_sql
 import server/auth
+import server/db { Tx }
 import server/http { SignedIn, Staff }
 import server/members
 import server/members_sql
@@ -40,6 +41,11 @@ pub const for_links = http.Options { caller_kinds: ["device"] }
 pub check Link { pub readonly station_id: Int }
 
 pub fn Link.of(caller: SignedIn<Text>) -> Link { Link.of_device(api_keys_sql.device_of(caller)) }
+
+// This holds the key until the transaction ends, so nothing is saved after it's revoked.
+pub fn Link.for_change(edit tx: Tx, caller: SignedIn<Text>) -> Link {
+  Link.of_device(api_keys_sql.lock_device(edit tx, caller))
+}
 
 fn Link.of_device(device_id: Str) -> Link {
   Link { station_id: device_id.to_int() else panic("a key's device is a station's id") }
@@ -83,9 +89,17 @@ pub fn channels_to_post_to(_: Supervisor) -> sql.Writable<Channels, sql.Everyone
 
 pub fn all_channels(_: SignedIn<Text>) -> sql.Rows<Channels> { Channels.rows().read_only() }
 
+pub fn own_channels(link: Link) -> sql.Writable<Channels, sql.Everyone> {
+  Channels.rows().where("station_id = {link.station_id}")
+}
+
 pub type Messages {}
 Messages is tables.Shared { name = "message" }
 
 pub fn messages_to_post(_: Supervisor) -> sql.Writable<Messages, sql.Everyone> { Messages.rows() }
 
 pub fn all_messages(_: SignedIn<Text>) -> sql.Rows<Messages> { Messages.rows().read_only() }
+
+pub fn own_messages(link: Link) -> sql.Rows<Messages> {
+  Messages.rows().where("channel_id in (select id from {own_channels(link)})").read_only()
+}

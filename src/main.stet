@@ -14,12 +14,14 @@ import ./access { Role }
 import ./accounts
 import ./channels
 import ./database
+import ./links
 import ./stations
 
 fn add_routes(edit router: http.Router<Text>) {
   accounts.add_routes(edit router)
   stations.add_routes(edit router)
   channels.add_routes(edit router)
+  links.add_routes(edit router)
   router.health("/healthz", () => true)
 }
 

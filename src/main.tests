@@ -241,3 +241,98 @@ test "the database refuses a gap, a changed message and an overfull window" {
       """)
   })
 }
+
+// ## Fetching and acknowledging
+
+fn Plant.fetch(self, received: Int) -> Reply {
+  @link.post("/link/channels/{@channel}/fetch", json.object().put("received", received).finish())
+}
+
+fn Plant.ack(self, through: Int) -> Reply {
+  @link.post("/link/channels/{@channel}/ack", json.object().put("through", through).finish())
+}
+
+// The numbers in one of a fetch's lists, each of which has to come with its own body.
+fn numbers_in(reply: Reply, list: Str) -> List<Int> {
+  List.filled_by(reply.int_at("{list}.size"), at => {
+    number = reply.int_at("{list}.{at}.number")
+    expect reply.text_at("{list}.{at}.body") == "set {number}"
+    number
+  })
+}
+
+fn has(reply: Reply, messages: [Int], copies: [Int] = []) -> Bool {
+  numbers_in(reply, "messages") == messages and numbers_in(reply, "copies") == copies
+}
+
+test "a link gets a window of messages, and more as the station acknowledges them" {
+  with_server(() => {
+    plant = new_plant()
+    expect has(plant.fetch(0), [])
+    plant.post_up_to(7)
+    expect has(plant.fetch(0), [1, 2, 3]) and has(plant.fetch(3), [])
+
+    expect plant.ack(1).int_at("acknowledged") == 1
+    expect has(plant.fetch(3), [4])
+    expect plant.ack(4).int_at("acknowledged") == 4
+    expect has(plant.fetch(4), [5, 6, 7])
+    expect plant.link.get("/link/channels").int_at("items.0.acknowledged") == 4
+  })
+}
+
+test "a number beyond those sent is refused, and an older acknowledgement changes nothing" {
+  with_server(() => {
+    plant = new_plant()
+    plant.post_up_to(5)
+    expect plant.ack(1).status() == 409
+    _ = plant.fetch(0)
+    _ = plant.ack(2)
+
+    before = test_db.rows("select * from channel, in_flight")
+    for refused in [plant.ack(4), plant.fetch(4)] {
+      expect refused.status() == 409 and refused.contains("beyond_sent")
+    }
+
+    expect plant.fetch(1).contains("behind_acknowledged")
+    expect plant.ack(-1).status() == 400 and plant.ack(Int.max_value()).status() == 400
+    for older in 0..=2 { expect plant.ack(older).int_at("acknowledged") == 2 }
+    expect test_db.rows("select * from channel, in_flight") == before
+  })
+}
+
+test "a station whose reply was lost isn't sent what comes after the gap" {
+  with_server(() => {
+    plant = new_plant()
+    plant.post_up_to(1)
+    _ = plant.fetch(0)
+    plant.post_up_to(2, from: 2)
+    expect has(plant.fetch(0), [])
+  })
+}
+
+test "only a station's own key reaches its channels" {
+  with_server(() => {
+    (north, south) = (new_plant("North"), new_plant("South"))
+    north.post_up_to(1)
+    intruder = Plant { ..copy north, link: south.link }
+    person = Plant { ..copy north, link: north.owner }
+    expect intruder.fetch(0).status() == 404 and person.fetch(0).status() == 401
+    expect has(north.fetch(0), [1])
+    expect intruder.ack(1).status() == 404 and person.ack(1).status() == 401
+
+    listed = south.link.get("/link/channels")
+    expect listed.int_at("items.size") == 1 and listed.int_at("items.0.id") == south.channel
+
+    _ = north.owner.delete("/stations/{north.station_id}/key")
+    expect north.ack(1).status() == 401 and north.fetch(1).status() == 401
+  })
+}
+
+test "of several fetches at the same time, one gets the messages" {
+  with_server(() => {
+    plant = new_plant()
+    plant.post_up_to(5)
+    replies = tasks.map_index(4, _ => plant.fetch(0))
+    expect replies.flat_map(reply => numbers_in(reply, "messages")) == [1, 2, 3]
+  })
+}

@@ -4,6 +4,7 @@ import error
 import sql
 import server/db { Tx }
 import server/db_group
+import server/row
 import ./access { Channels }
 import ./window { Window }
 
@@ -42,3 +43,6 @@ pub fn update<T: Owned, E>(
     keep_rules(edit window, change)
   })
 }
+
+// Deadlines go by the database's clock, which every copy of the server shares.
+pub fn now(edit tx: Tx) -> Moment { row.required(tx.one<Moment>("select now()")) }

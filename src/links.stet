@@ -1,0 +1,80 @@
+// A station's link fetches what to send, and reports the station's acknowledgements.
+import error
+import json { Json }
+import sql { Row }
+import server/db { Page, Tx }
+import server/http { SignedIn }
+import server/verbs { Verbs }
+import ./access { Link }
+import ./stations { Paging }
+import ./window { Number, Refusal }
+import ./window_store
+
+pub fn add_routes(edit router: http.Router<Text>) {
+  router.with(access.for_links, group => {
+    group.read("GET /link/channels", list_channels)
+
+    // Both are safe to repeat as they are. A stored reply to a fetch would be a duplicate.
+    group.change("POST /link/channels/:id/fetch", fetch, key: :ignored)
+    group.change("POST /link/channels/:id/ack", acknowledge, key: :ignored)
+  })
+}
+
+data OwnChannel is Json, Row { id: Int, name: Text, acknowledged: Int }
+
+fn list_channels(caller: SignedIn<Text>, paging: Paging) -> Page<OwnChannel> {
+  db.page<OwnChannel>(access.own_channels(Link.of(caller)).read_only(), "id", paging.page())
+}
+
+table explain(refusal: Refusal) -> error.Error {
+  :beyond_sent         => error.conflict("That's beyond the highest number sent.", code: "beyond_sent")
+  :behind_acknowledged => error.conflict("The station has acknowledged more than that.", code: "behind_acknowledged")
+}
+
+// `received` is the last message that the station holds.
+data Position is Json { received: Number }
+
+data Message is Json, Row { number: Int, body: Text, posted_at: Moment }
+data Fetched is Json { messages: List<Message>, copies: List<Message>, acknowledged: Number }
+
+fn fetch(caller: SignedIn<Text>, edit tx: Tx, id: Int, position: Position) -> http.Response {
+  link = Link.for_change(edit tx, caller)
+  now = window_store.now(edit tx)
+  (batch, saved) = window_store.update(edit tx, access.own_channels(link), id, window => {
+    window.fetch(position.received, now)
+  }) catch Refusal(refusal) {
+    fail explain(refusal)
+  }
+
+  http.json(200, json.encode(Fetched {
+    messages: load_messages(edit tx, link, id, batch.fresh),
+    copies: load_messages(edit tx, link, id, batch.copies),
+    acknowledged: saved.channel.acknowledged,
+  }))
+}
+
+// A foreign key sees to it that each number in flight has its message.
+fn load_messages(edit tx: Tx, link: Link, channel_id: Int, numbers: [Int]) -> List<Message> {
+  if numbers.is_empty() { return [] }
+  tx.all<Message>("""
+    select * from {access.own_messages(link)}
+    where channel_id = {channel_id} and number = any({numbers}) order by number
+    """)
+}
+
+data Acknowledgement is Json { through: Number }
+data Acknowledged is Json { acknowledged: Number }
+
+fn acknowledge(caller: SignedIn<Text>, edit tx: Tx, id: Int, ack: Acknowledgement) -> Acknowledged {
+  channels = access.own_channels(Link.for_change(edit tx, caller))
+  (_, saved) = window_store.update(
+    edit tx,
+    channels,
+    id,
+    window => window.acknowledge(ack.through),
+  ) catch Refusal(refusal) {
+    fail explain(refusal)
+  }
+
+  Acknowledged { acknowledged: saved.channel.acknowledged }
+}
