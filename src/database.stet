@@ -4,6 +4,7 @@ import server/db
 import server/db_group
 import server/db_rules
 import server/idempotency_sql
+import server/jobs_sql
 import server/members_sql
 import server/session_sql
 
@@ -73,5 +74,13 @@ pub Migrations is db.Schema {
     ),
     db_rules.on_update("message_is_final", "message", "false"),
     db_rules.on_delete("message_is_kept", "message", "false"),
+    jobs_sql.create_calls_table,
+    db.step(
+      "add_next_deadline",
+      """
+        alter table channel add column next_deadline timestamptz;
+        create index channel_by_deadline on channel (next_deadline, id) where next_deadline is not null
+        """,
+    ),
   ]
 }

@@ -15,6 +15,7 @@ import ./accounts
 import ./channels
 import ./database
 import ./links
+import ./retransmit
 import ./stations
 
 fn add_routes(edit router: http.Router<Text>) {
@@ -22,6 +23,7 @@ fn add_routes(edit router: http.Router<Text>) {
   stations.add_routes(edit router)
   channels.add_routes(edit router)
   links.add_routes(edit router)
+  router.background(retransmit.run)
   router.health("/healthz", () => true)
 }
 

@@ -4,7 +4,7 @@ import keys { FakeKeys }
 import sql
 import tasks
 import server/db { Schema }
-import server/scenarios { Reply, TestClient, anonymous, as_user }
+import server/scenarios { Reply, TestClient, anonymous, as_user, day, kill, start, wait }
 import server/test_db
 
 with scenarios
@@ -334,5 +334,61 @@ test "of several fetches at the same time, one gets the messages" {
     plant.post_up_to(5)
     replies = tasks.map_index(4, _ => plant.fetch(0))
     expect replies.flat_map(reply => numbers_in(reply, "messages")) == [1, 2, 3]
+  })
+}
+
+// ## Sending again
+
+test "what isn't acknowledged by its deadline is sent again, once for each deadline" {
+  with_server(() => {
+    plant = new_plant()
+    plant.post_up_to(5)
+    _ = plant.fetch(0)
+    _ = plant.ack(1)
+
+    // The station got 1 and 2, but 3 was lost.
+    wait(9s)
+    expect has(plant.fetch(2), [])
+    wait(2s)
+    expect has(plant.fetch(2), [3, 4], copies: [2])
+    wait(9s)
+    expect has(plant.fetch(4), [])
+    wait(2s)
+    expect has(plant.fetch(4), [], copies: [2, 3, 4])
+
+    _ = plant.ack(4)
+    wait(11s)
+    expect has(plant.fetch(4), [5])
+  })
+}
+
+test "each message has its own deadline" {
+  with_server(() => {
+    plant = new_plant()
+    plant.post_up_to(1)
+    _ = plant.fetch(0)
+    wait(6s)
+    plant.post_up_to(2, from: 2)
+    _ = plant.fetch(1)
+
+    // The first is acknowledged late, but before anyone has fetched it again.
+    wait(5s)
+    _ = plant.ack(1)
+    expect has(plant.fetch(2), [])
+    wait(6s)
+    expect has(plant.fetch(2), [], copies: [2])
+  })
+}
+
+test "a deadline that passes while the server is down isn't forgotten" {
+  with_server(() => {
+    plant = new_plant()
+    plant.post_up_to(2)
+    _ = plant.fetch(0)
+    kill()
+    wait(day)
+    start([])
+    wait(2s)
+    expect has(plant.fetch(0), [1, 2])
   })
 }

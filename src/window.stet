@@ -24,6 +24,7 @@ pub data Channel {
   posted: Number = 0,
   sent: Number = 0,
   acknowledged: Number = 0,
+  next_deadline: Moment? = none,  // When `mark_overdue` next has something to do.
 }
 
 pub Channel is sql.Row
@@ -86,6 +87,19 @@ pub fn Window.mark_overdue(edit self, now: Moment) {
   }
 }
 
+// Returns the earliest deadline of the messages that aren't overdue yet.
+pub fn Window.next_deadline(self) -> Moment? {
+  claim every _, flight in @in_flight {
+    flight.is_overdue or (result is some(next) and next <= flight.deadline)
+  }
+
+  claim if result is some(next) {
+    any _, flight in @in_flight { not flight.is_overdue and flight.deadline == next }
+  }
+
+  @in_flight.values().filter(flight => not flight.is_overdue).map(flight => flight.deadline).min()
+}
+
 // The numbers of the messages that a fetch sends. The station already holds those in `copies`.
 pub data Batch { copies: List<Int> = [], fresh: List<Int> = [] }
 
@@ -139,7 +153,7 @@ pub fn Window.fetch(edit self, received: Number, now: Moment) -> Batch {
       == min(before.channel.posted, before.channel.acknowledged + before.channel.window_size)
   }
 
-  Channel { window_size, ack_timeout_ms, posted, sent, acknowledged } = copy @channel
+  Channel { window_size, ack_timeout_ms, posted, sent, acknowledged, .. } = copy @channel
   if received > sent { fail Refusal.beyond_sent }
   if received < acknowledged { fail Refusal.behind_acknowledged }
 

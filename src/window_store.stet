@@ -25,7 +25,16 @@ fn keep_rules<T: Owned, E>(edit window: Window, change: pure fn(edit Window) -> 
     before.acknowledged <= window.channel.acknowledged <= before.sent <= window.channel.sent
   }
 
-  change(edit window)
+  // No deadline passes unnoticed.
+  claim if succeeds {
+    every _, flight in window.in_flight {
+      flight.is_overdue or (window.channel.next_deadline is some(next) and next <= flight.deadline)
+    }
+  }
+
+  outcome = change(edit window)
+  window.channel.next_deadline = window.next_deadline()
+  outcome
 }
 
 data Locked is sql.Row { id: Int }
@@ -38,6 +47,8 @@ pub fn update<T: Owned, E>(
   id: Int,
   change: pure fn(edit Window) -> T fails E,
 ) -> (T, Window) {
+  // The deadlines' job already holds this row when it gets here. Taking it before the group's lock
+  // keeps a request from deadlocking with that.
   _ = error.found(tx.find_for_update<Locked>(channels, id))
   db_group.update(edit tx, db_group.key(["{id}"]), Window {}, tables, Window.is_valid, window => {
     keep_rules(edit window, change)
