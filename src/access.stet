@@ -111,3 +111,9 @@ pub fn all_messages(_: SignedIn<Text>) -> sql.Rows<Messages> { Messages.rows().r
 pub fn own_messages(link: Link) -> sql.Rows<Messages> {
   Messages.rows().where("channel_id in (select id from {own_channels(link)})").read_only()
 }
+
+// Only window_store.stet writes these.
+pub type Flights {}
+Flights is tables.Shared { name = "in_flight" }
+
+pub fn all_in_flight(_: SignedIn<Text>) -> sql.Rows<Flights> { Flights.rows().read_only() }

@@ -17,12 +17,14 @@ import ./database
 import ./links
 import ./retransmit
 import ./stations
+import ./watch
 
 fn add_routes(edit router: http.Router<Text>) {
   accounts.add_routes(edit router)
   stations.add_routes(edit router)
   channels.add_routes(edit router)
   links.add_routes(edit router)
+  watch.add_routes(edit router)
   router.background(retransmit.run)
   router.health("/healthz", () => true)
 }

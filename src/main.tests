@@ -392,3 +392,34 @@ test "a deadline that passes while the server is down isn't forgotten" {
     expect has(plant.fetch(0), [1, 2])
   })
 }
+
+// ## Watching
+
+test "an operator sees each channel's window, and how far behind it is" {
+  with_server(() => {
+    (plant, idle) = (new_plant("North"), new_plant("South"))
+    operator = add_person(plant.owner, "olga", "operator")
+    plant.post_up_to(1)
+    wait(5s)
+    plant.post_up_to(7, from: 2)
+    _ = plant.fetch(0)
+    _ = plant.ack(1)
+    wait(11s)
+    _ = plant.fetch(3)
+    _ = plant.ack(2)
+    wait(11s)
+
+    shown = operator.get("/channels/{plant.channel}")
+    counts = ["posted", "sent", "acknowledged", "in_flight", "waiting", "behind", "behind_seconds"]
+    expect counts.map(name => shown.int_at(name)) == [7, 4, 2, 2, 3, 5, 22]
+    expect shown.int_at("window.size") == 2 and shown.json_at("window.0.is_overdue") == "true"
+    expect shown.int_at("window.0.number") == 3 and shown.int_at("window.0.sends") == 2
+    expect shown.int_at("window.1.number") == 4 and shown.int_at("window.1.sends") == 1
+
+    listed = operator.get("/channels")
+    expect listed.int_at("items.0.behind") == 5 and listed.int_at("items.1.id") == idle.channel
+    expect counts.all(name => listed.int_at("items.1.{name}") == 0)
+    expect operator.get("/channels/99").status() == 404
+    expect plant.link.get("/channels").status() == 401
+  })
+}

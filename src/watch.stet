@@ -1,0 +1,57 @@
+// Operators watch each channel's window, and how far behind it is.
+import error
+import format
+import json { Json }
+import sql { Row }
+import server/db { Page, Tx }
+import server/http { SignedIn }
+import server/verbs { Verbs }
+import ./access
+import ./stations { Paging }
+
+pub fn add_routes(edit router: http.Router<Text>) {
+  router.read("GET /channels", list_channels)
+  router.query("GET /channels/:id", show_channel)
+}
+
+data Status is Json, Row {
+  id: Int,
+  station_id: Int,
+  name: Text,
+  window_size: Int,
+  ack_timeout_ms: Int,
+  posted: Int,
+  sent: Int,
+  acknowledged: Int,
+  in_flight: Int,
+  waiting: Int,         // Posted, and not sent yet.
+  behind: Int,          // Posted, and not acknowledged yet.
+  behind_seconds: Int,  // The age of the oldest of those, or 0 if there's none.
+}
+
+fn statuses(person: SignedIn<Text>) -> sql.Rows<Status> {
+  """
+    select id, station_id, name, window_size, ack_timeout_ms, posted, sent, acknowledged,
+      sent - acknowledged as in_flight, posted - sent as waiting, posted - acknowledged as behind,
+      coalesce(extract(epoch from now() - message.posted_at)::bigint, 0) as behind_seconds
+    from {access.all_channels(person)}
+    left join {access.all_messages(person)}
+      on message.channel_id = channel.id and message.number = channel.acknowledged + 1
+    """
+}
+
+fn list_channels(person: SignedIn<Text>, paging: Paging) -> Page<Status> {
+  db.page<Status>(statuses(person), "id", paging.page())
+}
+
+data InFlight is Json, Row { number: Int, sends: Int, deadline: Moment, is_overdue: Bool }
+data Detail is Json { status: format.Flat<Status>, window: List<InFlight> }
+
+fn show_channel(person: SignedIn<Text>, edit tx: Tx, id: Int) -> Detail {
+  status = error.found(tx.find<Status>(statuses(person), id))
+  window = tx.all<InFlight>(
+    "select * from {access.all_in_flight(person)} where channel_id = {id} order by number"
+  )
+
+  Detail { status: format.Flat(status), window }
+}
