@@ -3,8 +3,11 @@ import json
 import keys { FakeKeys }
 import sql
 import tasks
+import server/access_test { Customer }
 import server/db { Schema }
-import server/scenarios { Reply, TestClient, anonymous, as_user, day, kill, start, wait }
+import server/scenarios {
+  Reply, TestClient, anonymous, as_user, becomes_true, day, kill, start, wait,
+}
 import server/test_db
 
 with scenarios
@@ -422,4 +425,108 @@ test "an operator sees each channel's window, and how far behind it is" {
     expect operator.get("/channels/99").status() == 404
     expect plant.link.get("/channels").status() == 401
   })
+}
+
+// ## Races and failures
+
+// One turn of a station that acts on every one of a reply's `messages`, and filters nothing itself.
+// Either call may get no answer.
+fn Plant.poll(self, edit acted_on: List<Text>) {
+  reply = @fetch(acted_on.size)
+  if reply.end is not :status(200) { return }
+  for at in 0..reply.int_at("messages.size") { acted_on.push(reply.text_at("messages.{at}.body")) }
+  _ = @ack(acted_on.size)
+}
+
+test "while senders post, deadlines pass and old acknowledgements arrive, the order holds" {
+  with_server(() => {
+    plant = new_plant()
+    results = tasks.map_index(4, task => {
+      var acted_on = List<Text>()
+      for turn in 0..12 {
+        match task {
+          0 => if turn == 1 { _ = plant.fetch(acted_on.size) } else { plant.poll(edit acted_on) }
+          1 => expect plant.ack(0).status() == 200
+          else => if turn < 4 {
+            expect post(plant.owner, plant.channel, "{task}.{turn}").status() == 201
+          }
+        }
+
+        wait(2s)
+      }
+
+      acted_on
+    })
+
+    posted = test_db.rows("select body from message order by number").filter_map(row => row[0])
+    expect posted.size == 8 and results[0] == posted
+  })
+}
+
+// This runs many times, with a different crash, outage or lost reply inside `simulate` each time.
+test "whatever fails, the station acts on each message once, in order" {
+  set_time_limit(5m)
+  with_server(() => {
+    plant = new_plant()
+    sender = plant.owner.with_header("idempotency-key", "the second")
+    plant.post_up_to(1)
+    var acted_on = List<Text>()
+    simulate(() => {
+      _ = post(sender, plant.channel, "set 2")
+      plant.poll(edit acted_on)
+    })
+
+    expect post(sender, plant.channel, "set 2").int_at("number") == 2
+    plant.poll(edit acted_on)
+    wait(12s)
+    plant.poll(edit acted_on)
+    expect acted_on == ["set 1", "set 2"]
+    expect plant.owner.get("/channels/{plant.channel}").int_at("behind") == 0
+  })
+}
+
+test "whatever fails as a deadline passes, the message is sent again" {
+  set_time_limit(5m)
+  with_server(() => {
+    plant = new_plant()
+    plant.post_up_to(1)
+    _ = plant.fetch(0)
+    wait(9_500ms)
+    simulate(() => wait(1_500ms))
+    expect becomes_true(1m, () => has(plant.fetch(0), [1]))
+  })
+}
+
+// ## Every route
+
+// A customer here is one station's link. People see the whole plant, so they're listed as staff.
+fn set_up_station(name: Str) -> Customer {
+  plant = new_plant(name)
+  _ = add_channel(plant.owner, plant.station_id, name)
+  for _ in 0..2 { _ = post(plant.owner, plant.channel, "for {name}") }
+  _ = plant.fetch(0)
+  _ = plant.ack(1)
+  _ = post(plant.owner, plant.channel, "for {name}")
+
+  operator = add_person(plant.owner, "{name}-operator", "operator")
+  supervisor = add_person(plant.owner, "{name}-supervisor", "supervisor")
+  Customer {
+    people: [plant.link],
+    staff: [plant.owner, copy supervisor, copy operator],
+    staff_only: ["/accounts/*", "/stations/*", "/channels/*", "/logout", "/password"],
+    refused: [
+      (operator, "POST DELETE /accounts/* /stations/* /channels/*"),
+      (supervisor, "POST DELETE /accounts/* /stations/* /channels"),
+    ],
+  }
+}
+
+// This finds each route by itself, including any that are added later.
+test "each route keeps stations apart, and people to their roles" {
+  set_time_limit(5m)
+  access_test.run(with_server, set_up_station, [
+    // These are messages' numbers, which every channel counts from one, and not anyone's ids.
+    :shared_input("POST /link/channels/:id/fetch", "received"),
+    :shared_input("POST /link/channels/:id/ack", "through"),
+  ])
 }
