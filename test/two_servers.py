@@ -1,0 +1,135 @@
+#!/usr/bin/env python3
+# Runs two copies of the built server on one database, over real sockets. It's given the program's
+# path in PROGRAM, a free port in PORT, and an empty database in DATABASE_URL.
+import http.client
+import json
+import os
+import random
+import socket
+import subprocess
+import time
+from concurrent.futures import ThreadPoolExecutor
+
+PORTS = [int(os.environ["PORT"]), int(os.environ["PORT"]) + 1]
+PASSWORD = "a password for the script"
+servers = []
+
+
+def start(port):
+    """Starts a server, and waits until it's listening."""
+    settings = {"PORT": str(port), "OWNER_NAME": "owner", "OWNER_PASSWORD": PASSWORD}
+    server = subprocess.Popen([os.environ["PROGRAM"]], env={**os.environ, **settings})
+    servers.append(server)
+    while server.poll() is None:
+        try:
+            socket.create_connection(("127.0.0.1", port)).close()
+            return
+        except ConnectionRefusedError:
+            time.sleep(0.05)
+    raise AssertionError("the server didn't start")
+
+
+def call(token, path, body=None):
+    """Sends a request to either server, and returns the reply, which has to be a success."""
+    headers = {"Content-Type": "application/json"}
+    if token:
+        headers["Authorization"] = f"Bearer {token}"
+    connection = http.client.HTTPConnection("127.0.0.1", random.choice(PORTS), timeout=60)
+    if body is None:
+        connection.request("GET", path, headers=headers)
+    else:
+        connection.request("POST", path, json.dumps(body), headers)
+    response = connection.getresponse()
+    text = response.read()
+    connection.close()
+    assert response.status in (200, 201), (path, response.status, text)
+    return json.loads(text)
+
+
+def add_channel(name, window_size):
+    settings = {"station_id": station, "name": name, "window_size": window_size, "ack_timeout_ms": 1000}
+    return call(owner, "/channels", settings)["id"]
+
+
+def post(channel, body):
+    return call(owner, f"/channels/{channel}/messages", {"body": body})["number"]
+
+
+def fetch(channel, received):
+    return call(key, f"/link/channels/{channel}/fetch", {"received": received})
+
+
+def acknowledge(channel, through):
+    call(key, f"/link/channels/{channel}/ack", {"through": through})
+
+
+def fetch_until_sent(channel, received):
+    give_up_at = time.monotonic() + 60
+    while time.monotonic() < give_up_at:
+        reply = fetch(channel, received)
+        if reply["messages"] or reply["copies"]:
+            return reply
+        time.sleep(0.02)
+    raise AssertionError(f"nothing was sent after {received}")
+
+
+def check_lossy_link():
+    """Eight senders post at once, while some of a link's replies and acknowledgements are lost."""
+    channel, count, acted_on = add_channel("lossy", 16), 200, []
+    with ThreadPoolExecutor(8) as pool:
+        posts = {f"set {i}": pool.submit(post, channel, f"set {i}") for i in range(count)}
+        turn = 0
+        while len(acted_on) < count:
+            turn += 1
+            reply = fetch_until_sent(channel, len(acted_on))
+            assert len(reply["messages"]) + len(reply["copies"]) <= 16
+            if turn % 7 == 3:
+                continue
+            acted_on += [(message["number"], message["body"]) for message in reply["messages"]]
+            if turn % 5 != 1:
+                acknowledge(channel, len(acted_on))
+
+    assert [number for number, _ in acted_on] == list(range(1, count + 1))
+    assert acted_on == sorted((number.result(), body) for body, number in posts.items())
+
+
+def check_largest_window():
+    """The largest window is sent, and sent again after a kill, with bodies that JSON makes longest."""
+    channel, body = add_channel("largest", 256), "\x01" * 4096
+    for _ in range(257):
+        post(channel, body)
+    window = [(number, body) for number in range(1, 257)]
+    assert [(m["number"], m["body"]) for m in fetch(channel, 0)["messages"]] == window
+    assert len(call(owner, f"/channels/{channel}")["window"]) == 256
+    assert len(call(owner, f"/channels/{channel}/messages")["items"]) == 100
+
+    stop_servers()
+    start_servers()
+    reply = fetch_until_sent(channel, 100)
+    assert [(m["number"], m["body"]) for m in reply["copies"]] == window[:100]
+    assert [(m["number"], m["body"]) for m in reply["messages"]] == window[100:]
+    acknowledge(channel, 256)
+    assert [m["number"] for m in fetch(channel, 256)["messages"]] == [257]
+
+
+def start_servers():
+    for port in PORTS:
+        start(port)
+
+
+def stop_servers():
+    while servers:
+        server = servers.pop()
+        server.kill()
+        server.wait()
+
+
+try:
+    start_servers()
+    owner = call(None, "/login", {"name": "owner", "password": PASSWORD})["token"]
+    station = call(owner, "/stations", {"name": "North"})["id"]
+    key = call(owner, f"/stations/{station}/key", {"password": PASSWORD})["key"]
+    check_lossy_link()
+    check_largest_window()
+finally:
+    stop_servers()
