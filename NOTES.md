@@ -22,3 +22,15 @@
 5. A station is given messages to act on in order, with no gaps, and never one that it already has.
 6. Only a station's own key fetches or acknowledges its messages, and only a supervisor, or someone
    above one, posts them.
+
+## Other rules
+- A message's deadline runs from the fetch that sends it, and is noticed within about a second.
+- The relay never gives up on a message, and its timeout doesn't grow.
+- Messages are kept after they're acknowledged. Nothing deletes one, or limits a channel's backlog.
+- A channel's station, window size and timeout can't be changed, and nor can an account's role.
+- A station's name is unique, and a channel's is unique within its station. Each has 1 to 100
+  characters.
+- A station's key outlasts the admin who made it, and a message is still delivered after its sender
+  has been disabled.
+- An admin can give any role up to their own, and can only disable someone whose role is lower.
+- A link that names another station's channel gets 404, as if it didn't exist.
