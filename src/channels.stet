@@ -54,12 +54,15 @@ data Posted is Json { number: Number }
 fn post_message(sender: Supervisor, edit tx: Tx, id: Int, new: NewMessage) -> Created<Posted> {
   channels = access.channels_to_post_to(sender)
   (number, _) = window_store.update(edit tx, channels, id, window => window.post())
+  save_message(edit tx, sender, id, number, new.body)
+  Created(Posted { number })
+}
+
+fn save_message(edit tx: Tx, sender: Supervisor, channel_id: Int, number: Number, body: Body) {
   tx.execute("""
     insert into {access.messages_to_post(sender)} (channel_id, number, body, posted_by)
-    values ({id}, {number}, {new.body}, {sender.caller.id})
+    values ({channel_id}, {number}, {body}, {sender.caller.id})
     """)
-
-  Created(Posted { number })
 }
 
 data PostedMessage is Json, Row { number: Int, body: Text, posted_by: Text, posted_at: Moment }

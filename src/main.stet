@@ -18,6 +18,15 @@ import ./links
 import ./retransmit
 import ./stations
 import ./watch
+import ./window_store
+
+// Only these write the relay's own tables, so no route changes a window without keeping its rules.
+claim never uses Db.write except [
+  window_store.update,
+  channels.add_channel,
+  channels.save_message,
+  stations.add_station,
+]
 
 fn add_routes(edit router: http.Router<Text>) {
   accounts.add_routes(edit router)
