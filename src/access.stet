@@ -74,7 +74,7 @@ pub type Channels {}
 
 Channels is tables.Shared {
   name = "channel"
-  fixed = ["station_id"]
+  fixed = ["station_id", "window_size", "ack_timeout_ms"]
 }
 
 pub Channels is row_ids.Table {

@@ -112,6 +112,9 @@ pub fn Window.fetch(edit self, received: Number, now: Moment) -> Batch {
   claim fails == (received > before.channel.sent or received < before.channel.acknowledged)
   claim if fails { identical(self, before) }
 
+  // It posts nothing, acknowledges nothing, and leaves the channel's settings alone.
+  claim @channel == Channel { ..before.channel, sent: @channel.sent }
+
   // The station gets no gap, nothing that it has, and nothing that wasn't posted.
   claim if succeeds {
     every at, number in result.fresh {

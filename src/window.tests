@@ -62,6 +62,18 @@ test "a late acknowledgement calls off the resend" {
   expect window.fetch(4, start + 11s) == Batch { fresh: [5] }
 }
 
+test "the relay never gives up on a message, and its timeout doesn't grow" {
+  var window = five_posted(), now = start
+  for sends in 1..=1_000 {
+    expect window.fetch(0, now) == Batch { fresh: [1, 2, 3] }
+    now += 10s
+    expect window.in_flight.get(1) == Flight { sends, deadline: now, is_overdue: false }
+    window.mark_overdue(now)
+  }
+
+  expect window.channel == Channel { ..five_posted().channel, sent: 3 }
+}
+
 type Event = post | fetch | lost_fetch | acknowledge(behind: u8) | wait(seconds: u8)
 
 // The station acts on all that it's given as fresh, and filters nothing itself.

@@ -17,6 +17,12 @@ fn keep_rules<T: Owned, E>(edit window: Window, change: pure fn(edit Window) -> 
   spec before = (old window).channel
   claim if succeeds and (old window).is_valid() { window.is_valid() }
 
+  // A channel's settings never change.
+  claim if succeeds {
+    window.channel.window_size == before.window_size
+      and window.channel.ack_timeout_ms == before.ack_timeout_ms
+  }
+
   // No number is used twice or skipped.
   claim if succeeds { before.posted <= window.channel.posted <= before.posted + 1 }
 
