@@ -47,6 +47,10 @@ pub fn Window.is_valid(self) -> Bool {
     and every number, _ in @in_flight { acknowledged < number <= sent }
 }
 
+spec fn Window.sends_of(self, number: Int) -> Int {
+  if @in_flight.get(number) is some(flight) { flight.sends } else { 0 }
+}
+
 // Returns the new message's number.
 pub fn Window.post(edit self) -> Number {
   claim result == old @channel.posted + 1
@@ -122,15 +126,20 @@ pub fn Window.fetch(edit self, received: Number, now: Moment) -> Batch {
     }
   }
 
+  // Its copies are of what it holds and hasn't acknowledged, oldest first and each once.
   claim if succeeds {
-    every number in result.copies { number <= received }
+    every at, number in result.copies {
+      number == before.channel.acknowledged + 1 + at and number <= received
+    }
   }
 
-  // Whatever it's sent is in flight, so it may be acknowledged, and has a full timeout.
+  // Whatever it's sent is in flight, so it may be acknowledged. It's counted, and has a full
+  // timeout.
   claim if succeeds and before.is_valid() {
     every number: Int {
       if result.fresh.has(number) or result.copies.has(number) {
         @in_flight.get(number) is some(flight)
+          and flight.sends == before.sends_of(number) + 1
           and not flight.is_overdue
           and flight.deadline == now + Duration.from_ms(before.channel.ack_timeout_ms)
       } else {
@@ -151,9 +160,18 @@ pub fn Window.fetch(edit self, received: Number, now: Moment) -> Batch {
   }
 
   // A station that has missed nothing is sent all that there's room for.
+  spec last_with_room =
+    min(before.channel.posted, before.channel.acknowledged + before.channel.window_size)
   claim if succeeds and before.is_valid() and received == before.channel.sent {
-    received + result.fresh.size
-      == min(before.channel.posted, before.channel.acknowledged + before.channel.window_size)
+    received + result.fresh.size == last_with_room
+  }
+
+  // Once any message is overdue, it's sent the whole window, whatever it has missed.
+  claim if succeeds
+      and before.is_valid()
+      and before.in_flight.any((_, flight) => flight.is_overdue) {
+    before.channel.acknowledged + result.copies.size == received
+      and received + result.fresh.size == last_with_room
   }
 
   Channel { window_size, ack_timeout_ms, posted, sent, acknowledged, .. } = copy @channel
@@ -170,6 +188,7 @@ pub fn Window.fetch(edit self, received: Number, now: Moment) -> Batch {
     invariant every other: Int {
       if first <= other < number {
         @in_flight.get(other) is some(flight)
+          and flight.sends == before.sends_of(other) + 1
           and not flight.is_overdue
           and flight.deadline == deadline
       } else {
