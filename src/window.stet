@@ -40,6 +40,24 @@ pub type Refusal = beyond_sent | behind_acknowledged
 
 // What's in flight is exactly the run after the last acknowledgement, and fits the window.
 pub fn Window.is_valid(self) -> Bool {
+  // Other claims and the check before a save rest on this, so it's held to the spec's own words.
+  claim if result { @in_flight.size <= @channel.window_size } by {
+    pigeonhole_in_range(
+      @in_flight.keys(),
+      number => number,
+      @channel.acknowledged + 1,
+      @channel.sent + 1,
+    )
+  }
+
+  claim if result and not @in_flight.is_empty() {
+    oldest = @channel.acknowledged + 1
+    @in_flight.has(oldest) and every number, _ in @in_flight { number >= oldest }
+  }
+
+  // A new channel's window is valid, whatever its settings.
+  claim if @channel.sent == 0 and @channel.acknowledged == 0 and @in_flight.is_empty() { result }
+
   Channel { window_size, posted, sent, acknowledged, .. } = @channel
   acknowledged <= sent <= posted
     and sent - acknowledged <= window_size
@@ -210,4 +228,18 @@ fn numbers(first: Int, last: Int) -> List<Int> {
   run = List.filled_by(max(last + 1 - first, 0), at => first + at)
   prove every number in first..last + 1 { run[number - first] == number }
   run
+}
+
+// A station is never stuck. However much was lost, once the deadlines have passed, a station that
+// acknowledges what it holds and then fetches is sent its next message. Nothing calls this.
+pub fn next_message_gets_through(edit window: Window, received: Number, now: Moment) -> Bool {
+  claim succeeds and result
+
+  Channel { posted, sent, acknowledged, .. } = copy window.channel
+  is_waiting = window.is_valid() and acknowledged <= received <= sent and received < posted
+  if not is_waiting or window.in_flight.any((_, flight) => flight.deadline > now) { return true }
+
+  window.mark_overdue(now)
+  window.acknowledge(received)
+  window.fetch(received, now).fresh.first() == received + 1
 }

@@ -6,7 +6,7 @@ import server/db { Tx }
 import server/db_group
 import server/row
 import ./access { Channels }
-import ./window { Window }
+import ./window { Flight, Window }
 
 fn tables(edit window: Window, edit group: db_group.Tables) {
   group.required_row("channel (id)", edit window.channel)
@@ -29,6 +29,18 @@ fn keep_rules<T: Owned, E>(edit window: Window, change: pure fn(edit Window) -> 
   // No acknowledgement is undone, and none covers a message that hadn't been sent.
   claim if succeeds and (old window).is_valid() {
     before.acknowledged <= window.channel.acknowledged <= before.sent <= window.channel.sent
+  }
+
+  // A resend is never put off. Until a message is acknowledged, only sending it again moves its
+  // deadline or stops it being overdue.
+  claim if succeeds and (old window).is_valid() {
+    every number, was in (old window).in_flight {
+      number <= window.channel.acknowledged
+        or (window.in_flight.get(number) is some(flight)
+          and (flight.sends == was.sends + 1
+            or flight == was
+            or flight == Flight { ..was, is_overdue: true }))
+    }
   }
 
   // No deadline passes unnoticed.
