@@ -6,8 +6,9 @@ import server/db { Page, Tx }
 import server/http { SignedIn }
 import server/verbs { Verbs }
 import ./access { Link }
+import ./numbered
 import ./stations { Paging }
-import ./window { Number, Refusal }
+import ./window { Number, Refusal, Window }
 import ./window_store
 
 pub fn add_routes(edit router: http.Router<Text>) {
@@ -38,6 +39,28 @@ data Message is Json, Row { number: Int, body: Text, posted_at: Moment }
 data Fetched is Json { messages: List<Message>, copies: List<Message>, acknowledged: Number }
 
 fn fetch(caller: SignedIn<Text>, edit tx: Tx, id: Int, position: Position) -> http.Response {
+  claim if succeeds {
+    last respond returned response and identical(result, response)
+  }
+
+  // `messages` carries on from the last one that the station holds, and `copies` leads up to it.
+  claim before respond(reply) {
+    every at, message in reply.messages { message.number == position.received + 1 + at }
+  }
+
+  claim before respond(reply) {
+    every at, message in reply.copies {
+      message.number == position.received + 1 - reply.copies.size + at
+    }
+  }
+
+  // The reply has all that the window counted as sent.
+  claim before respond(reply) {
+    last Window.fetch returned batch
+      and reply.messages.size == batch.fresh.size
+      and reply.copies.size == batch.copies.size
+  }
+
   link = Link.for_change(edit tx, caller)
   now = window_store.now(edit tx)
   (batch, saved) = window_store.update(edit tx, access.own_channels(link), id, window => {
@@ -46,20 +69,32 @@ fn fetch(caller: SignedIn<Text>, edit tx: Tx, id: Int, position: Position) -> ht
     fail explain(refusal)
   }
 
-  http.json(200, json.encode(Fetched {
+  respond(Fetched {
     messages: load_messages(edit tx, link, id, batch.fresh),
     copies: load_messages(edit tx, link, id, batch.copies),
     acknowledged: saved.channel.acknowledged,
-  }))
+  })
+}
+
+fn respond(reply: Fetched) -> http.Response {
+  claim result.status == 200 and result.bytes() is some(body) and json.spells(body, reply)
+
+  http.json(200, json.encode(reply))
 }
 
 // A foreign key sees to it that each number in flight has its message.
 fn load_messages(edit tx: Tx, link: Link, channel_id: Int, numbers: [Int]) -> List<Message> {
+  claim if succeeds {
+    result.size == numbers.size and every at, message in result { message.number == numbers[at] }
+  }
+
   if numbers.is_empty() { return [] }
-  tx.all<Message>("""
+  rows = tx.all<Message>("""
     select * from {access.own_messages(link)}
-    where channel_id = {channel_id} and number = any({numbers}) order by number
+    where channel_id = {channel_id} and number = any({numbers})
     """)
+
+  numbered.pick(rows, numbers, message => message.number)
 }
 
 data Acknowledgement is Json { through: Number }

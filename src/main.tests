@@ -396,6 +396,31 @@ test "a deadline that passes while the server is down isn't forgotten" {
   })
 }
 
+// Stores messages and flights from the highest number down. Once Postgres knows how small the
+// tables are, it scans them without an index, so rows come in that order unless something sorts
+// them.
+fn store_backwards() {
+  expect not is_refused("create index message_backwards on message (number desc)")
+  expect not is_refused("cluster message using message_backwards")
+  expect not is_refused("create index in_flight_backwards on in_flight (number desc)")
+  expect not is_refused("cluster in_flight using in_flight_backwards")
+  expect not is_refused("drop index message_backwards, in_flight_backwards")
+  expect not is_refused("analyze message, in_flight")
+}
+
+test "a fetch's messages and copies are in order, however they're stored" {
+  with_server(() => {
+    north = new_plant()
+    wide = add_channel(north.owner, north.station_id, "wide", window_size: 4).int_at("id")
+    plant = Plant { ..north, channel: wide }
+    plant.post_up_to(5)
+    store_backwards()
+    expect has(plant.fetch(0), [1, 2, 3, 4])
+    wait(11s)
+    expect has(plant.fetch(2), [3, 4], copies: [1, 2])
+  })
+}
+
 // ## Watching
 
 test "an operator sees each channel's window, and how far behind it is" {

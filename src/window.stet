@@ -144,11 +144,10 @@ pub fn Window.fetch(edit self, received: Number, now: Moment) -> Batch {
     }
   }
 
-  // Its copies are of what it holds and hasn't acknowledged, oldest first and each once.
-  claim if succeeds {
-    every at, number in result.copies {
-      number == before.channel.acknowledged + 1 + at and number <= received
-    }
+  // Any copies are of all that it holds and hasn't acknowledged, oldest first and each once.
+  claim if succeeds and not result.copies.is_empty() {
+    result.copies.size == received - before.channel.acknowledged
+      and every at, number in result.copies { number == before.channel.acknowledged + 1 + at }
   }
 
   // Whatever it's sent is in flight, so it may be acknowledged. It's counted, and has a full
