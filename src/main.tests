@@ -452,6 +452,22 @@ test "an operator sees each channel's window, and how far behind it is" {
   })
 }
 
+fn window_in(shown: Reply) -> List<Int> {
+  List.filled_by(shown.int_at("window.size"), at => shown.int_at("window.{at}.number"))
+}
+
+test "an operator sees the oldest unacknowledged message first, however they're stored" {
+  with_server(() => {
+    plant = new_plant()
+    plant.post_up_to(5)
+    _ = plant.fetch(0)
+    _ = plant.ack(1)
+    _ = plant.fetch(3)
+    store_backwards()
+    expect window_in(plant.owner.get("/channels/{plant.channel}")) == [2, 3, 4]
+  })
+}
+
 // ## Races and failures
 
 // One turn of a station that acts on every one of a reply's `messages`, and filters nothing itself.
@@ -485,6 +501,31 @@ test "while senders post, deadlines pass and old acknowledgements arrive, the or
 
     posted = test_db.rows("select body from message order by number").filter_map(row => row[0])
     expect posted.size == 8 and results[0] == posted
+  })
+}
+
+test "an operator who looks while the window slides sees it whole" {
+  with_server(() => {
+    plant = new_plant()
+    plant.post_up_to(12)
+    _ = tasks.map_index(4, task => {
+      var acted_on = List<Text>()
+      for _ in 0..4 {
+        if task == 0 {
+          plant.poll(edit acted_on)
+          continue
+        }
+
+        for _ in 0..4 {
+          shown = plant.owner.get("/channels/{plant.channel}")
+          (acknowledged, sent) = (shown.int_at("acknowledged"), shown.int_at("sent"))
+          expect window_in(shown)
+            == List.filled_by(sent - acknowledged, at => acknowledged + 1 + at)
+        }
+      }
+    })
+
+    expect plant.owner.get("/channels/{plant.channel}").int_at("acknowledged") == 12
   })
 }
 

@@ -7,6 +7,7 @@ import server/db { Page, Tx }
 import server/http { SignedIn }
 import server/verbs { Verbs }
 import ./access
+import ./numbered
 import ./stations { Paging }
 
 pub fn add_routes(edit router: http.Router<Text>) {
@@ -47,11 +48,18 @@ fn list_channels(person: SignedIn<Text>, paging: Paging) -> Page<Status> {
 data InFlight is Json, Row { number: Int, sends: Int, deadline: Moment, is_overdue: Bool }
 data Detail is Json { status: format.Flat<Status>, window: List<InFlight> }
 
+// The counts and the rows only agree because a `query` reads them as they were at one moment.
 fn show_channel(person: SignedIn<Text>, edit tx: Tx, id: Int) -> Detail {
-  status = error.found(tx.find<Status>(statuses(person), id))
-  window = tx.all<InFlight>(
-    "select * from {access.all_in_flight(person)} where channel_id = {id} order by number"
-  )
+  // The window starts at the oldest message that's unacknowledged, and runs to the last one sent.
+  claim if succeeds {
+    shown = result.status.value
+    result.window.size == max(shown.sent - shown.acknowledged, 0)
+      and every at, flight in result.window { flight.number == shown.acknowledged + 1 + at }
+  }
 
+  status = error.found(tx.find<Status>(statuses(person), id))
+  rows = tx.all<InFlight>("select * from {access.all_in_flight(person)} where channel_id = {id}")
+  numbers = numbered.run(status.acknowledged + 1, status.sent)
+  window = numbered.pick(rows, numbers, flight => flight.number)
   Detail { status: format.Flat(status), window }
 }

@@ -5,6 +5,7 @@
 //     sent + 1 ..= posted         waiting for room, or for the link to fetch them
 
 import sql
+import ./numbered
 
 // A message's number, or 0 for none. The limit is what any JSON reader holds exactly.
 pub type Number = Int where 0 <= it < 1 << 53
@@ -218,15 +219,7 @@ pub fn Window.fetch(edit self, received: Number, now: Moment) -> Batch {
   }
 
   @channel.sent = last
-  Batch { copies: numbers(first, received), fresh: numbers(received + 1, last) }
-}
-
-fn numbers(first: Int, last: Int) -> List<Int> {
-  claim every number: Int { result.has(number) == (first <= number <= last) }
-
-  run = List.filled_by(max(last + 1 - first, 0), at => first + at)
-  prove every number in first..last + 1 { run[number - first] == number }
-  run
+  Batch { copies: numbered.run(first, received), fresh: numbered.run(received + 1, last) }
 }
 
 // A station is never stuck. However much was lost, once the deadlines have passed, a station that
