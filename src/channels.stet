@@ -8,7 +8,7 @@ import server/row_ids { Id }
 import server/verbs { Verbs }
 import ./access { Admin, Channels, Supervisor }
 import ./stations { Name, Paging }
-import ./window { Number, TimeoutMs, WindowSize }
+import ./window { Number, TimeoutMs, Window, WindowSize }
 import ./window_store
 
 pub fn add_routes(edit router: http.Router<Text>) {
@@ -52,6 +52,13 @@ data Posted is Json { number: Number }
 
 // A request that's repeated under its idempotency key gets the same number, and adds nothing.
 fn post_message(sender: Supervisor, edit tx: Tx, id: Int, new: NewMessage) -> Created<Posted> {
+  // The sender is only given a number once their own message has been saved under it.
+  claim if succeeds {
+    last Window.post returned number
+      and number == result.value.number
+      and save_message(channel_id: id, number: number, body: new.body) returned _
+  }
+
   channels = access.channels_to_post_to(sender)
   (number, _) = window_store.update(edit tx, channels, id, window => window.post())
   save_message(edit tx, sender, id, number, new.body)

@@ -101,6 +101,10 @@ data Acknowledgement is Json { through: Number }
 data Acknowledged is Json { acknowledged: Number }
 
 fn acknowledge(caller: SignedIn<Text>, edit tx: Tx, id: Int, ack: Acknowledgement) -> Acknowledged {
+  // It acknowledges what the station reported, and nothing else.
+  claim before Window.acknowledge(_, through) { through == ack.through }
+  claim if succeeds { Window.acknowledge returned _ }
+
   channels = access.own_channels(Link.for_change(edit tx, caller))
   (_, saved) = window_store.update(
     edit tx,

@@ -10,7 +10,7 @@ import server/http
 import server/members
 import server/session
 import server/session_sql
-import ./access { Role }
+import ./access { Link, Role }
 import ./accounts
 import ./channels
 import ./database
@@ -18,6 +18,7 @@ import ./links
 import ./retransmit
 import ./stations
 import ./watch
+import ./window { Window }
 import ./window_store
 
 // Only these write the relay's own tables, so no route changes a window without keeping its rules.
@@ -27,6 +28,13 @@ claim never uses Db.write except [
   channels.save_message,
   stations.add_station,
 ]
+
+// Messages are only sent or acknowledged in a request that has locked a station's key.
+claim before Window.fetch(_, _, _) inside http.run_route { Link.for_change returned _ }
+claim before Window.acknowledge(_, _) inside http.run_route { Link.for_change returned _ }
+
+// An account's role is only set when it's made.
+claim never uses members.set_role except [accounts.add_account]
 
 fn add_routes(edit router: http.Router<Text>) {
   accounts.add_routes(edit router)

@@ -5,6 +5,7 @@
 //     sent + 1 ..= posted         waiting for room, or for the link to fetch them
 
 import sql
+import server/db_group
 import ./numbered
 
 // A message's number, or 0 for none. The limit is what any JSON reader holds exactly.
@@ -34,8 +35,18 @@ pub Channel is sql.Row
 pub data Flight { sends: Int, deadline: Moment, is_overdue: Bool }
 pub Flight is sql.Row
 
-// `in_flight` is keyed by the messages' numbers.
-pub data Window { channel: Channel = Channel {}, in_flight: Map<Int, Flight> = Map() }
+// Only the methods here change it, so no route can send or acknowledge a message in another way.
+pub type Window {
+  pub readonly channel: Channel = Channel {},
+  pub readonly in_flight: Map<Int, Flight> = Map(),  // Keyed by the messages' numbers.
+}
+
+pub fn Window.empty() -> Window { Window {} }
+
+pub fn Window.tables(edit self, edit group: db_group.Tables) {
+  group.required_row("channel (id)", edit @channel)
+  group.rows("in_flight (channel_id, number)", edit @in_flight)
+}
 
 pub type Refusal = beyond_sent | behind_acknowledged
 
@@ -110,8 +121,10 @@ pub fn Window.mark_overdue(edit self, now: Moment) {
   }
 }
 
+pub fn Window.set_timer(edit self) { @channel.next_deadline = @next_deadline() }
+
 // Returns the earliest deadline of the messages that aren't overdue yet.
-pub fn Window.next_deadline(self) -> Moment? {
+fn Window.next_deadline(self) -> Moment? {
   claim every _, flight in @in_flight {
     flight.is_overdue or (result is some(next) and next <= flight.deadline)
   }

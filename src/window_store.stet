@@ -8,11 +8,6 @@ import server/row
 import ./access { Channels }
 import ./window { Flight, Window }
 
-fn tables(edit window: Window, edit group: db_group.Tables) {
-  group.required_row("channel (id)", edit window.channel)
-  group.rows("in_flight (channel_id, number)", edit window.in_flight)
-}
-
 fn keep_rules<T: Owned, E>(edit window: Window, change: pure fn(edit Window) -> T fails E) -> T {
   spec before = (old window).channel
   claim if succeeds and (old window).is_valid() { window.is_valid() }
@@ -51,7 +46,7 @@ fn keep_rules<T: Owned, E>(edit window: Window, change: pure fn(edit Window) -> 
   }
 
   outcome = change(edit window)
-  window.channel.next_deadline = window.next_deadline()
+  window.set_timer()
   outcome
 }
 
@@ -68,7 +63,8 @@ pub fn update<T: Owned, E>(
   // The deadlines' job already holds this row when it gets here. Taking it before the group's lock
   // keeps a request from deadlocking with that.
   _ = error.found(tx.find_for_update<Locked>(channels, id))
-  db_group.update(edit tx, db_group.key(["{id}"]), Window {}, tables, Window.is_valid, window => {
+  key = db_group.key(["{id}"])
+  db_group.update(edit tx, key, Window.empty(), Window.tables, Window.is_valid, window => {
     keep_rules(edit window, change)
   })
 }
