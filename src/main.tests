@@ -468,6 +468,165 @@ test "an operator sees the oldest unacknowledged message first, however they're 
   })
 }
 
+// ## Against a plain model
+
+// A channel as the spec and README.md describe it. It shares no code with window.stet. Time passes
+// in waits of 20 s, and the timeout is 30 s, so a message is overdue after two of them. The other
+// actions take less than 10 s in all.
+data ModelMessage { body: Text, sends: Int = 0, waits: Int = 0, is_acknowledged: Bool = false }
+data Model { plant: Plant, window_size: Int, messages: List<ModelMessage> = [] }
+
+fn Model.sent(self) -> Int { @messages.count(message => message.sends > 0) }
+fn Model.acknowledged(self) -> Int { @messages.count(message => message.is_acknowledged) }
+
+fn ModelMessage.is_overdue(self) -> Bool { @sends > 0 and not @is_acknowledged and @waits >= 2 }
+
+fn Model.post(edit self) {
+  body = "channel {@plant.channel}, message {@messages.size + 1}"
+  expect post(@plant.owner, @plant.channel, body).int_at("number") == @messages.size + 1
+  @messages.push(ModelMessage { body })
+}
+
+fn is_conflict(reply: Reply, code: Str) -> Bool { reply.status() == 409 and reply.contains(code) }
+
+fn Model.ack(edit self, through: Int) {
+  reply = @plant.ack(through)
+  if through > @sent() {
+    expect is_conflict(reply, "beyond_sent")
+    return
+  }
+
+  for at in 0..through { @messages[at].is_acknowledged = true }
+  expect reply.int_at("acknowledged") == @acknowledged()
+}
+
+fn numbered_bodies(reply: Reply, list: Str) -> List<(Int, Text)> {
+  List.filled_by(reply.int_at("{list}.size"), at => {
+    (reply.int_at("{list}.{at}.number"), reply.text_at("{list}.{at}.body"))
+  })
+}
+
+fn Model.fetch(edit self, received: Int) {
+  reply = @plant.fetch(received)
+  if received > @sent() or received < @acknowledged() {
+    expect is_conflict(
+      reply,
+      if received > @sent() { "beyond_sent" } else { "behind_acknowledged" },
+    )
+    return
+  }
+
+  is_resend = @messages.any(message => message.is_overdue())
+  has_missed_one = received < @sent()
+  var room = @window_size, going = List<(Int, Text)>()
+  for at, edit message in @messages {
+    if message.is_acknowledged or room == 0 { continue }
+    room -= 1
+    if is_resend or (message.sends == 0 and not has_missed_one) {
+      message.sends += 1
+      message.waits = 0
+      going.push((at + 1, copy message.body))
+    }
+  }
+
+  expect numbered_bodies(reply, "copies") == going.filter(((number, _)) => number <= received)
+  expect numbered_bodies(reply, "messages") == going.filter(((number, _)) => number > received)
+  expect reply.int_at("acknowledged") == @acknowledged()
+}
+
+fn Model.expect_operators_view(self) {
+  shown = @plant.owner.get("/channels/{@plant.channel}")
+  in_flight = @messages.filter(message => message.sends > 0 and not message.is_acknowledged)
+  expect shown.int_at("window_size") == @window_size and shown.int_at("ack_timeout_ms") == 30_000
+  expect shown.int_at("posted") == @messages.size
+  expect shown.int_at("sent") == @sent() and shown.int_at("acknowledged") == @acknowledged()
+  expect shown.int_at("waiting") == @messages.count(message => message.sends == 0)
+  expect shown.int_at("behind") == @messages.count(message => not message.is_acknowledged)
+  expect shown.int_at("in_flight") == in_flight.size
+  expect window_in(shown) == List.filled_by(in_flight.size, at => @acknowledged() + 1 + at)
+  for at, message in in_flight {
+    expect shown.int_at("window.{at}.sends") == message.sends
+    expect shown.json_at("window.{at}.is_overdue") == "{message.is_overdue()}"
+  }
+}
+
+// Two channels of one station, which have messages of the same numbers.
+fn two_models() -> List<Model> {
+  plant = new_plant()
+  [3, 1].map(window_size => {
+    body = json.object()
+      .put("station_id", plant.station_id)
+      .put("name", "window of {window_size}")
+      .put("window_size", window_size)
+
+    channel = plant.owner.post("/channels", body.finish()).int_at("id")
+    var model = Model { plant: Plant { ..copy plant, channel }, window_size }
+    for _ in 0..2 { model.post() }
+    model
+  })
+}
+
+// How far a number is below the highest one sent, so -1 is just beyond it.
+type Lag = Int where -1 <= it <= 4
+
+type Which = wide | narrow
+type Action = post(Which) | fetch(Which, Lag) | ack(Which, Lag) | wait | crash
+type Actions = List<Action> where it.size <= 24
+
+fn play(actions: [Action]) {
+  var models = two_models()
+  for action in actions {
+    match action {
+      :post(which) => models[Int(which)].post()
+      :fetch(which, lag) => models[Int(which)].fetch(max(models[Int(which)].sent() - lag, 0))
+      :ack(which, lag) => models[Int(which)].ack(max(models[Int(which)].sent() - lag, 0))
+      :wait => {
+        wait(20s)
+        for edit model in models {
+          for edit message in model.messages { message.waits += 1 }
+        }
+      }
+      :crash => {
+        kill()
+        start([])
+      }
+    }
+
+    for model in models { model.expect_operators_view() }
+  }
+}
+
+test "the server agrees with a plain model" (actions: Actions) {
+  set_time_limit(5m)
+  with_server(() => play(actions))
+}
+
+// Drawn actions seldom get this far.
+test "the server agrees with the model when a window is partly overdue" {
+  with_server(() => play([
+    :fetch(:wide, 0),
+    :fetch(:narrow, 0),
+    :wait,
+    :post(:wide),
+    :post(:wide),
+    :fetch(:wide, 0),
+    :crash,
+    :wait,
+    :ack(:wide, 2),
+    :post(:wide),
+    :fetch(:wide, 1),
+    :fetch(:narrow, 1),
+    :wait,
+    :fetch(:wide, 0),
+    :ack(:wide, 0),
+    :ack(:narrow, -1),
+    :wait,
+    :fetch(:wide, 1),
+    :fetch(:wide, 0),
+    :fetch(:narrow, 0),
+  ]))
+}
+
 // ## Races and failures
 
 // One turn of a station that acts on every one of a reply's `messages`, and filters nothing itself.
