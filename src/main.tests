@@ -53,6 +53,23 @@ test "only an admin adds accounts, and none above their own role" {
   })
 }
 
+test "an admin can give their own role, and only disables someone lower" {
+  with_server(() => {
+    owner_id = try_log_in("owner", password).text_at("id")
+    admin = add_person(log_in("owner"), "ada", "admin")
+    peer_id = add_account(admin, "abe", "admin").text_at("id")
+    supervisor_id = add_account(admin, "sam", "supervisor").text_at("id")
+    for id in [owner_id, peer_id] {
+      expect admin.post("/accounts/{id}/disable", "").status() == 403
+    }
+
+    expect admin.post("/accounts/{supervisor_id}/disable", "").status() == 204
+
+    statuses = ["owner", "abe", "sam"].map(name => try_log_in(name, password).status())
+    expect statuses == [200, 200, 403]
+  })
+}
+
 test "a session ends at a logout, at a new password, and when its account is disabled" {
   with_server(() => {
     owner = log_in("owner")
@@ -181,6 +198,23 @@ test "a channel needs a station, a name of its own there, and a window of 1 to 2
   })
 }
 
+test "a timeout is a second to a day, and a name has 1 to 100 characters" {
+  with_server(() => {
+    Plant { owner, station_id, .. } = new_plant()
+    for (ms, status) in [(999, 400), (1_000, 201), (86_400_000, 201), (86_400_001, 400)] {
+      body =
+        json.object().put("station_id", station_id).put("name", "{ms}").put("ack_timeout_ms", ms)
+      expect owner.post("/channels", body.finish()).status() == status
+    }
+
+    for (length, status) in [(0, 400), (1, 201), (100, 201), (101, 400)] {
+      name = "é".repeat(length)
+      expect owner.post("/stations", json.object().put("name", name).finish()).status() == status
+      expect add_channel(owner, station_id, name).status() == status
+    }
+  })
+}
+
 test "each channel numbers its messages from one, and a refused post uses no number" {
   with_server(() => {
     plant = new_plant()
@@ -221,6 +255,25 @@ test "posts at the same time get consecutive numbers, and a repeat gets its firs
   })
 }
 
+test "a post is a repeat for a day, and only if it's the same message to the same channel" {
+  with_server(() => {
+    Plant { owner, channel, station_id, .. } = new_plant()
+    valves = add_channel(owner, station_id, "valves").int_at("id")
+    sender = owner.with_header("idempotency-key", "first")
+    expect post(sender, channel, "stop").int_at("number") == 1
+    expect post(sender, channel, "start").status() == 409
+    expect post(sender, valves, "stop").status() == 409
+
+    other = add_person(owner, "sam", "supervisor").with_header("idempotency-key", "first")
+    expect post(other, channel, "stop").int_at("number") == 2
+
+    kill()
+    wait(23h)
+    start([])
+    expect post(sender, channel, "stop").int_at("number") == 1
+  })
+}
+
 fn is_refused(statement: sql.Statement) -> Bool {
   with db.Pool = db.new_pool(), db.Db = test_db.of_scene() {
     db.transaction(tx => tx.execute(statement)) catch _ { return true }
@@ -236,6 +289,14 @@ test "the database refuses a gap, a changed message and an overfull window" {
     expect is_refused("update channel set posted = 6")
     expect is_refused("update channel set sent = 4")
     expect is_refused("update channel set acknowledged = 1")
+    expect is_refused("update channel set window_size = 9, sent = 6")
+    expect is_refused("insert into in_flight values (1, 6, 1, now(), false)")
+    expect is_refused(
+      "insert into message select channel_id, 6, body, posted_by from message limit 1"
+    )
+    expect is_refused(
+      "with cut as (update channel set posted = 4) delete from message where number = 5"
+    )
     expect is_refused("update message set body = 'other'")
     expect is_refused("delete from message where number = 2")
     expect is_refused("""
@@ -280,6 +341,54 @@ test "a link gets a window of messages, and more as the station acknowledges the
     expect plant.ack(4).int_at("acknowledged") == 4
     expect has(plant.fetch(4), [5, 6, 7])
     expect plant.link.get("/link/channels").int_at("items.0.acknowledged") == 4
+  })
+}
+
+test "a station gets a body just as it was posted, with the time of its posting" {
+  with_server(() => {
+    plant = new_plant()
+    bodies = [" \"Mode\" = 'A';\\\r\n", "é".repeat(2_048), " "]
+    for body in bodies {
+      expect post(plant.owner, plant.channel, body).status() == 201
+    }
+
+    expect post(plant.owner, plant.channel, "é".repeat(2_049)).status() == 400
+
+    kill()
+    wait(7 * day)
+    start([])
+    reply = plant.fetch(0)
+    for at, body in bodies {
+      expect reply.text_at("messages.{at}.body") == body
+      expect reply.text_at("messages.{at}.posted_at").starts_with("2027-03-01T09:00")
+    }
+  })
+}
+
+test "a fetch that reuses an idempotency key isn't given the same messages again" {
+  with_server(() => {
+    north = new_plant()
+    plant = Plant { ..copy north, link: north.link.with_header("idempotency-key", "always this") }
+    plant.post_up_to(4)
+    expect has(plant.fetch(0), [1, 2, 3]) and has(plant.fetch(0), [])
+    expect plant.ack(1).int_at("acknowledged") == 1 and plant.ack(2).int_at("acknowledged") == 2
+    expect has(plant.fetch(3), [4])
+  })
+}
+
+test "a key outlasts the admin who made it, and a message outlasts its sender" {
+  with_server(() => {
+    north = new_plant()
+    id = add_account(north.owner, "ada", "admin").text_at("id")
+    admin = log_in("ada")
+    plant = Plant { ..copy north, link: new_link(admin, north.station_id) }
+    expect post(admin, plant.channel, "set 1").status() == 201
+
+    change = json.object().put("password", password).put("new_password", "another one").finish()
+    expect admin.post("/password", change).status() == 200
+    expect north.owner.post("/accounts/{id}/disable", "").status() == 204
+    expect has(plant.fetch(0), [1]) and plant.ack(1).int_at("acknowledged") == 1
+    expect north.owner.get("/channels/{plant.channel}/messages").text_at("items.0.posted_by") == id
   })
 }
 
@@ -449,6 +558,38 @@ test "an operator sees each channel's window, and how far behind it is" {
     expect counts.all(name => listed.int_at("items.1.{name}") == 0)
     expect operator.get("/channels/99").status() == 404
     expect plant.link.get("/channels").status() == 401
+  })
+}
+
+test "a channel whose link has never fetched is behind by its oldest message" {
+  with_server(() => {
+    (idle, plant) = (new_plant("South"), new_plant("North"))
+    idle.post_up_to(1)
+    wait(5s)
+    plant.post_up_to(1)
+    wait(5s)
+    plant.post_up_to(2, from: 2)
+
+    listed = plant.owner.get("/channels")
+    expect listed.int_at("items.size") == 2 and listed.int_at("items.1.behind") == 2
+    expect [0, 1].map(at => listed.int_at("items.{at}.behind_seconds")) == [10, 5]
+  })
+}
+
+test "an operator pages through a channel's messages in order, even those acknowledged" {
+  with_server(() => {
+    (plant, other) = (new_plant("North"), new_plant("South"))
+    other.post_up_to(1)
+    plant.post_up_to(3)
+    _ = plant.fetch(0)
+    _ = plant.ack(3)
+    store_backwards()
+
+    path = "/channels/{plant.channel}/messages?limit=2"
+    first = plant.owner.get(path)
+    expect numbers_in(first, "items") == [1, 2]
+    expect numbers_in(plant.owner.get("{path}&after={first.text_at("next")}"), "items") == [3]
+    expect plant.owner.get("/channels/99/messages").status() == 404
   })
 }
 
