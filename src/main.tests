@@ -274,35 +274,49 @@ test "a post is a repeat for a day, and only if it's the same message to the sam
   })
 }
 
-fn is_refused(statement: sql.Statement) -> Bool {
+fn run_sql(statement: sql.Statement) {
   with db.Pool = db.new_pool(), db.Db = test_db.of_scene() {
-    db.transaction(tx => tx.execute(statement)) catch _ { return true }
+    db.transaction(tx => tx.execute(statement))
   }
+}
 
+fn breaks(rule: Str, statement: sql.Statement) -> Bool {
+  run_sql(statement) catch failure { return "{failure.detail()}".contains(rule) }
   false
 }
 
 test "the database refuses a gap, a changed message and an overfull window" {
   with_server(() => {
     new_plant().post_up_to(5)
-    expect not is_refused("update channel set name = 'renamed'")
-    expect is_refused("update channel set posted = 6")
-    expect is_refused("update channel set sent = 4")
-    expect is_refused("update channel set acknowledged = 1")
-    expect is_refused("update channel set window_size = 9, sent = 6")
-    expect is_refused("insert into in_flight values (1, 6, 1, now(), false)")
-    expect is_refused(
-      "insert into message select channel_id, 6, body, posted_by from message limit 1"
+    run_sql("update channel set name = 'renamed'")
+    expect breaks("last_message_is_counted", "update channel set posted = 6")
+    expect breaks("window_fits", "update channel set sent = 4")
+    expect breaks("counts_in_order", "update channel set acknowledged = 1")
+    expect breaks("counts_in_order", "update channel set window_size = 9, sent = 6")
+    expect breaks("number_fkey", "insert into in_flight values (1, 6, 1, now(), false)")
+    expect breaks("message_is_final", "update message set body = 'other'")
+    expect breaks("message_is_kept", "delete from message where number = 2")
+    expect breaks(
+      "message_is_kept",
+      """
+        with counted as (update channel set posted = 4) delete from message where number = 5
+        """,
     )
-    expect is_refused(
-      "with cut as (update channel set posted = 4) delete from message where number = 5"
+
+    expect breaks(
+      "last_message_is_counted",
+      """
+        insert into message select channel_id, 6, body, posted_by from message where number = 1
+        """,
     )
-    expect is_refused("update message set body = 'other'")
-    expect is_refused("delete from message where number = 2")
-    expect is_refused("""
-      with counted as (update channel set posted = 7)
-      insert into message select channel_id, 7, body, posted_by from message where number = 1
-      """)
+
+    expect breaks(
+      "messages_are_consecutive",
+      """
+        with counted as (update channel set posted = 7)
+        insert into message select channel_id, 7, body, posted_by from message where number = 1
+        """,
+    )
   })
 }
 
@@ -509,12 +523,12 @@ test "a deadline that passes while the server is down isn't forgotten" {
 // tables are, it scans them without an index, so rows come in that order unless something sorts
 // them.
 fn store_backwards() {
-  expect not is_refused("create index message_backwards on message (number desc)")
-  expect not is_refused("cluster message using message_backwards")
-  expect not is_refused("create index in_flight_backwards on in_flight (number desc)")
-  expect not is_refused("cluster in_flight using in_flight_backwards")
-  expect not is_refused("drop index message_backwards, in_flight_backwards")
-  expect not is_refused("analyze message, in_flight")
+  run_sql("create index message_backwards on message (number desc)")
+  run_sql("cluster message using message_backwards")
+  run_sql("create index in_flight_backwards on in_flight (number desc)")
+  run_sql("cluster in_flight using in_flight_backwards")
+  run_sql("drop index message_backwards, in_flight_backwards")
+  run_sql("analyze message, in_flight")
 }
 
 test "a fetch's messages and copies are in order, however they're stored" {
