@@ -786,12 +786,12 @@ test "the server agrees with the model when a window is partly overdue" {
 // ## Races and failures
 
 // One turn of a station that acts on every one of a reply's `messages`, and filters nothing itself.
-// Either call may get no answer.
-fn Plant.poll(self, edit acted_on: List<Text>) {
+// Either call may get no answer. Returns whether its acknowledgement was accepted.
+fn Plant.poll(self, edit acted_on: List<Text>) -> Bool {
   reply = @fetch(acted_on.size)
-  if reply.end is not :status(200) { return }
+  if reply.end is not :status(200) { return false }
   for at in 0..reply.int_at("messages.size") { acted_on.push(reply.text_at("messages.{at}.body")) }
-  _ = @ack(acted_on.size)
+  @ack(acted_on.size).end is :status(200)
 }
 
 test "while senders post, deadlines pass and old acknowledgements arrive, the order holds" {
@@ -801,7 +801,11 @@ test "while senders post, deadlines pass and old acknowledgements arrive, the or
       var acted_on = List<Text>()
       for turn in 0..12 {
         match task {
-          0 => if turn == 1 { _ = plant.fetch(acted_on.size) } else { plant.poll(edit acted_on) }
+          0 => if turn == 1 {
+            _ = plant.fetch(acted_on.size)
+          } else {
+            _ = plant.poll(edit acted_on)
+          }
           1 => expect plant.ack(0).status() == 200
           else => if turn < 4 {
             expect post(plant.owner, plant.channel, "{task}.{turn}").status() == 201
@@ -827,7 +831,7 @@ test "an operator who looks while the window slides sees it whole" {
       var acted_on = List<Text>()
       for _ in 0..4 {
         if task == 0 {
-          plant.poll(edit acted_on)
+          _ = plant.poll(edit acted_on)
           continue
         }
 
@@ -844,6 +848,39 @@ test "an operator who looks while the window slides sees it whole" {
   })
 }
 
+test "a resend, two acknowledgements and a post at the same time lose nothing" {
+  set_time_limit(2m)
+  with_server(() => {
+    plant = new_plant()
+    plant.post_up_to(4)
+    _ = plant.fetch(0)
+    wait(11s)
+
+    var replies = List<Reply>()
+    simulate(only: [], () => {
+      replies = tasks.map_index(4, task => match task {
+        0 => plant.fetch(2)
+        1 => plant.ack(1)
+        2 => plant.ack(2)
+        else => post(plant.owner, plant.channel, "set 5")
+      })
+    })
+
+    expect replies.map(reply => reply.status()) == [200, 200, 200, 201]
+    resent = replies[0]
+    expect match resent.int_at("acknowledged") {
+      0 => has(resent, [3], copies: [1, 2])
+      1 => has(resent, [3, 4], copies: [2])
+      else => has(resent, [3, 4]) or has(resent, [3, 4, 5])
+    }
+
+    shown = plant.owner.get("/channels/{plant.channel}")
+    expect shown.int_at("acknowledged") == 2 and shown.int_at("posted") == 5
+    acted_on = numbers_in(resent, "messages")
+    expect acted_on + numbers_in(plant.fetch(2 + acted_on.size), "messages") == [3, 4, 5]
+  })
+}
+
 // This runs many times, with a different crash, outage or lost reply inside `simulate` each time.
 test "whatever fails, the station acts on each message once, in order" {
   set_time_limit(5m)
@@ -851,16 +888,22 @@ test "whatever fails, the station acts on each message once, in order" {
     plant = new_plant()
     sender = plant.owner.with_header("idempotency-key", "the second")
     plant.post_up_to(1)
-    var acted_on = List<Text>()
+    var acted_on = List<Text>(), was_posted = false, was_acknowledged = false
     simulate(() => {
-      _ = post(sender, plant.channel, "set 2")
-      plant.poll(edit acted_on)
+      was_posted = post(sender, plant.channel, "set 2").end is :status(201)
+      was_acknowledged = plant.poll(edit acted_on)
     })
 
+    // What was accepted is there already, before a retry could make up for its loss.
+    shown = plant.owner.get("/channels/{plant.channel}")
+    if was_posted { expect shown.int_at("posted") == 2 }
+    if was_acknowledged { expect shown.int_at("acknowledged") == acted_on.size }
+    expect shown.int_at("acknowledged") <= acted_on.size <= shown.int_at("sent")
+
     expect post(sender, plant.channel, "set 2").int_at("number") == 2
-    plant.poll(edit acted_on)
+    _ = plant.poll(edit acted_on)
     wait(12s)
-    plant.poll(edit acted_on)
+    _ = plant.poll(edit acted_on)
     expect acted_on == ["set 1", "set 2"]
     expect plant.owner.get("/channels/{plant.channel}").int_at("behind") == 0
   })

@@ -73,10 +73,24 @@ def fetch_until_sent(channel, received):
     raise AssertionError(f"nothing was sent after {received}")
 
 
+def watch(channel, count):
+    """Looks at a channel's window as it slides, until the last message has been sent."""
+    give_up_at = time.monotonic() + 120
+    while time.monotonic() < give_up_at:
+        shown = call(owner, f"/channels/{channel}")
+        numbers = [flight["number"] for flight in shown["window"]]
+        assert numbers == list(range(shown["acknowledged"] + 1, shown["sent"] + 1)), shown
+        assert len(numbers) <= shown["window_size"], shown
+        if shown["sent"] == count:
+            return
+    raise AssertionError("the last message was never sent")
+
+
 def check_lossy_link():
     """Eight senders post at once, while some of a link's replies and acknowledgements are lost."""
     channel, count, acted_on = add_channel("lossy", 16), 200, []
-    with ThreadPoolExecutor(8) as pool:
+    with ThreadPoolExecutor(1) as operator, ThreadPoolExecutor(8) as pool:
+        watched = operator.submit(watch, channel, count)
         posts = {f"set {i}": pool.submit(post, channel, f"set {i}") for i in range(count)}
         turn = 0
         while len(acted_on) < count:
@@ -89,6 +103,7 @@ def check_lossy_link():
             if turn % 5 != 1:
                 acknowledge(channel, len(acted_on))
 
+    watched.result()
     assert [number for number, _ in acted_on] == list(range(1, count + 1))
     assert acted_on == sorted((number.result(), body) for body, number in posts.items())
 
