@@ -1,6 +1,7 @@
 // A relay that carries control messages from plant supervisors to remote stations. Any number of
 // copies can share the database. NOTES.md lists the rules that must always hold.
 
+import backoff
 import cores
 import settings
 import system
@@ -46,6 +47,21 @@ fn add_routes(edit router: http.Router<Text>) {
   router.health("/healthz", () => true)
 }
 
+// This asks the database at every start, and a dropped connection mustn't keep the relay down. It's
+// safe to repeat, since a name is only ever added once.
+fn add_owner() {
+  backoff.retry(
+    () => members.add_admin_from_env(
+      "OWNER_NAME",
+      "OWNER_PASSWORD",
+      access.people,
+      Int(Role.owner),
+    ),
+    should_retry: failure => failure.retry_advice() is :retry | :outcome_unknown,
+    max_attempts: 10,
+  )
+}
+
 // HOSTS lists the names that the server answers to, and DATABASE_URL names the database.
 fn main() {
   system.private_file_modes()  // so that this machine's other users can't read what it saves
@@ -63,7 +79,7 @@ fn main() {
 
   session.bearer_only()
   with Db = opened, session.Sessions = session_sql.in_db() {
-    members.add_admin_from_env("OWNER_NAME", "OWNER_PASSWORD", access.people, Int(Role.owner))
+    add_owner()
     cores.each(config.core_count(port), _ => {
       http.serve(host, port, http_config, access.sign_in, http.json_errors, add_routes)
     })

@@ -921,6 +921,25 @@ test "whatever fails as a deadline passes, the message is sent again" {
   })
 }
 
+// A long search found these faults: three power losses, and then a reset of the connection that's
+// checking for the owner's account. The scene fails if the server exits.
+test "the server carries on if it loses its database connection as it starts" {
+  with_server(() => {
+    plant = new_plant()
+    sender = plant.owner.with_header("idempotency-key", "the second")
+    plant.post_up_to(1)
+    simulate(
+      replay: "random_fault(step, 1), random_fault(step, 4), random_fault(step, 6), random_fault(step, 7), random_fault(step, 8), random_fault(step, 9), order(3722631648), dice(393787)",
+      () => {
+        _ = post(sender, plant.channel, "set 2")
+        _ = plant.fetch(0)
+      },
+    )
+
+    expect post(sender, plant.channel, "set 2").int_at("number") == 2
+  })
+}
+
 // ## Every route
 
 // A customer here is one station's link. People see the whole plant, so they're listed as staff.
