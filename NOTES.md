@@ -33,4 +33,7 @@
 - A station's key outlasts the admin who made it, and a message is still delivered after its sender
   has been disabled.
 - An admin can give any role up to their own, and can only disable someone whose role is lower.
-- A link that names another station's channel gets 404, as if it didn't exist.
+- A link that names another station's channel gets 404, as if it didn't exist. But ids count up across
+  the plant, so a link's own ids show how many stations and channels were added before them.
+- If the database drops out just as the server is checking for the owner's account, it tries up to ten
+  times before it exits.
