@@ -520,6 +520,43 @@ test "a deadline that passes while the server is down isn't forgotten" {
   })
 }
 
+// Makes a request while another transaction has locked every channel, for `delay`.
+fn held_up(delay: Duration, request: concurrent fn() -> Reply) -> Reply {
+  turn = Clock.now() + delay
+  replies = tasks.map_index(2, task => {
+    if task == 1 {
+      wait(200ms)
+      reply = request()
+      expect Clock.now() >= turn
+      return some(reply)
+    }
+
+    // Postgres would count this limit by the real clock. Only a bulk transaction may sleep.
+    var holder = test_db.of_scene()
+    holder.idle_transaction_timeout = none
+    with db.Pool = db.new_pool(), db.Db = holder {
+      db.bulk_transaction(tx => {
+        _ = tx.execute_and_count("update channel set name = name")
+        _ = tasks.sleep(delay)
+      })
+    }
+
+    none
+  })
+
+  replies[1] else panic("the second task has the reply")
+}
+
+test "a fetch that had to wait for its channel still gives its messages a full timeout" {
+  with_server(() => {
+    plant = new_plant()
+    plant.post_up_to(1)
+    expect has(held_up(12s, () => plant.fetch(0)), [1])
+    wait(2s)
+    expect has(plant.fetch(1), [])
+  })
+}
+
 // Stores messages and flights from the highest number down. Once Postgres knows how small the
 // tables are, it scans them without an index, so rows come in that order unless something sorts
 // them.

@@ -9,6 +9,7 @@ import socket
 import subprocess
 import time
 from concurrent.futures import ThreadPoolExecutor
+from datetime import datetime
 
 PORTS = [int(os.environ["PORT"]), int(os.environ["PORT"]) + 1]
 PASSWORD = "a password for the script"
@@ -108,6 +109,16 @@ def check_lossy_link():
     assert acted_on == sorted((number.result(), body) for body, number in posts.items())
 
 
+def check_times_of_posting():
+    """However eight senders overtake each other, a later number never has an earlier time."""
+    channel = add_channel("timed", 256)
+    with ThreadPoolExecutor(8) as pool:
+        list(pool.map(lambda i: post(channel, f"set {i}"), range(256)))
+    messages = fetch(channel, 0)["messages"]
+    times = [datetime.fromisoformat(message["posted_at"]) for message in messages]
+    assert len(times) == 256 and times == sorted(times)
+
+
 def check_largest_window():
     """The largest window is sent, and sent again after a kill, with bodies that JSON makes longest."""
     channel, body = add_channel("largest", 256), "\x01" * 4096
@@ -145,6 +156,7 @@ try:
     station = call(owner, "/stations", {"name": "North"})["id"]
     key = call(owner, f"/stations/{station}/key", {"password": PASSWORD})["key"]
     check_lossy_link()
+    check_times_of_posting()
     check_largest_window()
 finally:
     stop_servers()
