@@ -3,6 +3,7 @@ import json
 import keys { FakeKeys }
 import sql
 import tasks
+import time
 import server/access_test { Customer }
 import server/db { Schema }
 import server/scenarios {
@@ -554,6 +555,63 @@ test "a fetch that had to wait for its channel still gives its messages a full t
     expect has(held_up(12s, () => plant.fetch(0)), [1])
     wait(2s)
     expect has(plant.fetch(1), [])
+  })
+}
+
+// Each time that's been saved, by what it's the time of: a posting, or a message's latest send.
+fn Plant.saved_times(self) -> Map<Text, Moment> {
+  var times = Map<Text, Moment>()
+  listed = @owner.get("/channels/{@channel}/messages")
+  for at in 0..listed.int_at("items.size") {
+    times["post {at + 1}"] = time_at(listed, "items.{at}.posted_at")
+  }
+
+  shown = @owner.get("/channels/{@channel}")
+  for at, number in window_in(shown) {
+    sends = shown.int_at("window.{at}.sends")
+    times["send {sends} of {number}"] = time_at(shown, "window.{at}.deadline") - 10s
+  }
+
+  times
+}
+
+fn time_at(reply: Reply, path: Str) -> Moment {
+  time.parse(reply.text_at(path)) else panic("it's a time")
+}
+
+type Call = post | fetch | ack
+type DelaySeconds = Int where 1 <= it <= 12
+type DelayedCalls = List<(Call, DelaySeconds)> where it.size <= 5
+
+test "however long a request waits for its channel, its times are from when its turn came" (
+  calls: DelayedCalls,
+) {
+  set_time_limit(5m)
+  with_server(() => {
+    plant = new_plant()
+    plant.post_up_to(2)
+    for (call, seconds) in calls {
+      sent = plant.owner.get("/channels/{plant.channel}").int_at("sent")
+      before = plant.saved_times()
+      delay = Duration.from_seconds(seconds)
+      turn = Clock.now() + delay
+      reply = held_up(delay, () => match call {
+        :post => post(plant.owner, plant.channel, "stop")
+        :fetch => plant.fetch(sent)
+        :ack => plant.ack(sent)
+      })
+
+      expect reply.status() == if call == :post { 201 } else { 200 }
+      for event, saved in plant.saved_times() {
+        if before.get(event) is some(earlier) {
+          expect saved == earlier
+        } else {
+          expect turn <= saved <= Clock.now()
+        }
+      }
+
+      wait(1s)  // so that a deadline which has passed is noticed
+    }
   })
 }
 
