@@ -25,6 +25,8 @@
 
 ## Other rules
 - A message's deadline runs from the fetch that sends it, and is noticed within about a second.
+- Time that a request spends waiting for its channel comes before its deadlines and its `posted_at`.
+  So a later number never has an earlier `posted_at`, unless the database's clock is set back.
 - The relay never gives up on a message, and its timeout doesn't grow.
 - Messages are kept after they're acknowledged. Nothing deletes one, or limits a channel's backlog.
 - A channel's station, window size and timeout can't be changed, and nor can an account's role.

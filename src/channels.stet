@@ -60,15 +60,24 @@ fn post_message(sender: Supervisor, edit tx: Tx, id: Int, new: NewMessage) -> Cr
   }
 
   channels = access.channels_to_post_to(sender)
-  (number, _) = window_store.update(edit tx, channels, id, window => window.post())
-  save_message(edit tx, sender, id, number, new.body)
+  ((number, posted_at), _) =
+    window_store.update(edit tx, channels, id, (window, now) => (window.post(), now))
+
+  save_message(edit tx, sender, id, number, new.body, posted_at)
   Created(Posted { number })
 }
 
-fn save_message(edit tx: Tx, sender: Supervisor, channel_id: Int, number: Number, body: Body) {
+fn save_message(
+  edit tx: Tx,
+  sender: Supervisor,
+  channel_id: Int,
+  number: Number,
+  body: Body,
+  posted_at: Moment,
+) {
   tx.execute("""
-    insert into {access.messages_to_post(sender)} (channel_id, number, body, posted_by)
-    values ({channel_id}, {number}, {body}, {sender.caller.id})
+    insert into {access.messages_to_post(sender)} (channel_id, number, body, posted_by, posted_at)
+    values ({channel_id}, {number}, {body}, {sender.caller.id}, {posted_at})
     """)
 }
 

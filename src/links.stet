@@ -62,8 +62,7 @@ fn fetch(caller: SignedIn<Text>, edit tx: Tx, id: Int, position: Position) -> ht
   }
 
   link = Link.for_change(edit tx, caller)
-  now = window_store.now(edit tx)
-  (batch, saved) = window_store.update(edit tx, access.own_channels(link), id, window => {
+  (batch, saved) = window_store.update(edit tx, access.own_channels(link), id, (window, now) => {
     window.fetch(position.received, now)
   }) catch Refusal(refusal) {
     fail explain(refusal)
@@ -110,7 +109,7 @@ fn acknowledge(caller: SignedIn<Text>, edit tx: Tx, id: Int, ack: Acknowledgemen
     edit tx,
     channels,
     id,
-    window => window.acknowledge(ack.through),
+    (window, _) => window.acknowledge(ack.through),
   ) catch Refusal(refusal) {
     fail explain(refusal)
   }

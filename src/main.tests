@@ -648,17 +648,18 @@ test "an operator sees each channel's window, and how far behind it is" {
     operator = add_person(plant.owner, "olga", "operator")
     plant.post_up_to(1)
     wait(5s)
+    posted_at = Clock.now()
     plant.post_up_to(7, from: 2)
     _ = plant.fetch(0)
     _ = plant.ack(1)
     wait(11s)
     _ = plant.fetch(3)
     _ = plant.ack(2)
-    wait(11s)
+    wait(posted_at + 23s - Clock.now())
 
     shown = operator.get("/channels/{plant.channel}")
     counts = ["posted", "sent", "acknowledged", "in_flight", "waiting", "behind", "behind_seconds"]
-    expect counts.map(name => shown.int_at(name)) == [7, 4, 2, 2, 3, 5, 22]
+    expect counts.map(name => shown.int_at(name)) == [7, 4, 2, 2, 3, 5, 23]
     expect shown.int_at("window.size") == 2 and shown.json_at("window.0.is_overdue") == "true"
     expect shown.int_at("window.0.number") == 3 and shown.int_at("window.0.sends") == 2
     expect shown.int_at("window.1.number") == 4 and shown.int_at("window.1.sends") == 1

@@ -8,11 +8,10 @@ pub fn run() { access.channel_deadlines().when_due(mark_overdue) }
 
 fn mark_overdue(_: Text, edit tx: Tx, key: Str) {
   id = key.to_int() else panic("a channel's key is its id")
-  now = window_store.now(edit tx)
   _ = window_store.update(
     edit tx,
     access.channels_for_job(),
     id,
-    window => window.mark_overdue(now),
+    (window, now) => window.mark_overdue(now),
   )
 }

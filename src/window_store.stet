@@ -53,21 +53,23 @@ fn keep_rules<T: Owned, E>(edit window: Window, change: pure fn(edit Window) -> 
 data Locked is sql.Row { id: Int }
 
 // Changes the window of the channel `id`, and fails with 404 unless that's one of `channels`.
-// Returns what `change` returns, and the window as it's now stored.
+// `change` is given the time at which its turn came. Returns what `change` returns, and the window
+// as it's now stored.
 pub fn update<T: Owned, E>(
   edit tx: Tx,
   channels: sql.Writable<Channels, sql.Everyone>,
   id: Int,
-  change: pure fn(edit Window) -> T fails E,
+  change: pure fn(edit Window, Moment) -> T fails E,
 ) -> (T, Window) {
   // The deadlines' job already holds this row when it gets here. Taking it before the group's lock
   // keeps a request from deadlocking with that.
   _ = error.found(tx.find_for_update<Locked>(channels, id))
+
+  // Every copy of the server shares the database's clock. SQL's `now()` won't do, since that's when
+  // the transaction began, before it waited for the lock.
+  now = row.required(tx.one<Moment>("select clock_timestamp()"))
   key = db_group.key(["{id}"])
   db_group.update(edit tx, key, Window.empty(), Window.tables, Window.is_valid, window => {
-    keep_rules(edit window, change)
+    keep_rules(edit window, locked => change(edit locked, now))
   })
 }
-
-// Deadlines go by the database's clock, which every copy of the server shares.
-pub fn now(edit tx: Tx) -> Moment { row.required(tx.one<Moment>("select now()")) }
