@@ -521,28 +521,31 @@ test "a deadline that passes while the server is down isn't forgotten" {
   })
 }
 
+// Keeps the locks that `statement` takes for `delay`. Only a bulk transaction may sleep.
+fn hold_locks(statement: sql.Statement, delay: Duration) {
+  var holder = test_db.of_scene()
+  holder.idle_transaction_timeout = none  // Postgres would count it by the real clock.
+  with db.Pool = db.new_pool(), db.Db = holder {
+    db.bulk_transaction(tx => {
+      _ = tx.execute_and_count(statement)
+      _ = tasks.sleep(delay)
+    })
+  }
+}
+
 // Makes a request while another transaction has locked every channel, for `delay`.
 fn held_up(delay: Duration, request: concurrent fn() -> Reply) -> Reply {
   turn = Clock.now() + delay
   replies = tasks.map_index(2, task => {
-    if task == 1 {
-      wait(200ms)
-      reply = request()
-      expect Clock.now() >= turn
-      return some(reply)
+    if task == 0 {
+      hold_locks("update channel set name = name", delay)
+      return none
     }
 
-    // Postgres would count this limit by the real clock. Only a bulk transaction may sleep.
-    var holder = test_db.of_scene()
-    holder.idle_transaction_timeout = none
-    with db.Pool = db.new_pool(), db.Db = holder {
-      db.bulk_transaction(tx => {
-        _ = tx.execute_and_count("update channel set name = name")
-        _ = tasks.sleep(delay)
-      })
-    }
-
-    none
+    wait(200ms)
+    reply = request()
+    expect Clock.now() >= turn
+    some(reply)
   })
 
   replies[1] else panic("the second task has the reply")
@@ -1017,8 +1020,8 @@ test "whatever fails as a deadline passes, the message is sent again" {
   })
 }
 
-// A long search found these faults: three power losses, and then a reset of the connection that's
-// checking for the owner's account. The scene fails if the server exits.
+// A long search found these faults: several power losses, and then a reset of every connection
+// during the next start. The scene fails if the server exits.
 test "the server carries on if it loses its database connection as it starts" {
   with_server(() => {
     plant = new_plant()
@@ -1033,6 +1036,30 @@ test "the server carries on if it loses its database connection as it starts" {
     )
 
     expect post(sender, plant.channel, "set 2").int_at("number") == 2
+  })
+}
+
+// A lock keeps the server at its check for the owner's account until its connection has been ended.
+test "the server carries on if it loses its connection while it checks for the owner" {
+  with_server(() => {
+    kill()
+    _ = tasks.map_index(3, task => {
+      wait(1s * task)
+      match task {
+        0 => hold_locks("lock table st_added_admin", 3s)
+        1 => start([])
+        else => {
+          ended = test_db.rows("""
+            select pg_terminate_backend(pid, 60000) from pg_stat_activity
+            where datname = current_database() and wait_event_type = 'Lock'
+            """)
+
+          expect ended.size == 1
+        }
+      }
+    })
+
+    expect try_log_in("owner", password).status() == 200
   })
 }
 
