@@ -4,12 +4,28 @@
 - **What does "never receives a duplicate twice" allow?** The spec also says that a message which
   isn't acknowledged is sent again, and that a station may receive copies. So each fetch says how far
   the station has received, and the reply has two lists. `messages` carries on from exactly there, and
-  is all that a station acts on. `copies` has what it already holds and hasn't acknowledged in time,
-  once for each deadline that's missed.
+  is all that a station acts on. `copies` has all that it holds and hasn't acknowledged, each time
+  that any message in the window misses its deadline. The relay doesn't remember `received`, so a
+  fetch that gives too low a one can get `messages` that the station has.
 - **May any supervisor post to any channel?** The spec doesn't divide them up, so yes: one relay
   serves one plant.
 - **Should an old setpoint expire?** Dropping one would leave a gap, so none does. A station that
   comes back after a week gets the whole week, in order, each message with the time of its posting.
+  Nor can a message be withdrawn, even once its sender has been disabled.
+- **Should disabling an admin revoke the station keys that they made?** It doesn't, since that would
+  cut those stations off. But an admin who kept a key can still read and acknowledge the station's
+  messages. The station then never gets them, and operators see them as delivered. Nothing lists who
+  made each key, so replace them all when an admin leaves.
+- **Should it be possible to disable an owner, or to recover an account?** Nobody can disable an
+  owner, enable an account again or reset a password.
+- **Should a link be able to ask for less than a window?** It can't, and a window can't be resized.
+  The largest is a reply of about 6 MB, and a link that never carries a whole reply gets nothing.
+- **Should a backlog have a limit?** It has none, so a supervisor can fill the database.
+- **How long may a copy of the server that freezes hold up a channel?** Now it's about 3 s for each
+  of its requests that's waiting for that channel. A limit on waits for a lock would shorten that,
+  but would also refuse requests when a channel is just busy.
+- **Should `/healthz` fail while the database is down?** It only says that the server is running.
+- **Should "North" and "north " be one name?** They're two stations, and a name may be all spaces.
 
 ## What must always hold
 1. A channel's messages are numbered 1, 2, 3 and so on, and one that was accepted is never lost or
@@ -25,8 +41,9 @@
 
 ## Other rules
 - A message's deadline runs from the fetch that sends it, and is noticed within about a second.
-- Time that a request spends waiting for its channel comes before its deadlines and its `posted_at`.
-  So a later number never has an earlier `posted_at`, unless the database's clock is set back.
+- If a request has to wait for its channel, a deadline or a `posted_at` counts from when its turn
+  came. So a later number never has an earlier `posted_at`, unless the database's clock is set back.
+- `behind_seconds` is rounded to the nearest second.
 - The relay never gives up on a message, and its timeout doesn't grow.
 - Messages are kept after they're acknowledged. Nothing deletes one, or limits a channel's backlog.
 - A channel's station, window size and timeout can't be changed, and nor can an account's role.
