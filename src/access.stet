@@ -70,6 +70,12 @@ pub fn own_station(link: Link) -> sql.Rows<Stations> {
   Stations.rows().where("id = {link.station_id}").read_only()
 }
 
+// Who made each key that works. A row is deleted with its key.
+pub type StationKeys {}
+StationKeys is tables.Shared { name = "station_key" }
+
+pub fn keys_to_manage(_: Admin) -> sql.Writable<StationKeys, sql.Everyone> { StationKeys.rows() }
+
 pub type Channels {}
 
 Channels is tables.Shared {

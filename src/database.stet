@@ -82,5 +82,33 @@ pub Migrations is db.Schema {
         create index channel_by_deadline on channel (next_deadline, id) where next_deadline is not null
         """,
     ),
+
+    // The library can only list keys one station at a time, and no statement may name its table.
+    db.step(
+      "create_station_key",
+      """
+        create table station_key (
+          station_id bigint primary key references station,
+          key_id text not null unique references st_key on delete cascade,
+          made_by text not null references st_member,
+          made_at timestamptz not null);
+        create index station_key_by_maker on station_key (made_by)
+        """,
+    ),
+
+    // The rule comes first, so an older build that's still serving can't add a key that's missed.
+    db_rules.on_insert(
+      "key_is_listed",
+      "st_key",
+      "exists (select 1 from station_key where key_id = new.id)",
+    ),
+    db.step(
+      "list_earlier_keys",
+      """
+        insert into station_key (station_id, key_id, made_by, made_at)
+        select station.id, st_key.id, st_key.maker, st_key.made
+        from station join st_key on st_key.holder = 'tenant:device:' || station.id
+        """,
+    ),
   ]
 }

@@ -28,6 +28,7 @@ claim never uses Db.write except [
   channels.add_channel,
   channels.save_message,
   stations.add_station,
+  stations.record_key,
 ]
 
 // Messages are only sent or acknowledged in a request that has locked a station's key.

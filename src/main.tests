@@ -153,6 +153,112 @@ test "two replacements at once leave one key" {
   })
 }
 
+// ## Who made each key
+
+// Each item of `GET /keys`, as its station's name, its maker's name and whether they're disabled.
+fn keys_in(listed: Reply) -> List<Text> {
+  List.filled_by(listed.int_at("items.size"), at => {
+    station = listed.text_at("items.{at}.station_name")
+    maker = listed.text_at("items.{at}.made_by_name")
+    is_disabled = listed.json_at("items.{at}.maker_is_disabled") == "true"
+    if is_disabled { "{station} by {maker}, disabled" } else { "{station} by {maker}" }
+  })
+}
+
+data Person { id: Text, client: TestClient }
+
+fn add_admin(owner: TestClient, name: Str) -> Person {
+  Person { id: add_account(owner, name, "admin").text_at("id"), client: log_in(name) }
+}
+
+// Ann has made keys for North and South, and then Bob has replaced South's. East has none.
+data TwoAdmins { north: Plant, south: TestClient, ann: Person, bob: Person }
+
+fn two_admins() -> TwoAdmins {
+  owner = log_in("owner")
+  (ann, bob) = (add_admin(owner, "ann"), add_admin(owner, "bob"))
+  (north, south) = (add_station(owner, "North"), add_station(owner, "South"))
+  _ = add_station(owner, "East")
+  channel = add_channel(owner, north, "pumps").int_at("id")
+  link = new_link(ann.client, north)
+  _ = new_link(ann.client, south)
+  TwoAdmins {
+    north: Plant { owner, link, station_id: north, channel },
+    south: new_link(bob.client, south),
+    ann,
+    bob,
+  }
+}
+
+test "an admin sees who made each working key, and a supervisor or a link doesn't" {
+  with_server(() => {
+    TwoAdmins { north, ann, bob, .. } = two_admins()
+    listed = ann.client.get("/keys")
+    expect keys_in(listed) == ["North by ann", "South by bob"]
+    expect listed.text_at("items.1.made_by") == bob.id
+
+    first = north.owner.get("/keys?limit=1")
+    second = north.owner.get("/keys?limit=1&after={first.text_at("next")}")
+    expect keys_in(first) == ["North by ann"] and keys_in(second) == ["South by bob"]
+
+    expect add_person(north.owner, "sam", "supervisor").get("/keys").status() == 403
+    expect north.link.get("/keys").status() == 401
+  })
+}
+
+test "keys are listed by station id, with when they were made and nothing secret" {
+  with_server(() => {
+    owner = log_in("owner")
+    for number in 1..=10 { expect add_station(owner, "s{number}") == number }
+    _ = new_link(owner, 10)
+    wait(1m)
+    asked_at = Clock.now()
+    _ = new_link(owner, 9)
+    answered_at = Clock.now()
+    wait(1m)
+
+    listed = owner.get("/keys")
+    expect keys_in(listed) == ["s9 by owner", "s10 by owner"]
+    expect asked_at <= time_at(listed, "items.0.made_at") <= answered_at
+    expect listed.json_at("items.0")
+      == json.object()
+        .put("station_id", 9)
+        .put("station_name", "s9")
+        .put("made_by", try_log_in("owner", password).text_at("id"))
+        .put("made_by_name", "owner")
+        .put("made_at", listed.text_at("items.0.made_at"))
+        .put("maker_is_disabled", false)
+        .finish()
+  })
+}
+
+test "keys from before there was a list are added to it, and go on working" {
+  with_server(() => {
+    TwoAdmins { north, south, .. } = two_admins()
+    listed = north.owner.get("/keys").body
+
+    kill()
+    run_sql("delete from station_key")
+    run_sql("delete from st_step where name = 'list_earlier_keys'")
+    start([])
+    expect north.owner.get("/keys").body == listed
+    expect north.link.get("/link").status() == 200 and south.get("/link").status() == 200
+  })
+}
+
+test "the database refuses a key that isn't listed" {
+  with_server(() => {
+    _ = new_plant()
+    expect breaks(
+      "key_is_listed",
+      """
+        insert into st_key (id, sum, holder, maker, kind, scopes, name, made)
+        select 'other', 'other', holder, maker, kind, scopes, name, made from st_key
+        """,
+    )
+  })
+}
+
 // ## Posting
 
 // A plant with one station, whose channel has a window of three and a timeout of ten seconds.
@@ -1079,10 +1185,12 @@ fn set_up_station(name: Str) -> Customer {
   Customer {
     people: [plant.link],
     staff: [plant.owner, copy supervisor, copy operator],
-    staff_only: ["/accounts/*", "/stations/*", "/channels/*", "/logout", "/password"],
+    staff_only: ["/accounts/*", "/stations/*", "/channels/*", "/keys", "/logout", "/password"],
     refused: [
       (operator, "POST DELETE /accounts/* /stations/* /channels/*"),
       (supervisor, "POST DELETE /accounts/* /stations/* /channels"),
+      (operator, "/keys"),
+      (supervisor, "/keys"),
     ],
     never_changes: [
       ([copy plant.link, copy operator], "select * from message"),

@@ -9,6 +9,7 @@ import server/db { Page, Tx }
 import server/http { Created, Request, Response, SignedIn }
 import server/idempotency_sql
 import server/members
+import server/members_sql
 import server/owned
 import server/row_ids { Id }
 import server/verbs { Verbs }
@@ -19,6 +20,7 @@ pub fn add_routes(edit router: http.Router<Text>) {
   router.read("GET /stations", list_stations)
   router.with(members.slow, group => group.write("POST /stations/:id/key", replace_key))
   router.change("DELETE /stations/:id/key", revoke_key)
+  router.read("GET /keys", list_keys)
   router.with(access.for_links, group => group.read("GET /link", show_own_station))
 }
 
@@ -59,13 +61,64 @@ fn replace_key(admin: Admin, request: Request, id: Int, form: Confirmation) -> R
     token = auth.new_prefixed_token("link_")
     options = api_keys_sql.Options { sessions: people.sessions() }
     rights = api_keys_sql.device_key_rights("{id}")
-    _ = api_keys_sql.add(edit tx, caller, "link", token, options, rights)
+    record_key(
+      admin,
+      edit tx,
+      id,
+      api_keys_sql.add(edit tx, caller, "link", token, options, rights),
+    )
     http.json_with_token(201, "key", token)
   })
+}
+
+fn record_key(admin: Admin, edit tx: Tx, station_id: Int, key: api_keys_sql.Key) {
+  tx.execute("""
+    insert into {access.keys_to_manage(admin)} (station_id, key_id, made_by, made_at)
+    values ({station_id}, {key.id}, {key.creator}, {key.created_at})
+    """)
 }
 
 // The station is locked, so that two replacements at once can't leave it with two keys.
 fn revoke_key(admin: Admin, edit tx: Tx, id: Int) {
   _ = error.found(tx.find_for_update<Station>(access.stations_to_manage(admin), id))
   api_keys_sql.revoke_device_keys(edit tx, "{id}")
+}
+
+data KeyRow is Row { station_id: Int, station_name: Text, made_by: Text, made_at: Moment }
+
+data ListedKey is Json {
+  station_id: Int,
+  station_name: Text,
+  made_by: Text,
+  made_by_name: Text,
+  made_at: Moment,
+  maker_is_disabled: Bool,
+}
+
+fn list_keys(admin: Admin, paging: Paging) -> Page<ListedKey> {
+  rows: sql.Rows<KeyRow> = """
+    select station_id, station.name as station_name, made_by, made_at
+    from {access.keys_to_manage(admin)}
+    join {access.stations_to_manage(admin)} on station.id = station_key.station_id
+    """
+
+  page = db.page<KeyRow>(rows, "station_id", paging.page())
+  var makers = Map<Text, members.Member>()
+  items = page.items.map(row => {
+    KeyRow { station_id, station_name, made_by, made_at } = row
+    maker = makers.get_or_insert_by(made_by, () => {
+      members_sql.get(made_by) else panic("a foreign key keeps a key's maker")
+    })
+
+    ListedKey {
+      station_id,
+      station_name,
+      made_by,
+      made_by_name: maker.name,
+      made_at,
+      maker_is_disabled: maker.disabled,
+    }
+  })
+
+  Page { items, next: page.next }
 }
