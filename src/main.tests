@@ -259,6 +259,66 @@ test "the database refuses a key that isn't listed" {
   })
 }
 
+// ## Disabling a key's maker
+
+fn disable(admin: TestClient, id: Str, body: Str = "") -> Reply {
+  admin.post("/accounts/{id}/disable", body)
+}
+
+const revoke_keys: Str = `{"keys":"revoke"}`
+const keep_keys: Str = `{"keys":"keep"}`
+
+fn key_works(link: TestClient) -> Bool {
+  status = link.get("/link").status()
+  expect status is 200 | 401
+  status == 200
+}
+
+test "whoever disables a key's maker has to choose, and a refusal changes nothing" {
+  with_server(() => {
+    TwoAdmins { north, ann, bob, .. } = two_admins()
+    expect is_conflict(disable(north.owner, ann.id), "has_keys")
+    expect is_conflict(disable(north.owner, ann.id, "\{}"), "has_keys")
+    for body in ["", revoke_keys] { expect disable(bob.client, ann.id, body).status() == 403 }
+    for body in [`{"keys":"all"}`, `{"keys":null}`, `{"keys":""}`, `{"key":"keep"}`, "keep"] {
+      expect disable(north.owner, ann.id, body).status() == 400
+    }
+
+    expect disable(north.owner, "nobody", revoke_keys).status() == 404
+    expect keys_in(ann.client.get("/keys")) == ["North by ann", "South by bob"]
+    expect key_works(north.link)
+  })
+}
+
+test "an admin who's disabled with `revoke` can't swallow a message, which waits for a new key" {
+  with_server(() => {
+    TwoAdmins { north, south, ann, .. } = two_admins()
+    expect post(north.owner, north.channel, "STOP").status() == 201
+    expect disable(north.owner, ann.id, revoke_keys).status() == 204
+    expect north.fetch(0).status() == 401 and north.ack(1).status() == 401 and key_works(south)
+    expect keys_in(north.owner.get("/keys")) == ["South by bob"]
+    expect north.owner.get("/channels/{north.channel}").int_at("behind") == 1
+
+    mended = Plant { ..copy north, link: new_link(north.owner, north.station_id) }
+    expect numbered_bodies(mended.fetch(0), "messages") == [(1, "STOP")]
+  })
+}
+
+test "keys that were kept go on working, and can be revoked later" {
+  with_server(() => {
+    TwoAdmins { north, south, bob, .. } = two_admins()
+    owner = north.owner
+    expect disable(owner, bob.id, keep_keys).status() == 204
+    expect try_log_in("bob", password).status() == 403 and key_works(south)
+    expect keys_in(owner.get("/keys")) == ["North by ann", "South by bob, disabled"]
+
+    expect is_conflict(disable(owner, bob.id), "has_keys")
+    expect disable(owner, bob.id, revoke_keys).status() == 204
+    expect not key_works(south) and key_works(north.link)
+    expect disable(owner, add_account(owner, "sam", "supervisor").text_at("id")).status() == 204
+  })
+}
+
 // ## Posting
 
 // A plant with one station, whose channel has a window of three and a timeout of ten seconds.
