@@ -319,6 +319,173 @@ test "keys that were kept go on working, and can be revoked later" {
   })
 }
 
+type Maker = owner | ann | bob
+type Site = north | south | east
+
+table KeysBody | text: Str {
+  none_sent    | ""
+  revoke       | revoke_keys
+  keep         | keep_keys
+}
+
+type KeyAction =
+  | make(Maker, Site)
+  | delete(Site)
+  | owner_disables(Maker, KeysBody)
+  | bob_disables(Maker, KeysBody)
+
+type KeyActions = List<KeyAction> where 8 <= it.size <= 12
+
+// Keys and accounts as README.md describes them. `keys` has every one that was ever given out.
+data ModelKey { link: TestClient, maker: Maker, site: Site, works: Bool = true }
+data KeysModel { people: List<Person>, disabled: List<Maker> = [], keys: List<ModelKey> = [] }
+
+fn KeysModel.new() -> KeysModel {
+  owner = Person { id: try_log_in("owner", password).text_at("id"), client: log_in("owner") }
+  for site in Site.all { expect add_station(owner.client, site.name) == Int(site) + 1 }
+  admins = ["ann", "bob"].map(name => add_admin(owner.client, name))
+  var model = KeysModel { people: [owner] + admins }
+  model.make(:ann, :north)
+  model.make(:bob, :south)
+  model
+}
+
+fn KeysModel.end_keys(edit self, is_ended: fn(ModelKey) -> Bool) {
+  for edit key in @keys {
+    if is_ended(key) { key.works = false }
+  }
+}
+
+fn KeysModel.make(edit self, maker: Maker, site: Site) {
+  if @disabled.has(maker) {
+    expect ask_for_key(@people[Int(maker)].client, Int(site) + 1).status() == 401
+    return
+  }
+
+  @end_keys(key => key.site == site)
+  @keys.push(ModelKey { link: new_link(@people[Int(maker)].client, Int(site) + 1), maker, site })
+}
+
+fn KeysModel.delete(edit self, site: Site) {
+  expect @people[0].client.delete("/stations/{Int(site) + 1}/key").status() == 204
+  @end_keys(key => key.site == site)
+}
+
+fn KeysModel.disable(edit self, by: Maker, whom: Maker, body: KeysBody) {
+  reply = disable(@people[Int(by)].client, @people[Int(whom)].id, body.text)
+  if by != :owner or whom == :owner {
+    expect reply.status() == if @disabled.has(by) { 401 } else { 403 }
+  } else if body == :none_sent and @keys.any(key => key.maker == whom and key.works) {
+    expect is_conflict(reply, "has_keys")
+  } else {
+    expect reply.status() == 204
+    @disabled.push(whom)
+    if body == :revoke { @end_keys(key => key.maker == whom) }
+  }
+}
+
+fn KeysModel.expect_same_access(self) {
+  for key in @keys { expect key_works(key.link) == key.works }
+
+  working = @keys.filter(key => key.works).sorted_by(key => Int(key.site)).map(key => {
+    "{key.site.name} by {key.maker.name}{if @disabled.has(key.maker) { ", disabled" } else { "" }}"
+  })
+
+  for maker in Maker.all {
+    listed = @people[Int(maker)].client.get("/keys")
+    expect if @disabled.has(maker) { listed.status() == 401 } else { keys_in(listed) == working }
+  }
+}
+
+test "just the keys and accounts that a plain model allows go on working" (actions: KeyActions) {
+  set_time_limit(5m)
+  with_server(() => {
+    var model = KeysModel.new()
+    for action in actions {
+      match action {
+        :make(maker, site) => model.make(maker, site)
+        :delete(site) => model.delete(site)
+        :owner_disables(whom, body) => model.disable(:owner, whom, body)
+        :bob_disables(whom, body) => model.disable(:bob, whom, body)
+      }
+
+      model.expect_same_access()
+    }
+  })
+}
+
+// Returns the links for the keys that were given out.
+fn links_in(replies: [Reply]) -> List<TestClient> {
+  replies.filter(reply => reply.status() == 201).map(reply => {
+    as_user("link").with_header("authorization", "Bearer {reply.text_at("key")}")
+  })
+}
+
+test "keys that an admin makes as she's disabled with `revoke` don't work, and another's does" {
+  set_time_limit(2m)
+  with_server(() => {
+    TwoAdmins { north, ann, bob, .. } = two_admins()
+    var replies = List<Reply>()
+    simulate(only: [], () => {
+      replies = tasks.map_index(5, task => match task {
+        0 => disable(north.owner, ann.id, revoke_keys)
+        1 => ask_for_key(bob.client, 1)
+        else => ask_for_key(ann.client, 2 + task % 2)
+      })
+    })
+
+    expect replies[0].status() == 204
+      and links_in(replies[1..2]).map(link => key_works(link)) == [true]
+
+    // If she's disabled between signing in and the check of her password, that check refuses her.
+    for reply in replies[2..] {
+      expect reply.status() is 201 | 401
+        or (reply.status() == 403 and reply.contains("bad_password"))
+    }
+
+    expect not key_works(north.link) and not links_in(replies[2..]).any(link => key_works(link))
+    expect not north.owner.get("/keys").contains(ann.id)
+  })
+}
+
+// A lock on the station stops her request partway, once it has been let in.
+test "a key that's half made when its maker is disabled is counted as theirs" {
+  body = each(KeysBody.all)
+  with_server(() => {
+    Plant { owner, station_id, .. } = new_plant()
+    ann = add_admin(owner, "ann")
+    replies = tasks.map_index(3, task => {
+      wait(1s * task)
+      match task {
+        0 => {
+          hold_locks("update station set name = name", 3s)
+          owner.get("/keys")
+        }
+        1 => ask_for_key(ann.client, station_id)
+        else => disable(owner, ann.id, body.text)
+      }
+    })
+
+    expect replies[2].status() == if body == :none_sent { 409 } else { 204 }
+    expect links_in(replies[1..2]).map(link => key_works(link)) == [body != :revoke]
+  })
+}
+
+test "whatever fails, an account is disabled and all its keys are revoked, or nothing changes" {
+  set_time_limit(5m)
+  with_server(() => {
+    TwoAdmins { north, south, ann, .. } = two_admins()
+    east = new_link(ann.client, 3)
+    var was_accepted = false
+    simulate(() => was_accepted = disable(north.owner, ann.id, revoke_keys).end is :status(204))
+
+    is_disabled = ann.client.get("/keys").status() == 401
+    expect is_disabled or not was_accepted
+    expect [north.link, east, south].map(link => key_works(link))
+      == [not is_disabled, not is_disabled, true]
+  })
+}
+
 // ## Posting
 
 // A plant with one station, whose channel has a window of three and a timeout of ten seconds.
