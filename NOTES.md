@@ -12,10 +12,6 @@
 - **Should an old setpoint expire?** Dropping one would leave a gap, so none does. A station that
   comes back after a week gets the whole week, in order, each message with the time of its posting.
   Nor can a message be withdrawn, even once its sender has been disabled.
-- **Should disabling an admin revoke the station keys that they made?** It doesn't, since that would
-  cut those stations off. But an admin who kept a key can still read and acknowledge the station's
-  messages. The station then never gets them, and operators see them as delivered. Nothing lists who
-  made each key, so replace them all when an admin leaves.
 - **Should it be possible to disable an owner, or to recover an account?** Nobody can disable an
   owner, enable an account again or reset a password.
 - **Should a link be able to ask for less than a window?** It can't, and a window can't be resized.
@@ -38,6 +34,8 @@
 5. A station is given messages to act on in order, with no gaps, and never one that it already has.
 6. Only a station's own key fetches or acknowledges its messages, and only a supervisor, or someone
    above one, posts them.
+7. Once an account has been disabled with `revoke`, no key that it made works, and every other key
+   works as before.
 
 ## Other rules
 - A message's deadline runs from the fetch that sends it, and is noticed within about a second.
@@ -49,8 +47,10 @@
 - A channel's station, window size and timeout can't be changed, and nor can an account's role.
 - A station's name is unique, and a channel's is unique within its station. Each has 1 to 100
   characters.
-- A station's key outlasts the admin who made it, and a message is still delivered after its sender
-  has been disabled.
+- A station's key outlasts its maker's sessions and password, and a message is still delivered after
+  its sender has been disabled.
+- A disable's body is judged first (400), then who may disable whom (403), and then `has_keys`. A body
+  of `{}` is the same as none, but a `keys` of null is refused.
 - An admin can give any role up to their own, and can only disable someone whose role is lower.
 - A link that names another station's channel gets 404, as if it didn't exist. But ids count up across
   the plant, so a link's own ids show how many stations and channels were added before them.

@@ -1,4 +1,5 @@
 // People log in with a name and a password. Admins add their accounts, and shut them out.
+import error
 import json { Json }
 import server/account
 import server/db { Tx }
@@ -7,6 +8,7 @@ import server/members
 import server/members_sql
 import server/verbs { Verbs }
 import ./access { Admin, Role, people }
+import ./stations
 
 pub fn add_routes(edit router: http.Router<Text>) {
   // These hash a password, which may have to wait its turn.
@@ -69,7 +71,52 @@ fn add_account(admin: Admin, edit tx: Tx, new: HashedAccount) -> Response {
   http.json(201, json.encode(Account { ..Account.of(member), role: new.role }))
 }
 
+// What becomes of the working keys that an account made. Revoking them cuts their stations off, and
+// keeping them lets their maker act as those stations, so neither is the default.
+type KeyChoice = revoke | keep
+
+data Disabling { keys: KeyChoice? = none }
+Disabling is Json { null_is_none = false }
+
+fn disable_account(
+  admin: Admin,
+  edit tx: Tx,
+  id: Str,
+  body: http.Body,
+  form: http.Later<Disabling>,
+) {
+  disable(admin, edit tx, id, if body.bytes.is_empty() { none } else { form.read().keys })
+}
+
 // Only someone of a lower role can be disabled, so the last owner can't be.
-fn disable_account(admin: Admin, edit tx: Tx, id: Str) {
+fn disable(admin: Admin, edit tx: Tx, id: Str, choice: KeyChoice?) {
+  // Disabling waits for the account's writes and refuses any more, so it has to come first, or a
+  // key that's being made would be missed. A failure afterward rolls it back.
+  claim before stations.keys_made_by(_, _, maker) {
+    maker == id and members.disable(id: id) returned _
+  }
+
+  // No key is left working unless the caller chose that.
+  claim if succeeds and choice != :keep {
+    last stations.keys_made_by returned keys
+      and every key in keys { stations.revoke_made_key(key: key) returned _ }
+  }
+
+  // No key is revoked unless the caller chose that, and it's one of this account's.
+  claim before stations.revoke_made_key(_, _, key) {
+    choice == :revoke and last stations.keys_made_by returned keys and keys.has(key)
+  }
+
   members.disable(edit tx, id, members.as_staff(admin), people)
+  keys = stations.keys_made_by(admin, edit tx, id)
+  match choice {
+    some(:revoke) => for key in keys { stations.revoke_made_key(admin, edit tx, key) }
+    some(:keep) => {}
+    none => if not keys.is_empty() {
+      fail error.conflict(
+        "The account made keys that still work. Set `keys` to revoke or keep.",
+        code: "has_keys",
+      )
+    }
+  }
 }

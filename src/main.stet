@@ -38,6 +38,9 @@ claim before Window.acknowledge(_, _) inside http.run_route { Link.for_change re
 // An account's role is only set when it's made.
 claim never uses members.set_role except [accounts.add_account]
 
+// No account is disabled without a look at the keys that it made.
+claim never uses members.disable except [accounts.disable]
+
 fn add_routes(edit router: http.Router<Text>) {
   accounts.add_routes(edit router)
   stations.add_routes(edit router)

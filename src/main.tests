@@ -725,7 +725,7 @@ test "a fetch that reuses an idempotency key isn't given the same messages again
   })
 }
 
-test "a key outlasts the admin who made it, and a message outlasts its sender" {
+test "a key that's kept outlasts the admin who made it, and a message outlasts its sender" {
   with_server(() => {
     north = new_plant()
     id = add_account(north.owner, "ada", "admin").text_at("id")
@@ -735,7 +735,7 @@ test "a key outlasts the admin who made it, and a message outlasts its sender" {
 
     change = json.object().put("password", password).put("new_password", "another one").finish()
     expect admin.post("/password", change).status() == 200
-    expect north.owner.post("/accounts/{id}/disable", "").status() == 204
+    expect disable(north.owner, id, keep_keys).status() == 204
     expect has(plant.fetch(0), [1]) and plant.ack(1).int_at("acknowledged") == 1
     expect north.owner.get("/channels/{plant.channel}/messages").text_at("items.0.posted_by") == id
   })

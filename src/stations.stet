@@ -84,6 +84,19 @@ fn revoke_key(admin: Admin, edit tx: Tx, id: Int) {
   api_keys_sql.revoke_device_keys(edit tx, "{id}")
 }
 
+pub type MadeKey { station_id: Int, key_id: Text }
+MadeKey is Row
+
+// Returns the keys that an account made, and that still work.
+pub fn keys_made_by(admin: Admin, edit tx: Tx, account_id: Str) -> List<MadeKey> {
+  tx.all<MadeKey>("select * from {access.keys_to_manage(admin)} where made_by = {account_id}")
+}
+
+// This goes by the key's own id, so one that has just replaced it is untouched.
+pub fn revoke_made_key(_: Admin, edit tx: Tx, key: MadeKey) {
+  api_keys_sql.revoke_device_keys(edit tx, "{key.station_id}", key.key_id)
+}
+
 data KeyRow is Row { station_id: Int, station_name: Text, made_by: Text, made_at: Moment }
 
 data ListedKey is Json {
