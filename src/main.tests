@@ -854,6 +854,70 @@ test "a deadline that passes while the server is down isn't forgotten" {
   })
 }
 
+fn timed_plant(timeout_ms: Int, window_size: Int = 3) -> Plant {
+  plant = new_plant()
+  body = json.object()
+    .put("station_id", plant.station_id)
+    .put("name", "timed")
+    .put("window_size", window_size)
+    .put("ack_timeout_ms", timeout_ms)
+
+  Plant { ..copy plant, channel: plant.owner.post("/channels", body.finish()).int_at("id") }
+}
+
+fn Plant.show(self) -> Reply { @owner.get("/channels/{@channel}") }
+
+// The deadline of the first message in the window.
+fn Plant.deadline(self) -> Moment { time_at(@show(), "window.0.deadline") }
+
+fn wait_until(moment: Moment) { wait(moment - Clock.now()) }
+
+// How often each message in an operator's view has been sent, and whether it's overdue.
+fn flights_in(shown: Reply) -> List<(Int, Bool)> {
+  List.filled_by(shown.int_at("window.size"), at => {
+    (shown.int_at("window.{at}.sends"), shown.json_at("window.{at}.is_overdue") == "true")
+  })
+}
+
+test "a fetch just after a deadline is sent the message again, once" {
+  with_server(() => {
+    plant = timed_plant(1_000)
+    plant.post_up_to(1)
+    _ = plant.fetch(0)
+    wait_until(plant.deadline() + 50ms)
+    expect has(plant.fetch(0), [1])
+    expect flights_in(plant.show()) == [(2, false)]
+    expect has(plant.fetch(0), [])
+  })
+}
+
+test "just after a deadline an operator sees what's overdue, and the rest of the window is resent" {
+  with_server(() => {
+    plant = timed_plant(1_000, window_size: 2)
+    plant.post_up_to(3)
+    expect has(plant.fetch(0), [1, 2])
+    wait_until(plant.deadline() + 50ms)
+    expect flights_in(plant.show()) == [(1, true), (1, true)]
+    expect plant.ack(1).status() == 200
+    expect has(plant.fetch(2), [3], copies: [2])
+  })
+}
+
+test "nothing is sent again before its deadline, or once it's acknowledged just after it" {
+  with_server(() => {
+    plant = timed_plant(10_000)
+    plant.post_up_to(1)
+    _ = plant.fetch(0)
+    deadline = plant.deadline()
+    wait(9s)
+    expect has(plant.fetch(0), []) and flights_in(plant.show()) == [(1, false)]
+
+    wait_until(deadline + 50ms)
+    expect plant.ack(1).status() == 200
+    expect has(plant.fetch(1), [])
+  })
+}
+
 // Keeps the locks that `statement` takes for `delay`. Only a bulk transaction may sleep.
 fn hold_locks(statement: sql.Statement, delay: Duration) {
   var holder = test_db.of_scene()

@@ -119,6 +119,21 @@ def check_times_of_posting():
     assert len(times) == 256 and times == sorted(times)
 
 
+def check_busy_deadlines():
+    """With 24 channels falling due together, each is overdue and sent again straight away."""
+    def lose_replies(channel):
+        post(channel, "STOP")
+        for _ in range(3):
+            assert [m["body"] for m in fetch(channel, 0)["messages"]] == ["STOP"]
+            [flight] = call(owner, f"/channels/{channel}")["window"]
+            time.sleep(max(datetime.fromisoformat(flight["deadline"]).timestamp() + 0.05 - time.time(), 0))
+            assert call(owner, f"/channels/{channel}")["window"][0]["is_overdue"]
+
+    channels = [add_channel(f"busy {i}", 16) for i in range(24)]
+    with ThreadPoolExecutor(len(channels)) as pool:
+        list(pool.map(lose_replies, channels))
+
+
 def check_largest_window():
     """The largest window is sent, and sent again after a kill, with bodies that JSON makes longest."""
     channel, body = add_channel("largest", 256), "\x01" * 4096
@@ -157,6 +172,7 @@ try:
     key = call(owner, f"/stations/{station}/key", {"password": PASSWORD})["key"]
     check_lossy_link()
     check_times_of_posting()
+    check_busy_deadlines()
     check_largest_window()
 finally:
     stop_servers()
