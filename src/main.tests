@@ -1015,6 +1015,36 @@ test "however long a request waits for its channel, its times are from when its 
   })
 }
 
+// How long after a deadline a request's turn comes, and how long it has waited for that.
+type LateMs = Int where -600 <= it <= 600
+type WaitSeconds = Int where 0 <= it <= 3
+type Turns = List<(LateMs, WaitSeconds)> where 3 <= it.size <= 5
+
+test "a message is overdue and sent again from its deadline on, and never before" (turns: Turns) {
+  set_time_limit(5m)
+  with_server(() => {
+    plant = new_plant()
+    plant.post_up_to(1)
+    _ = plant.fetch(0)
+    for (late_ms, seconds) in turns {
+      deadline = plant.deadline()
+      turn = deadline + Duration.from_ms(late_ms)
+      delay = Duration.from_seconds(seconds)
+      wait_until(turn - delay)
+      reply = if seconds == 0 { plant.fetch(0) } else { held_up(delay, () => plant.fetch(0)) }
+      expect if has(reply, [1]) { Clock.now() >= deadline } else { turn < deadline }
+
+      next = plant.deadline()
+      looked_at = next + Duration.from_ms(late_ms)
+      wait_until(looked_at)
+      expect if flights_in(plant.show())[0].1 { Clock.now() >= next } else { looked_at < next }
+
+      wait_until(next + 1s)
+      expect has(plant.fetch(0), [1])
+    }
+  })
+}
+
 // Stores messages and flights from the highest number down. Once Postgres knows how small the
 // tables are, it scans them without an index, so rows come in that order unless something sorts
 // them.

@@ -179,14 +179,14 @@ pub fn Window.fetch(edit self, received: Number, now: Moment) -> Batch {
     }
   }
 
-  // Every overdue message is sent again, and nothing is sent again unless one is overdue.
+  // Every message whose deadline has come is sent again, and nothing is sent again until one has.
   claim if succeeds and before.is_valid() {
     every number, flight in before.in_flight {
-      if flight.is_overdue { result.fresh.has(number) or result.copies.has(number) }
+      if flight.deadline <= now { result.fresh.has(number) or result.copies.has(number) }
     }
   }
 
-  claim if succeeds and not before.in_flight.any((_, flight) => flight.is_overdue) {
+  claim if succeeds and not before.in_flight.any((_, flight) => flight.deadline <= now) {
     result.copies.is_empty() and every number in result.fresh { number > before.channel.sent }
   }
 
@@ -197,10 +197,10 @@ pub fn Window.fetch(edit self, received: Number, now: Moment) -> Batch {
     received + result.fresh.size == last_with_room
   }
 
-  // Once any message is overdue, it's sent the whole window, whatever it has missed.
+  // Once any deadline has come, it's sent the whole window, whatever it has missed.
   claim if succeeds
       and before.is_valid()
-      and before.in_flight.any((_, flight) => flight.is_overdue) {
+      and before.in_flight.any((_, flight) => flight.deadline <= now) {
     before.channel.acknowledged + result.copies.size == received
       and received + result.fresh.size == last_with_room
   }
