@@ -30,7 +30,8 @@
    one unacknowledged.
 3. An acknowledgement of n covers every message up to n, and no other. One beyond the highest number
    sent is refused, and an older one changes nothing.
-4. A message that isn't acknowledged by its deadline is sent again.
+4. A fetch at or after a message's deadline sends it again unless it has been acknowledged, and
+   nothing is sent again before some deadline in its window has come.
 5. A station is given messages to act on in order, with no gaps, and never one that it already has.
 6. Only a station's own key fetches or acknowledges its messages, and only a supervisor, or someone
    above one, posts them.
@@ -38,7 +39,7 @@
    works as before.
 
 ## Other rules
-- A message's deadline runs from the fetch that sends it, and is noticed within about a second.
+- A message's deadline runs from the fetch that sends it.
 - If a request has to wait for its channel, a deadline or a `posted_at` counts from when its turn
   came. So a later number never has an earlier `posted_at`, unless the database's clock is set back.
 - `behind_seconds` is rounded to the nearest second.

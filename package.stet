@@ -7,7 +7,6 @@ limits src/main.stet
 
   // One file says which rows a statement can reach. Plain SQL can reach any (stet doc POSTGRES).
   only src/access may use server/tables
-  only src/retransmit may use src/access.channels_for_job, src/access.channel_deadlines
 
   // A group's key can name any channel, so this first checks that the caller may reach it.
   only src/window_store may use db.unchecked, server/db_group.update

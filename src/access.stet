@@ -7,7 +7,6 @@ import server/api_keys_sql
 import server/auth
 import server/db { Tx }
 import server/http { SignedIn, Staff }
-import server/jobs_sql
 import server/members
 import server/members_sql
 import server/row_ids
@@ -98,13 +97,6 @@ pub fn all_channels(_: SignedIn<Text>) -> sql.Rows<Channels> { Channels.rows().r
 
 pub fn own_channels(link: Link) -> sql.Writable<Channels, sql.Everyone> {
   Channels.rows().where("station_id = {link.station_id}")
-}
-
-// These two have no caller, so package.stet lets only retransmit.stet use them.
-pub fn channels_for_job() -> sql.Writable<Channels, sql.Everyone> { Channels.rows() }
-
-pub fn channel_deadlines() -> jobs_sql.Times<Channels, tables.Nobody> {
-  jobs_sql.times(Channels.whole(), "next_deadline", key: "id")
 }
 
 pub type Messages {}

@@ -110,5 +110,9 @@ pub Migrations is db.Schema {
         from station join st_key on st_key.holder = 'tenant:device:' || station.id
         """,
     ),
+
+    // Only older builds use in_flight.is_overdue and channel.next_deadline. One may still be
+    // serving when this runs, so they're left for a later release to drop.
+    db.step("default_is_overdue", "alter table in_flight alter is_overdue set default false"),
   ]
 }

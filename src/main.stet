@@ -16,7 +16,6 @@ import ./accounts
 import ./channels
 import ./database
 import ./links
-import ./retransmit
 import ./stations
 import ./watch
 import ./window { Window }
@@ -47,7 +46,6 @@ fn add_routes(edit router: http.Router<Text>) {
   channels.add_routes(edit router)
   links.add_routes(edit router)
   watch.add_routes(edit router)
-  router.background(retransmit.run)
   router.health("/healthz", () => true)
 }
 

@@ -6,9 +6,7 @@ import tasks
 import time
 import server/access_test { Customer }
 import server/db { Schema }
-import server/scenarios {
-  Reply, TestClient, anonymous, as_user, becomes_true, day, kill, start, wait,
-}
+import server/scenarios { Reply, TestClient, anonymous, as_user, day, kill, start, wait }
 import server/test_db
 import server/two_worlds
 
@@ -849,7 +847,6 @@ test "a deadline that passes while the server is down isn't forgotten" {
     kill()
     wait(day)
     start([])
-    wait(2s)
     expect has(plant.fetch(0), [1, 2])
   })
 }
@@ -915,6 +912,19 @@ test "nothing is sent again before its deadline, or once it's acknowledged just 
     wait_until(deadline + 50ms)
     expect plant.ack(1).status() == 200
     expect has(plant.fetch(1), [])
+  })
+}
+
+test "a window that an older build saved goes by its deadlines, and not by that build's marks" {
+  with_server(() => {
+    plant = new_plant()
+    plant.post_up_to(1)
+    _ = plant.fetch(0)
+    run_sql("update in_flight set is_overdue = true")
+    run_sql("update channel set next_deadline = now()")
+    expect has(plant.fetch(0), []) and flights_in(plant.show()) == [(1, false)]
+    wait_until(plant.deadline())
+    expect has(plant.fetch(0), [1]) and has(plant.fetch(0), [])
   })
 }
 
@@ -1009,8 +1019,6 @@ test "however long a request waits for its channel, its times are from when its 
           expect turn <= saved <= Clock.now()
         }
       }
-
-      wait(1s)  // so that a deadline which has passed is noticed
     }
   })
 }
@@ -1443,7 +1451,7 @@ test "whatever fails as a deadline passes, the message is sent again" {
     _ = plant.fetch(0)
     wait(9_500ms)
     simulate(() => wait(1_500ms))
-    expect becomes_true(1m, () => has(plant.fetch(0), [1]))
+    expect has(plant.fetch(0), [1])
   })
 }
 
@@ -1455,7 +1463,7 @@ test "the server carries on if it loses its database connection as it starts" {
     sender = plant.owner.with_header("idempotency-key", "the second")
     plant.post_up_to(1)
     simulate(
-      replay: "random_fault(step, 1), random_fault(step, 4), random_fault(step, 6), random_fault(step, 7), random_fault(step, 8), random_fault(step, 9), order(3722631648), dice(393787)",
+      replay: "random_fault(step, 1), random_fault(step, 5), random_fault(step, 6), random_fault(step, 7), order(3545257824), dice(617879)",
       () => {
         _ = post(sender, plant.channel, "set 2")
         _ = plant.fetch(0)

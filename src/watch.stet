@@ -58,7 +58,13 @@ fn show_channel(person: SignedIn<Text>, edit tx: Tx, id: Int) -> Detail {
   }
 
   status = error.found(tx.find<Status>(statuses(person), id))
-  rows = tx.all<InFlight>("select * from {access.all_in_flight(person)} where channel_id = {id}")
+
+  // The subquery reads the clock once, for the whole window.
+  rows = tx.all<InFlight>("""
+    select number, sends, deadline, deadline <= (select clock_timestamp()) as is_overdue
+    from {access.all_in_flight(person)} where channel_id = {id}
+    """)
+
   numbers = numbered.run(status.acknowledged + 1, status.sent)
   window = numbered.pick(rows, numbers, flight => flight.number)
   Detail { status: format.Flat(status), window }

@@ -26,13 +26,12 @@ pub data Channel {
   posted: Number = 0,
   sent: Number = 0,
   acknowledged: Number = 0,
-  next_deadline: Moment? = none,  // When `mark_overdue` next has something to do.
 }
 
 pub Channel is sql.Row
 
-// A message that has been sent, and not yet acknowledged.
-pub data Flight { sends: Int, deadline: Moment, is_overdue: Bool }
+// A message that has been sent, and not yet acknowledged. It's overdue from its deadline on.
+pub data Flight { sends: Int, deadline: Moment }
 pub Flight is sql.Row
 
 // Only the methods here change it, so no route can send or acknowledge a message in another way.
@@ -107,35 +106,6 @@ pub fn Window.acknowledge(edit self, through: Number) {
   @in_flight.retain((number, _) => number > through)
 }
 
-// Marks each message whose deadline has come, so that the next fetch sends it again.
-pub fn Window.mark_overdue(edit self, now: Moment) {
-  claim @channel == old @channel
-  claim every number: Int { @in_flight.has(number) == (old @in_flight).has(number) }
-  claim every number, before in old @in_flight {
-    @in_flight.get(number)
-      == Flight { ..before, is_overdue: before.is_overdue or before.deadline <= now }
-  }
-
-  for _, edit flight in @in_flight {
-    if flight.deadline <= now { flight.is_overdue = true }
-  }
-}
-
-pub fn Window.set_timer(edit self) { @channel.next_deadline = @next_deadline() }
-
-// Returns the earliest deadline of the messages that aren't overdue yet.
-fn Window.next_deadline(self) -> Moment? {
-  claim every _, flight in @in_flight {
-    flight.is_overdue or (result is some(next) and next <= flight.deadline)
-  }
-
-  claim if result is some(next) {
-    any _, flight in @in_flight { not flight.is_overdue and flight.deadline == next }
-  }
-
-  @in_flight.values().filter(flight => not flight.is_overdue).map(flight => flight.deadline).min()
-}
-
 // The numbers of the messages that a fetch sends. The station already holds those in `copies`.
 pub data Batch { copies: List<Int> = [], fresh: List<Int> = [] }
 
@@ -171,7 +141,6 @@ pub fn Window.fetch(edit self, received: Number, now: Moment) -> Batch {
       if result.fresh.has(number) or result.copies.has(number) {
         @in_flight.get(number) is some(flight)
           and flight.sends == before.sends_of(number) + 1
-          and not flight.is_overdue
           and flight.deadline == now + Duration.from_ms(before.channel.ack_timeout_ms)
       } else {
         @in_flight.get(number) == before.in_flight.get(number)
@@ -209,7 +178,7 @@ pub fn Window.fetch(edit self, received: Number, now: Moment) -> Batch {
   if received > sent { fail Refusal.beyond_sent }
   if received < acknowledged { fail Refusal.behind_acknowledged }
 
-  goes_back = @in_flight.any((_, flight) => flight.is_overdue)
+  goes_back = @in_flight.any((_, flight) => flight.deadline <= now)
   if received < sent and not goes_back { return Batch {} }
 
   first = if goes_back { acknowledged + 1 } else { sent + 1 }
@@ -220,7 +189,6 @@ pub fn Window.fetch(edit self, received: Number, now: Moment) -> Batch {
       if first <= other < number {
         @in_flight.get(other) is some(flight)
           and flight.sends == before.sends_of(other) + 1
-          and not flight.is_overdue
           and flight.deadline == deadline
       } else {
         @in_flight.get(other) == before.in_flight.get(other)
@@ -228,7 +196,7 @@ pub fn Window.fetch(edit self, received: Number, now: Moment) -> Batch {
     }
 
     earlier_sends = @in_flight.get(number)?.sends else 0
-    @in_flight[number] = Flight { sends: earlier_sends + 1, deadline, is_overdue: false }
+    @in_flight[number] = Flight { sends: earlier_sends + 1, deadline }
   }
 
   @channel.sent = last
@@ -244,7 +212,6 @@ pub fn next_message_gets_through(edit window: Window, received: Number, now: Mom
   is_waiting = window.is_valid() and acknowledged <= received <= sent and received < posted
   if not is_waiting or window.in_flight.any((_, flight) => flight.deadline > now) { return true }
 
-  window.mark_overdue(now)
   window.acknowledge(received)
   window.fetch(received, now).fresh.first() == received + 1
 }

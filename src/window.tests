@@ -42,13 +42,11 @@ test "a station that missed a message gets nothing until its deadline, and then 
   _ = window.fetch(0, start)
   window.acknowledge(1)
 
-  window.mark_overdue(start + 9_999ms)
   expect window.fetch(2, start + 9_999ms) == Batch {}
 
-  window.mark_overdue(start + 10s)
   expect window.fetch(2, start + 10s) == Batch { copies: [2], fresh: [3, 4] }
   expect window.fetch(2, start + 10s) == Batch {}
-  expect window.in_flight.get(3) == Flight { sends: 2, deadline: start + 20s, is_overdue: false }
+  expect window.in_flight.get(3) == Flight { sends: 2, deadline: start + 20s }
 }
 
 test "a late acknowledgement calls off the resend" {
@@ -57,7 +55,7 @@ test "a late acknowledgement calls off the resend" {
   window.acknowledge(1)
   _ = window.fetch(3, start + 5s)
 
-  window.mark_overdue(start + 10s)
+  // The deadlines of 2 and 3 have passed by the next fetch.
   window.acknowledge(3)
   expect window.fetch(4, start + 11s) == Batch { fresh: [5] }
 }
@@ -67,8 +65,7 @@ test "the relay never gives up on a message, and its timeout doesn't grow" {
   for sends in 1..=1_000 {
     expect window.fetch(0, now) == Batch { fresh: [1, 2, 3] }
     now += 10s
-    expect window.in_flight.get(1) == Flight { sends, deadline: now, is_overdue: false }
-    window.mark_overdue(now)
+    expect window.in_flight.get(1) == Flight { sends, deadline: now }
   }
 
   expect window.channel == Channel { ..five_posted().channel, sent: 3 }
@@ -90,10 +87,7 @@ test "over a lossy link, a station acts on each message once, in order" (
       :fetch => acted_on.append(window.fetch(acted_on.size, now).fresh)
       :lost_fetch => _ = window.fetch(acted_on.size, now)
       :acknowledge(behind) => window.acknowledge(max(acted_on.size - Int(behind) % 4, 0))
-      :wait(seconds) => {
-        now += Duration.from_seconds(seconds)
-        window.mark_overdue(now)
-      }
+      :wait(seconds) => now += Duration.from_seconds(seconds)
     }
 
     expect window.is_valid() and window.in_flight.size <= window_size
@@ -101,7 +95,6 @@ test "over a lossy link, a station acts on each message once, in order" (
   }
 
   // Once the link is mended, everything arrives, and only the first fetch waits for a deadline.
-  window.mark_overdue(now + 100s)
   for _ in 0..=posted.size {
     acted_on.append(window.fetch(acted_on.size, now + 100s).fresh)
     window.acknowledge(acted_on.size)

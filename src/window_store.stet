@@ -6,9 +6,13 @@ import server/db { Tx }
 import server/db_group
 import server/row
 import ./access { Channels }
-import ./window { Flight, Window }
+import ./window { Window }
 
-fn keep_rules<T: Owned, E>(edit window: Window, change: pure fn(edit Window) -> T fails E) -> T {
+fn keep_rules<T: Owned, E>(
+  edit window: Window,
+  now: Moment,
+  change: pure fn(edit Window, Moment) -> T fails E,
+) -> T {
   spec before = (old window).channel
   claim if succeeds and (old window).is_valid() { window.is_valid() }
 
@@ -27,27 +31,25 @@ fn keep_rules<T: Owned, E>(edit window: Window, change: pure fn(edit Window) -> 
   }
 
   // A resend is never put off. Until a message is acknowledged, only sending it again moves its
-  // deadline or stops it being overdue.
+  // deadline.
   claim if succeeds and (old window).is_valid() {
     every number, was in (old window).in_flight {
       number <= window.channel.acknowledged
         or (window.in_flight.get(number) is some(flight)
-          and (flight.sends == was.sends + 1
-            or flight == was
-            or flight == Flight { ..was, is_overdue: true }))
+          and (flight.sends == was.sends + 1 or flight == was))
     }
   }
 
-  // No deadline passes unnoticed.
-  claim if succeeds {
-    every _, flight in window.in_flight {
-      flight.is_overdue or (window.channel.next_deadline is some(next) and next <= flight.deadline)
+  // Nothing is sent again before some deadline in the window has come.
+  claim if succeeds
+      and (old window).is_valid()
+      and (old window).in_flight.all((_, flight) => now < flight.deadline) {
+    every number, was in (old window).in_flight {
+      number <= window.channel.acknowledged or window.in_flight.get(number) == was
     }
   }
 
-  outcome = change(edit window)
-  window.set_timer()
-  outcome
+  change(edit window, now)
 }
 
 data Locked is sql.Row { id: Int }
@@ -61,8 +63,6 @@ pub fn update<T: Owned, E>(
   id: Int,
   change: pure fn(edit Window, Moment) -> T fails E,
 ) -> (T, Window) {
-  // The deadlines' job already holds this row when it gets here. Taking it before the group's lock
-  // keeps a request from deadlocking with that.
   _ = error.found(tx.find_for_update<Locked>(channels, id))
 
   // Every copy of the server shares the database's clock. SQL's `now()` won't do, since that's when
@@ -70,6 +70,6 @@ pub fn update<T: Owned, E>(
   now = row.required(tx.one<Moment>("select clock_timestamp()"))
   key = db_group.key(["{id}"])
   db_group.update(edit tx, key, Window.empty(), Window.tables, Window.is_valid, window => {
-    keep_rules(edit window, locked => change(edit locked, now))
+    keep_rules(edit window, now, change)
   })
 }
