@@ -940,12 +940,19 @@ fn hold_locks(statement: sql.Statement, delay: Duration) {
   }
 }
 
-// Makes a request while another transaction has locked every channel, for `delay`.
-fn held_up(delay: Duration, request: concurrent fn() -> Reply) -> Reply {
+// A request needs its channel's row, and a lock of db_group's that other channels may share.
+type Lock = row | group
+
+// Makes a request while another transaction holds that lock of every channel, for `delay`.
+fn held_up(delay: Duration, request: concurrent fn() -> Reply, lock: Lock = :row) -> Reply {
   turn = Clock.now() + delay
   replies = tasks.map_index(2, task => {
     if task == 0 {
-      hold_locks("update channel set name = name", delay)
+      match lock {
+        :row => hold_locks("update channel set name = name", delay)
+        :group => hold_locks("update st_group set count = count", delay)
+      }
+
       return none
     }
 
@@ -965,6 +972,16 @@ test "a fetch that had to wait for its channel still gives its messages a full t
     expect has(held_up(12s, () => plant.fetch(0)), [1])
     wait(2s)
     expect has(plant.fetch(1), [])
+  })
+}
+
+test "a fetch that waits past a deadline for another channel's lock is sent the message again" {
+  with_server(() => {
+    plant = new_plant()
+    plant.post_up_to(1)
+    _ = plant.fetch(0)
+    wait(9s)
+    expect has(held_up(2s, () => plant.fetch(0), :group), [1])
   })
 }
 
