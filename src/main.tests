@@ -944,7 +944,7 @@ fn hold_locks(statement: sql.Statement, delay: Duration) {
 type Lock = row | group
 
 // Makes a request while another transaction holds that lock of every channel, for `delay`.
-fn held_up(delay: Duration, request: concurrent fn() -> Reply, lock: Lock = :row) -> Reply {
+fn held_up(lock: Lock, delay: Duration, request: concurrent fn() -> Reply) -> Reply {
   turn = Clock.now() + delay
   replies = tasks.map_index(2, task => {
     if task == 0 {
@@ -969,7 +969,7 @@ test "a fetch that had to wait for its channel still gives its messages a full t
   with_server(() => {
     plant = new_plant()
     plant.post_up_to(1)
-    expect has(held_up(12s, () => plant.fetch(0)), [1])
+    expect has(held_up(:row, 12s, () => plant.fetch(0)), [1])
     wait(2s)
     expect has(plant.fetch(1), [])
   })
@@ -981,7 +981,7 @@ test "a fetch that waits past a deadline for another channel's lock is sent the 
     plant.post_up_to(1)
     _ = plant.fetch(0)
     wait(9s)
-    expect has(held_up(2s, () => plant.fetch(0), :group), [1])
+    expect has(held_up(:group, 2s, () => plant.fetch(0)), [1])
   })
 }
 
@@ -1008,7 +1008,7 @@ fn time_at(reply: Reply, path: Str) -> Moment {
 
 type Call = post | fetch | ack
 type DelaySeconds = Int where 1 <= it <= 12
-type DelayedCalls = List<(Call, DelaySeconds)> where it.size <= 5
+type DelayedCalls = List<(Call, DelaySeconds, Lock)> where it.size <= 5
 
 test "however long a request waits for its channel, its times are from when its turn came" (
   calls: DelayedCalls,
@@ -1017,12 +1017,12 @@ test "however long a request waits for its channel, its times are from when its 
   with_server(() => {
     plant = new_plant()
     plant.post_up_to(2)
-    for (call, seconds) in calls {
+    for (call, seconds, lock) in calls {
       sent = plant.owner.get("/channels/{plant.channel}").int_at("sent")
       before = plant.saved_times()
       delay = Duration.from_seconds(seconds)
       turn = Clock.now() + delay
-      reply = held_up(delay, () => match call {
+      reply = held_up(lock, delay, () => match call {
         :post => post(plant.owner, plant.channel, "stop")
         :fetch => plant.fetch(sent)
         :ack => plant.ack(sent)
@@ -1043,7 +1043,7 @@ test "however long a request waits for its channel, its times are from when its 
 // How long after a deadline a request's turn comes, and how long it has waited for that.
 type LateMs = Int where -600 <= it <= 600
 type WaitSeconds = Int where 0 <= it <= 3
-type Turns = List<(LateMs, WaitSeconds)> where 3 <= it.size <= 5
+type Turns = List<(LateMs, WaitSeconds, Lock)> where 3 <= it.size <= 5
 
 test "a message is overdue and sent again from its deadline on, and never before" (turns: Turns) {
   set_time_limit(5m)
@@ -1051,12 +1051,12 @@ test "a message is overdue and sent again from its deadline on, and never before
     plant = new_plant()
     plant.post_up_to(1)
     _ = plant.fetch(0)
-    for (late_ms, seconds) in turns {
+    for (late_ms, seconds, lock) in turns {
       deadline = plant.deadline()
       turn = deadline + Duration.from_ms(late_ms)
       delay = Duration.from_seconds(seconds)
       wait_until(turn - delay)
-      reply = if seconds == 0 { plant.fetch(0) } else { held_up(delay, () => plant.fetch(0)) }
+      reply = if seconds == 0 { plant.fetch(0) } else { held_up(lock, delay, () => plant.fetch(0)) }
       expect if has(reply, [1]) { Clock.now() >= deadline } else { turn < deadline }
 
       next = plant.deadline()
