@@ -980,6 +980,7 @@ test "a fetch that waits past a deadline for another channel's lock is sent the 
     plant = new_plant()
     plant.post_up_to(1)
     _ = plant.fetch(0)
+    expect test_db.rows("select name from st_group").size == 1  // A channel only has the one.
     wait(9s)
     expect has(held_up(:group, 2s, () => plant.fetch(0)), [1])
   })
@@ -1480,7 +1481,7 @@ test "the server carries on if it loses its database connection as it starts" {
     sender = plant.owner.with_header("idempotency-key", "the second")
     plant.post_up_to(1)
     simulate(
-      replay: "random_fault(step, 1), random_fault(step, 5), random_fault(step, 6), random_fault(step, 7), order(3545257824), dice(617879)",
+      replay: "random_fault(step, 1), random_fault(step, 4), random_fault(step, 5), order(4115017472), dice(223448)",
       () => {
         _ = post(sender, plant.channel, "set 2")
         _ = plant.fetch(0)

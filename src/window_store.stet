@@ -6,7 +6,7 @@ import server/db { Tx }
 import server/db_group
 import server/row
 import ./access { Channels }
-import ./window { Window }
+import ./window { Channel, Window }
 
 fn keep_rules<T: Owned, E>(
   edit window: Window,
@@ -54,6 +54,11 @@ fn keep_rules<T: Owned, E>(
 
 data Locked is sql.Row { id: Int }
 
+// A group is locked by its first table, so this has a window's lock without loading its messages.
+fn channel_alone(edit channel: Channel, edit group: db_group.Tables) {
+  group.required_row("channel (id)", edit channel)
+}
+
 // Changes the window of the channel `id`, and fails with 404 unless that's one of `channels`.
 // `change` is given the time at which its turn came. Returns what `change` returns, and the window
 // as it's now stored.
@@ -65,10 +70,13 @@ pub fn update<T: Owned, E>(
 ) -> (T, Window) {
   _ = error.found(tx.find_for_update<Locked>(channels, id))
 
-  // Every copy of the server shares the database's clock. SQL's `now()` won't do, since that's when
-  // the transaction began, before it waited for the lock.
-  now = row.required(tx.one<Moment>("select clock_timestamp()"))
+  // The turn hasn't come until this has the group's lock too, which another channel may share.
   key = db_group.key(["{id}"])
+  _ = db_group.update(edit tx, key, Channel {}, channel_alone, _ => true, _ => {})
+
+  // Every copy of the server shares the database's clock. SQL's `now()` won't do, since that's when
+  // the transaction began, before it waited for the locks.
+  now = row.required(tx.one<Moment>("select clock_timestamp()"))
   db_group.update(edit tx, key, Window.empty(), Window.tables, Window.is_valid, window => {
     keep_rules(edit window, now, change)
   })
