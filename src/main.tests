@@ -469,6 +469,28 @@ test "a key that's half made when its maker is disabled is counted as theirs" {
   })
 }
 
+// A lock on North's key stops the disable once it has found Ann's keys, and Bob replaces East's.
+test "a key that's replaced while its maker's keys are being revoked is left to its new maker" {
+  with_server(() => {
+    TwoAdmins { north, ann, bob, .. } = two_admins()
+    east = new_link(ann.client, 3)
+    replies = tasks.map_index(3, task => {
+      wait(1s * task)
+      match task {
+        0 => {
+          hold_locks("update st_key set name = name where holder = 'tenant:device:1'", 3s)
+          north.owner.get("/keys")
+        }
+        1 => disable(north.owner, ann.id, revoke_keys)
+        else => ask_for_key(bob.client, 3)
+      }
+    })
+
+    expect replies[1].status() == 204 and not key_works(north.link) and not key_works(east)
+    expect links_in(replies[2..]).map(link => key_works(link)) == [true]
+  })
+}
+
 test "whatever fails, an account is disabled and all its keys are revoked, or nothing changes" {
   set_time_limit(5m)
   with_server(() => {

@@ -61,12 +61,8 @@ fn replace_key(admin: Admin, request: Request, id: Int, form: Confirmation) -> R
     token = auth.new_prefixed_token("link_")
     options = api_keys_sql.Options { sessions: people.sessions() }
     rights = api_keys_sql.device_key_rights("{id}")
-    record_key(
-      admin,
-      edit tx,
-      id,
-      api_keys_sql.add(edit tx, caller, "link", token, options, rights),
-    )
+    key = api_keys_sql.add(edit tx, caller, "link", token, options, rights)
+    record_key(admin, edit tx, id, key)
     http.json_with_token(201, "key", token)
   })
 }
