@@ -1,9 +1,7 @@
 # Notes
 
 ## Open questions
-- **Should disabling an admin also account for the accounts that they added?** An admin can add
-  another admin, and so knows that one's password. `revoke` leaves that account and its keys alone,
-  and nothing records who added an account. So look through `GET /accounts` when an admin leaves.
+None.
 
 ## What must always hold
 1. A channel's messages are numbered 1, 2, 3 and so on, and one that was accepted is never lost or
@@ -14,16 +12,33 @@
    sent is refused, and an older one changes nothing.
 4. A fetch at or after a message's deadline sends it again unless it has been acknowledged, and
    nothing is sent again before some deadline in its window has come.
-5. A station is given messages to act on in order, with no gaps, and never one that it already has.
+5. A station is given every number in order, with no gaps, and never one that it already has. A blank
+   counts like any other message.
 6. Only a station's own key fetches or acknowledges its messages, and only a supervisor, or someone
-   above one, posts them.
+   above one, posts or withdraws them.
 7. Once an account has been disabled with `revoke`, no key that it made works, and every other key
    works as before.
+8. Only a message that isn't acknowledged yet goes stale, by being expired, superseded or withdrawn.
+   That's permanent, and the first reason stands. It never causes a send or moves a deadline.
+9. No fetch whose turn comes once a message is stale carries its body. Every other message goes out
+   with its own.
+10. Once anyone has been told that a message is `cancelled` or `delivered`, that never changes. If its
+    link reports truly, a station has had the body of every delivered message, and never gets that of
+    a cancelled one.
+11. A withdrawal is all or nothing, and a refused request changes nothing.
 
 ## Other rules
 - A message's deadline runs from the fetch that sends it.
 - If a request has to wait for its channel, a deadline or a `posted_at` counts from when its turn
   came. So a later number never has an earlier `posted_at`, unless the database's clock is set back.
+- A message that has been shown or sent as expired stays so, even if the database's clock is set back.
+- The first look at a message that has expired waits its turn for the channel, as a post does. No
+  other look waits.
+- A withdrawal's body is judged first (400), then its channel (404), and then `beyond_posted`.
+- A withdrawal that's repeated under an idempotency key gets its first reply. Without one, it gets the
+  counts as they are now.
+- A message that's posted with a subject supersedes the earlier ones for good, even if it's then
+  withdrawn or expires itself.
 - `behind_seconds` is rounded to the nearest second.
 - The relay doesn't remember `received`, so a fetch that gives too low a one can get `messages` that
   the station has.
