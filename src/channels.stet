@@ -59,11 +59,9 @@ fn post_message(sender: Supervisor, edit tx: Tx, id: Int, new: NewMessage) -> Cr
       and save_message(channel_id: id, number: number, body: new.body) returned _
   }
 
-  channels = access.channels_to_post_to(sender)
-  ((number, posted_at), _) =
-    window_store.update(edit tx, channels, id, (window, now) => (window.post(), now))
-
-  save_message(edit tx, sender, id, number, new.body, posted_at)
+  turn = window_store.take_turn(edit tx, access.channels_to_post_to(sender), id)
+  (number, _) = window_store.update(edit tx, turn, (window, _) => window.post())
+  save_message(edit tx, sender, id, number, new.body, turn.now)
   Created(Posted { number })
 }
 

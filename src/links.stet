@@ -62,7 +62,8 @@ fn fetch(caller: SignedIn<Text>, edit tx: Tx, id: Int, position: Position) -> ht
   }
 
   link = Link.for_change(edit tx, caller)
-  (batch, saved) = window_store.update(edit tx, access.own_channels(link), id, (window, now) => {
+  turn = window_store.take_turn(edit tx, access.own_channels(link), id)
+  (batch, saved) = window_store.update(edit tx, turn, (window, now) => {
     window.fetch(position.received, now)
   }) catch Refusal(refusal) {
     fail explain(refusal)
@@ -105,12 +106,10 @@ fn acknowledge(caller: SignedIn<Text>, edit tx: Tx, id: Int, ack: Acknowledgemen
   claim if succeeds { Window.acknowledge returned _ }
 
   channels = access.own_channels(Link.for_change(edit tx, caller))
-  (_, saved) = window_store.update(
-    edit tx,
-    channels,
-    id,
-    (window, _) => window.acknowledge(ack.through),
-  ) catch Refusal(refusal) {
+  turn = window_store.take_turn(edit tx, channels, id)
+  (_, saved) = window_store.update(edit tx, turn, (window, _) => {
+    window.acknowledge(ack.through)
+  }) catch Refusal(refusal) {
     fail explain(refusal)
   }
 

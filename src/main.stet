@@ -23,6 +23,7 @@ import ./window_store
 
 // Only these write the relay's own tables, so no route changes a window without keeping its rules.
 claim never uses Db.write except [
+  window_store.take_turn,
   window_store.update,
   channels.add_channel,
   channels.save_message,

@@ -59,25 +59,37 @@ fn channel_alone(edit channel: Channel, edit group: db_group.Tables) {
   group.required_row("channel (id)", edit channel)
 }
 
-// Changes the window of the channel `id`, and fails with 404 unless that's one of `channels`.
-// `change` is given the time at which its turn came. Returns what `change` returns, and the window
-// as it's now stored.
-pub fn update<T: Owned, E>(
-  edit tx: Tx,
-  channels: sql.Writable<Channels, sql.Everyone>,
-  id: Int,
-  change: pure fn(edit Window, Moment) -> T fails E,
-) -> (T, Window) {
+// A transaction has this channel to itself, until it ends. `now` is when its turn came, and
+// `channel` is as it was then.
+pub check Turn {
+  pub readonly channel_id: Int,
+  pub readonly now: Moment,
+  pub readonly channel: Channel,
+}
+
+// Waits for the channel `id`, and fails with 404 unless that's one of `channels`.
+pub fn take_turn(edit tx: Tx, channels: sql.Writable<Channels, sql.Everyone>, id: Int) -> Turn {
   _ = error.found(tx.find_for_update<Locked>(channels, id))
 
   // The turn hasn't come until this has the group's lock too, which another channel may share.
   key = db_group.key(["{id}"])
-  _ = db_group.update(edit tx, key, Channel {}, channel_alone, _ => true, _ => {})
+  (_, channel) = db_group.update(edit tx, key, Channel {}, channel_alone, _ => true, _ => {})
 
   // Every copy of the server shares the database's clock. SQL's `now()` won't do, since that's when
   // the transaction began, before it waited for the locks.
   now = row.required(tx.one<Moment>("select clock_timestamp()"))
+  Turn { channel_id: id, now, channel }
+}
+
+// Changes a channel's window. `change` is given the time at which its turn came. Returns what
+// `change` returns, and the window as it's now stored.
+pub fn update<T: Owned, E>(
+  edit tx: Tx,
+  turn: Turn,
+  change: pure fn(edit Window, Moment) -> T fails E,
+) -> (T, Window) {
+  key = db_group.key(["{turn.channel_id}"])
   db_group.update(edit tx, key, Window.empty(), Window.tables, Window.is_valid, window => {
-    keep_rules(edit window, now, change)
+    keep_rules(edit window, turn.now, change)
   })
 }
