@@ -12,6 +12,7 @@ import server/members_sql
 import server/row_ids
 import server/tables
 import server/verbs
+import ./window_store { Turn }
 
 // ## Callers
 
@@ -52,6 +53,9 @@ fn Link.of_device(device_id: Str) -> Link {
 }
 
 // ## Tables
+
+// For showing who did something to a message.
+pub fn names(_: SignedIn<Text>) -> sql.Rows<members_sql.MemberName> { members_sql.member_names() }
 
 pub type Stations {}
 Stations is tables.Shared { name = "station" }
@@ -109,6 +113,16 @@ pub fn all_messages(_: SignedIn<Text>) -> sql.Rows<Messages> { Messages.rows().r
 pub fn own_messages(link: Link) -> sql.Rows<Messages> {
   Messages.rows().where("channel_id in (select id from {own_channels(link)})").read_only()
 }
+
+// When each message was acknowledged.
+pub type Receipts {}
+Receipts is tables.Shared { name = "receipt" }
+
+pub fn receipts_in(turn: Turn) -> sql.Writable<Receipts, sql.Everyone> {
+  Receipts.rows().where("channel_id = {turn.channel_id}")
+}
+
+pub fn all_receipts(_: SignedIn<Text>) -> sql.Rows<Receipts> { Receipts.rows().read_only() }
 
 // Only window_store.stet writes these.
 pub type Flights {}

@@ -2,19 +2,18 @@
 import error
 import json { Json }
 import sql { Row }
-import server/db { Page, Tx }
-import server/http { Created, SignedIn }
+import server/db { Tx }
+import server/http { Created }
 import server/row_ids { Id }
 import server/verbs { Verbs }
 import ./access { Admin, Channels, Supervisor }
-import ./stations { Name, Paging }
+import ./stations { Name }
 import ./window { Number, TimeoutMs, Window, WindowSize }
 import ./window_store
 
 pub fn add_routes(edit router: http.Router<Text>) {
   router.change("POST /channels", add_channel)
   router.change("POST /channels/:id/messages", post_message)
-  router.query("GET /channels/:id/messages", list_messages)
 }
 
 data NewChannel is Json {
@@ -77,17 +76,4 @@ fn save_message(
     insert into {access.messages_to_post(sender)} (channel_id, number, body, posted_by, posted_at)
     values ({channel_id}, {number}, {body}, {sender.caller.id}, {posted_at})
     """)
-}
-
-data PostedMessage is Json, Row { number: Int, body: Text, posted_by: Text, posted_at: Moment }
-
-fn list_messages(
-  person: SignedIn<Text>,
-  edit tx: Tx,
-  id: Int,
-  paging: Paging,
-) -> Page<PostedMessage> {
-  _ = error.found(tx.one<Int>("select id from {access.all_channels(person)} where id = {id}"))
-  messages = access.all_messages(person).where("channel_id = {id}")
-  tx.page<PostedMessage>(messages, "number", paging.page())
 }

@@ -114,5 +114,17 @@ pub Migrations is db.Schema {
     // Only older builds use in_flight.is_overdue and channel.next_deadline. One may still be
     // serving when this runs, so they're left for a later release to drop.
     db.step("default_is_overdue", "alter table in_flight alter is_overdue set default false"),
+
+    // A message that was acknowledged before there were receipts has none.
+    db.step(
+      "create_receipt",
+      """
+        create table receipt (
+          channel_id bigint not null references channel,
+          number bigint not null,
+          acknowledged_at timestamptz not null,
+          primary key (channel_id, number))
+        """,
+    ),
   ]
 }

@@ -6,6 +6,7 @@ import server/db { Page, Tx }
 import server/http { SignedIn }
 import server/verbs { Verbs }
 import ./access { Link }
+import ./fate
 import ./numbered
 import ./stations { Paging }
 import ./window { Number, Refusal, Window }
@@ -113,5 +114,6 @@ fn acknowledge(caller: SignedIn<Text>, edit tx: Tx, id: Int, ack: Acknowledgemen
     fail explain(refusal)
   }
 
+  fate.record_acknowledgement(edit tx, turn, ack.through)
   Acknowledged { acknowledged: saved.channel.acknowledged }
 }

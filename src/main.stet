@@ -15,6 +15,8 @@ import ./access { Link, Role }
 import ./accounts
 import ./channels
 import ./database
+import ./fate
+import ./history
 import ./links
 import ./stations
 import ./watch
@@ -27,6 +29,7 @@ claim never uses Db.write except [
   window_store.update,
   channels.add_channel,
   channels.save_message,
+  fate.record_acknowledgement,
   stations.add_station,
   stations.record_key,
 ]
@@ -47,6 +50,7 @@ fn add_routes(edit router: http.Router<Text>) {
   channels.add_routes(edit router)
   links.add_routes(edit router)
   watch.add_routes(edit router)
+  history.add_routes(edit router)
   router.health("/healthz", () => true)
 }
 

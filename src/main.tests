@@ -1198,6 +1198,88 @@ test "an operator sees the oldest unacknowledged message first, however they're 
   })
 }
 
+// ## What became of a message
+
+// The supervisor sam, and a channel of his plant's.
+data Desk { plant: Plant, sam: TestClient }
+
+fn new_desk(timeout_ms: Int = 30_000, window_size: Int = 16) -> Desk {
+  plant = timed_plant(timeout_ms, window_size)
+  Desk { sam: add_person(plant.owner, "sam", "supervisor"), plant }
+}
+
+fn Desk.post_each(self, bodies: [Str]) {
+  for body in bodies { expect post(@sam, @plant.channel, body).status() == 201 }
+}
+
+fn Plant.look(self, number: Int) -> Reply { @owner.get("/channels/{@channel}/messages/{number}") }
+
+// A field as text, which is "null" for a null.
+fn field(reply: Reply, path: Str) -> Text {
+  if reply.json_at(path) == "null" { "null" } else { reply.text_at(path) }
+}
+
+// One field of each message in the history.
+fn Plant.history(self, name: Str) -> List<Text> {
+  listed = @owner.get("/channels/{@channel}/messages")
+  List.filled_by(listed.int_at("items.size"), at => field(listed, "items.{at}.{name}"))
+}
+
+test "an operator looks up one message, which is as the history shows it" {
+  with_server(() => {
+    desk = new_desk()
+    plant = desk.plant
+    expect post(plant.owner, plant.channel - 1, "another channel's").status() == 201
+    desk.post_each(["open"])
+    expect post(plant.owner, plant.channel, "close").status() == 201
+
+    path = "/channels/{plant.channel}/messages"
+    shown = add_person(plant.owner, "olga", "operator").get("{path}/1")
+    expect shown.body == plant.owner.get(path).json_at("items.0")
+    expect ["body", "posted_by_name", "state", "acknowledged_at"].map(name => field(shown, name))
+      == ["open", "sam", "waiting", "null"]
+    expect shown.text_at("posted_by") == try_log_in("sam", password).text_at("id")
+    expect plant.history("posted_by_name") == ["sam", "owner"]
+
+    for number in [-1, 0, 3, Int.max_value()] { expect plant.look(number).status() == 404 }
+    expect plant.owner.get("/channels/99/messages/1").status() == 404
+    expect plant.link.get("{path}/1").status() == 401
+  })
+}
+
+test "a message is acknowledged when the first acknowledgement that covers it has its turn" {
+  with_server(() => {
+    plant = new_plant()
+    plant.post_up_to(4)
+    _ = plant.fetch(0)
+    turn = Clock.now() + 2s
+    expect held_up(each(Lock.all), 2s, () => plant.ack(2)).status() == 200
+    first = time_at(plant.look(1), "acknowledged_at")
+    expect turn <= first <= Clock.now()
+    expect plant.history("state") == ["delivered", "delivered", "in_flight", "waiting"]
+
+    wait(1s)
+    expect [2, 1, 4, 3].map(through => plant.ack(through).status()) == [200, 200, 409, 200]
+    times = [1, 2, 3].map(number => time_at(plant.look(number), "acknowledged_at"))
+    expect times[..2] == [first, first] and times[2] > first + 1s
+    expect field(plant.look(4), "acknowledged_at") == "null"
+  })
+}
+
+test "a message that an older build saw acknowledged is delivered, at no known time" {
+  with_server(() => {
+    plant = new_plant()
+    plant.post_up_to(2)
+    _ = plant.fetch(0)
+    run_sql(
+      "with done as (delete from in_flight where number = 1) update channel set acknowledged = 1"
+    )
+    expect plant.ack(2).status() == 200
+    expect plant.history("state") == ["delivered", "delivered"]
+    expect plant.history("acknowledged_at").map(shown => shown == "null") == [true, false]
+  })
+}
+
 // ## Against a plain model
 
 // A channel as the spec and README.md describe it. It shares no code with window.stet. Time passes
@@ -1563,6 +1645,7 @@ fn set_up_station(name: Str) -> Customer {
     ],
     never_changes: [
       ([copy plant.link, copy operator], "select * from message"),
+      ([copy plant.owner, copy supervisor, copy operator], "select * from receipt"),
       (
         [copy plant.owner, copy supervisor, copy operator],
         "select id, sent, acknowledged from channel where sent > 0",

@@ -1,0 +1,76 @@
+// Operators look up a channel's messages, and what became of each.
+import error
+import json { Json }
+import sql { Row }
+import server/db { Page }
+import server/http { SignedIn }
+import server/verbs { Verbs }
+import ./access
+import ./fate { State }
+import ./stations { Paging }
+
+pub fn add_routes(edit router: http.Router<Text>) {
+  router.read("GET /channels/:id/messages", list_messages)
+  router.read("GET /channels/:id/messages/:number", show_message)
+}
+
+data Stored is Row {
+  number: Int,
+  body: Text,
+  posted_by: Text,
+  posted_by_name: Text,
+  posted_at: Moment,
+  acknowledged_at: Moment?,
+  is_sent: Bool,
+  is_acknowledged: Bool,
+}
+
+// One statement reads all of this, so it's as it was at one moment.
+fn stored_messages(person: SignedIn<Text>, channel_id: Int) -> sql.Rows<Stored> {
+  """
+    select message.number, body, posted_by, sender.name as posted_by_name, posted_at,
+      (select acknowledged_at from {access.all_receipts(person)}
+        where receipt.channel_id = message.channel_id and receipt.number = message.number),
+      message.number <= channel.sent as is_sent,
+      message.number <= channel.acknowledged as is_acknowledged
+    from {access.all_messages(person)}
+    join {access.all_channels(person)} on channel.id = message.channel_id
+    join {access.names(person)} sender on sender.id = posted_by
+    where message.channel_id = {channel_id}
+    """
+}
+
+data Entry {
+  number: Int,
+  body: Text,
+  posted_by: Text,
+  posted_by_name: Text,
+  posted_at: Moment,
+  acknowledged_at: Moment?,
+  state: State,
+}
+
+Entry is Json { writes_null = true }
+
+fn Entry.of(stored: Stored) -> Entry {
+  Entry {
+    number: stored.number,
+    body: stored.body,
+    posted_by: stored.posted_by,
+    posted_by_name: stored.posted_by_name,
+    posted_at: stored.posted_at,
+    acknowledged_at: stored.acknowledged_at,
+    state: fate.state(stored.is_acknowledged, stored.is_sent),
+  }
+}
+
+fn list_messages(person: SignedIn<Text>, id: Int, paging: Paging) -> Page<Entry> {
+  _ = error.found(db.one<Int>("select id from {access.all_channels(person)} where id = {id}"))
+  page = db.page<Stored>(stored_messages(person, id), "number", paging.page())
+  Page { items: page.items.map(stored => Entry.of(stored)), next: page.next }
+}
+
+fn show_message(person: SignedIn<Text>, id: Int, number: Int) -> Entry {
+  rows = stored_messages(person, id).where("number = {number}")
+  Entry.of(error.found(db.one<Stored>("select * from {rows}")))
+}
