@@ -110,9 +110,23 @@ pub fn messages_to_post(_: Supervisor) -> sql.Writable<Messages, sql.Everyone> {
 
 pub fn all_messages(_: SignedIn<Text>) -> sql.Rows<Messages> { Messages.rows().read_only() }
 
-pub fn own_messages(link: Link) -> sql.Rows<Messages> {
-  Messages.rows().where("channel_id in (select id from {own_channels(link)})").read_only()
+pub fn messages_in(turn: Turn) -> sql.Rows<Messages> {
+  Messages.rows().where("channel_id = {turn.channel_id}").read_only()
 }
+
+// Why each stale message is stale, and whether it's cancelled.
+pub type Stale {}
+
+Stale is tables.Shared {
+  name = "stale_message"
+  fixed = ["channel_id", "number", "reason", "withdrawn_by"]
+}
+
+pub fn stale_in(turn: Turn) -> sql.Writable<Stale, sql.Everyone> {
+  Stale.rows().where("channel_id = {turn.channel_id}")
+}
+
+pub fn all_stale(_: SignedIn<Text>) -> sql.Rows<Stale> { Stale.rows().read_only() }
 
 // When each message was acknowledged.
 pub type Receipts {}

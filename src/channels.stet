@@ -1,4 +1,4 @@
-// Admins open channels to stations, and supervisors post messages to them.
+// Admins open channels to stations, and supervisors post messages to them and withdraw those.
 import error
 import json { Json }
 import sql { Row }
@@ -7,6 +7,7 @@ import server/http { Created }
 import server/row_ids { Id }
 import server/verbs { Verbs }
 import ./access { Admin, Channels, Supervisor }
+import ./fate { Counts }
 import ./stations { Name }
 import ./window { Number, TimeoutMs, Window, WindowSize }
 import ./window_store
@@ -14,6 +15,7 @@ import ./window_store
 pub fn add_routes(edit router: http.Router<Text>) {
   router.change("POST /channels", add_channel)
   router.change("POST /channels/:id/messages", post_message)
+  router.change("POST /channels/:id/withdraw", withdraw)
 }
 
 data NewChannel is Json {
@@ -76,4 +78,21 @@ fn save_message(
     insert into {access.messages_to_post(sender)} (channel_id, number, body, posted_by, posted_at)
     values ({channel_id}, {number}, {body}, {sender.caller.id}, {posted_at})
     """)
+}
+
+data Range is Json { from: Int, through: Int }
+
+fn withdraw(supervisor: Supervisor, edit tx: Tx, id: Int, range: Range) -> Counts {
+  Range { from, through } = range
+  if not (1 <= from <= through) {
+    fail error.bad_request("`from` must be from 1 to `through`.")
+  }
+
+  turn = window_store.take_turn(edit tx, access.channels_to_post_to(supervisor), id)
+  if through > turn.channel.posted {
+    fail error.conflict("That's beyond the last message posted.", code: "beyond_posted")
+  }
+
+  fate.withdraw(edit tx, turn, supervisor, from, through)
+  fate.count_withdrawn(edit tx, turn, from, through)
 }

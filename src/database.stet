@@ -126,5 +126,32 @@ pub Migrations is db.Schema {
           primary key (channel_id, number))
         """,
     ),
+
+    // There are no foreign keys, which would be checked for each row of a large withdrawal while
+    // the channel waits. Rows are only made from messages, and no message or account is deleted.
+    // An older build would send a stale message's body, so it mustn't start again.
+    db.step(
+      "create_stale_message",
+      """
+        create table stale_message (
+          channel_id bigint not null,
+          number bigint not null,
+          reason text not null check (reason in ('expired', 'superseded', 'withdrawn')),
+          withdrawn_by text,
+          is_cancelled boolean not null,
+          primary key (channel_id, number),
+          constraint withdrawer_is_named check ((reason = 'withdrawn') = (withdrawn_by is not null)))
+        """,
+    ).block_rollback(),
+    db_rules.on_update(
+      "stale_is_only_cancelled",
+      "stale_message",
+      """
+        new.is_cancelled
+          and new.channel_id = old.channel_id and new.number = old.number and new.reason = old.reason
+          and new.withdrawn_by is not distinct from old.withdrawn_by
+        """,
+    ),
+    db_rules.on_delete("stale_is_kept", "stale_message", "false"),
   ]
 }

@@ -1,17 +1,68 @@
 // What becomes of a message once it's posted. All of it is recorded in a turn of the message's
 // channel, so it can't cross with a fetch or an acknowledgement.
 import json { Json }
+import sql
 import server/db { Tx }
-import ./access
+import server/row
+import ./access { Supervisor }
 import ./window_store { Turn }
 
 pub type State = waiting | in_flight | delivered | cancelled
 pub State is Json
 
-pub table state(is_acknowledged: Bool, is_sent: Bool) -> State {
-  true  | _     => :delivered
-  false | true  => :in_flight
-  false | false => :waiting
+// Why a message is stale.
+pub type Reason = withdrawn
+pub Reason is Json
+pub Reason is sql.Row
+
+pub table state(is_cancelled: Bool, is_acknowledged: Bool, is_sent: Bool) -> State {
+  true  | _     | _     => :cancelled
+  false | true  | _     => :delivered
+  false | false | true  => :in_flight
+  false | false | false => :waiting
+}
+
+// Makes the messages `from` to `through` stale, unless they're acknowledged or stale already. Those
+// that haven't been sent are cancelled.
+fn make_stale(edit tx: Tx, turn: Turn, from: Int, through: Int, reason: Reason, by: Text?) {
+  tx.execute("""
+    insert into {access.stale_in(turn)} (channel_id, number, reason, withdrawn_by, is_cancelled)
+    select channel_id, number, {reason}, {by}, number > {turn.channel.sent}
+    from {access.messages_in(turn)}
+    where number between {max(from, turn.channel.acknowledged + 1)} and {through}
+    on conflict (channel_id, number) do nothing
+    """)
+}
+
+pub fn withdraw(edit tx: Tx, turn: Turn, by: Supervisor, from: Int, through: Int) {
+  make_stale(edit tx, turn, from, through, :withdrawn, by.caller.id)
+}
+
+// Cancels stale messages that are going as blanks to a station that says it hasn't got them.
+pub fn cancel(edit tx: Tx, turn: Turn, numbers: [Int]) {
+  if numbers.is_empty() { return }
+  tx.execute("""
+    update {access.stale_in(turn)} set is_cancelled = true
+    where number = any({numbers}) and not is_cancelled
+    """)
+}
+
+pub data Counts { cancelled: Int, in_flight: Int, delivered: Int }
+pub Counts is Json
+
+data Cancelled is sql.Row { total: Int, acknowledged: Int }
+
+// Counts the messages in a range that has been withdrawn, so that none of them is still waiting.
+pub fn count_withdrawn(edit tx: Tx, turn: Turn, from: Int, through: Int) -> Counts {
+  cancelled = row.required(tx.one<Cancelled>("""
+    select count(*) as total, count(*) filter (where number <= {turn.channel.acknowledged}) as acknowledged
+    from {access.stale_in(turn)} where number between {from} and {through} and is_cancelled
+    """))
+
+  acknowledged = max(min(through, turn.channel.acknowledged) + 1 - from, 0)
+  delivered = acknowledged - cancelled.acknowledged
+  in_flight = through + 1 - from - cancelled.total - delivered
+  Counts { cancelled: cancelled.total, in_flight, delivered }
 }
 
 // Records the time of an acknowledgement, for the messages that it's the first to cover.

@@ -6,7 +6,7 @@ import server/db { Page }
 import server/http { SignedIn }
 import server/verbs { Verbs }
 import ./access
-import ./fate { State }
+import ./fate { Reason, State }
 import ./stations { Paging }
 
 pub fn add_routes(edit router: http.Router<Text>) {
@@ -20,15 +20,22 @@ data Stored is Row {
   posted_by: Text,
   posted_by_name: Text,
   posted_at: Moment,
+  stale: Reason?,
+  withdrawn_by_name: Text?,
   acknowledged_at: Moment?,
+  is_cancelled: Bool,
   is_sent: Bool,
   is_acknowledged: Bool,
 }
 
-// One statement reads all of this, so it's as it was at one moment.
+// One statement reads all of this, so it's as it was at one moment. The subqueries look up each
+// message by its key, where a plain join might scan the channel up to the page.
 fn stored_messages(person: SignedIn<Text>, channel_id: Int) -> sql.Rows<Stored> {
   """
     select message.number, body, posted_by, sender.name as posted_by_name, posted_at,
+      stale.reason as stale, coalesce(stale.is_cancelled, false) as is_cancelled,
+      (select name from {access.names(person)} withdrawer where withdrawer.id = stale.withdrawn_by)
+        as withdrawn_by_name,
       (select acknowledged_at from {access.all_receipts(person)}
         where receipt.channel_id = message.channel_id and receipt.number = message.number),
       message.number <= channel.sent as is_sent,
@@ -36,6 +43,10 @@ fn stored_messages(person: SignedIn<Text>, channel_id: Int) -> sql.Rows<Stored> 
     from {access.all_messages(person)}
     join {access.all_channels(person)} on channel.id = message.channel_id
     join {access.names(person)} sender on sender.id = posted_by
+    left join lateral (
+      select reason, withdrawn_by, is_cancelled from {access.all_stale(person)}
+      where stale_message.channel_id = message.channel_id and stale_message.number = message.number
+      limit 1) stale on true
     where message.channel_id = {channel_id}
     """
 }
@@ -46,6 +57,8 @@ data Entry {
   posted_by: Text,
   posted_by_name: Text,
   posted_at: Moment,
+  stale: Reason?,
+  withdrawn_by_name: Text?,
   acknowledged_at: Moment?,
   state: State,
 }
@@ -59,8 +72,10 @@ fn Entry.of(stored: Stored) -> Entry {
     posted_by: stored.posted_by,
     posted_by_name: stored.posted_by_name,
     posted_at: stored.posted_at,
+    stale: stored.stale,
+    withdrawn_by_name: stored.withdrawn_by_name,
     acknowledged_at: stored.acknowledged_at,
-    state: fate.state(stored.is_acknowledged, stored.is_sent),
+    state: fate.state(stored.is_cancelled, stored.is_acknowledged, stored.is_sent),
   }
 }
 

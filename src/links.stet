@@ -6,11 +6,11 @@ import server/db { Page, Tx }
 import server/http { SignedIn }
 import server/verbs { Verbs }
 import ./access { Link }
-import ./fate
+import ./fate { Reason }
 import ./numbered
 import ./stations { Paging }
 import ./window { Number, Refusal, Window }
-import ./window_store
+import ./window_store { Turn }
 
 pub fn add_routes(edit router: http.Router<Text>) {
   router.with(access.for_links, group => {
@@ -36,7 +36,17 @@ table explain(refusal: Refusal) -> error.Error {
 // `received` is the last message that the station holds.
 data Position is Json { received: Number }
 
-data Message is Json, Row { number: Int, body: Text, posted_at: Moment }
+data Stored is Row { number: Int, body: Text, posted_at: Moment, stale: Reason? }
+
+// One that's stale is a blank, which has no body.
+data Message { number: Int, body: Text?, posted_at: Moment, stale: Reason? }
+Message is Json { writes_null = true }
+
+fn Message.of(stored: Stored) -> Message {
+  Stored { number, body, posted_at, stale } = stored
+  Message { number, body: if stale is none { body } else { none }, posted_at, stale }
+}
+
 data Fetched is Json { messages: List<Message>, copies: List<Message>, acknowledged: Number }
 
 fn fetch(caller: SignedIn<Text>, edit tx: Tx, id: Int, position: Position) -> http.Response {
@@ -70,11 +80,13 @@ fn fetch(caller: SignedIn<Text>, edit tx: Tx, id: Int, position: Position) -> ht
     fail explain(refusal)
   }
 
-  respond(Fetched {
-    messages: load_messages(edit tx, link, id, batch.fresh),
-    copies: load_messages(edit tx, link, id, batch.copies),
-    acknowledged: saved.channel.acknowledged,
-  })
+  messages = load_messages(edit tx, turn, batch.fresh)
+  copies = load_messages(edit tx, turn, batch.copies)
+
+  // A blank among the copies says nothing about what the station got before.
+  blanks = messages.filter(message => message.stale is not none)
+  fate.cancel(edit tx, turn, blanks.map(blank => blank.number))
+  respond(Fetched { messages, copies, acknowledged: saved.channel.acknowledged })
 }
 
 fn respond(reply: Fetched) -> http.Response {
@@ -84,18 +96,19 @@ fn respond(reply: Fetched) -> http.Response {
 }
 
 // A foreign key sees to it that each number in flight has its message.
-fn load_messages(edit tx: Tx, link: Link, channel_id: Int, numbers: [Int]) -> List<Message> {
+fn load_messages(edit tx: Tx, turn: Turn, numbers: [Int]) -> List<Message> {
   claim if succeeds {
     result.size == numbers.size and every at, message in result { message.number == numbers[at] }
   }
 
   if numbers.is_empty() { return [] }
-  rows = tx.all<Message>("""
-    select * from {access.own_messages(link)}
-    where channel_id = {channel_id} and number = any({numbers})
+  rows = tx.all<Stored>("""
+    select number, body, posted_at,
+      (select reason from {access.stale_in(turn)} where stale_message.number = message.number) as stale
+    from {access.messages_in(turn)} where number = any({numbers})
     """)
 
-  numbered.pick(rows, numbers, message => message.number)
+  numbered.pick(rows, numbers, row => row.number).map(row => Message.of(row))
 }
 
 data Acknowledgement is Json { through: Number }

@@ -29,6 +29,8 @@ claim never uses Db.write except [
   window_store.update,
   channels.add_channel,
   channels.save_message,
+  fate.withdraw,
+  fate.cancel,
   fate.record_acknowledgement,
   stations.add_station,
   stations.record_key,

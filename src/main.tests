@@ -1280,6 +1280,133 @@ test "a message that an older build saw acknowledged is delivered, at no known t
   })
 }
 
+// ## Withdrawing
+
+fn withdraw(client: TestClient, channel: Int, from: Int, through: Int) -> Reply {
+  range = json.object().put("from", from).put("through", through).finish()
+  client.post("/channels/{channel}/withdraw", range)
+}
+
+// How many of the range are then cancelled, in flight and delivered.
+fn Desk.withdraw(self, from: Int, through: Int) -> List<Int> {
+  reply = withdraw(@sam, @plant.channel, from, through)
+  expect reply.status() == 200
+  ["cancelled", "in_flight", "delivered"].map(state => reply.int_at(state))
+}
+
+// Each item in one of a fetch's lists, as its number and then its body, or why it's a blank.
+fn items_in(reply: Reply, list: Str) -> List<Text> {
+  List.filled_by(reply.int_at("{list}.size"), at => {
+    (body, stale) = (field(reply, "{list}.{at}.body"), field(reply, "{list}.{at}.stale"))
+    expect (body == "null") != (stale == "null")
+    "{reply.int_at("{list}.{at}.number")} {if stale == "null" { body } else { "({stale})" }}"
+  })
+}
+
+fn carries(reply: Reply, messages: List<Text>, copies: List<Text> = []) -> Bool {
+  items_in(reply, "messages") == messages and items_in(reply, "copies") == copies
+}
+
+test "a withdrawal cancels what hasn't been sent, and its blanks take room in the window" {
+  with_server(() => {
+    desk = new_desk(window_size: 2)
+    plant = desk.plant
+    desk.post_each(["a", "b", "c", "d", "e"])
+    expect carries(plant.fetch(0), ["1 a", "2 b"]) and plant.ack(1).status() == 200
+    for _ in 0..2 {
+      expect withdraw(desk.sam, plant.channel, 1, 4).body
+        == `{"cancelled":2,"in_flight":1,"delivered":1}`
+    }
+
+    expect plant.history("stale") == ["null", "withdrawn", "withdrawn", "withdrawn", "null"]
+    expect plant.history("withdrawn_by_name") == ["null", "sam", "sam", "sam", "null"]
+    expect carries(plant.fetch(2), ["3 (withdrawn)"]) and plant.ack(3).status() == 200
+    expect carries(plant.fetch(3), ["4 (withdrawn)", "5 e"])
+    expect plant.history("state")
+      == ["delivered", "delivered", "cancelled", "cancelled", "in_flight"]
+
+    // The first to withdraw a message is the one who's named.
+    expect withdraw(plant.owner, plant.channel, 1, 5).status() == 200
+    expect plant.history("withdrawn_by_name") == ["null", "sam", "sam", "sam", "owner"]
+    expect plant.look(2).text_at("stale") == "withdrawn" and desk.withdraw(2, 3) == [1, 0, 1]
+  })
+}
+
+// A message has been fetched and then withdrawn, and nothing was sent again until its deadline.
+fn withdrawn_in_flight() -> Plant {
+  desk = new_desk(timeout_ms: 2_000)
+  plant = desk.plant
+  desk.post_each(["setpoint 900"])
+  expect carries(plant.fetch(0), ["1 setpoint 900"])
+  deadline = plant.deadline()
+  expect desk.withdraw(1, 1) == [0, 1, 0]
+  expect carries(plant.fetch(0), []) and plant.deadline() == deadline
+  wait_until(deadline)
+  plant
+}
+
+test "a withdrawn message that the station missed is cancelled when it's sent again" {
+  with_server(() => {
+    plant = withdrawn_in_flight()
+    expect carries(plant.fetch(0), ["1 (withdrawn)"]) and flights_in(plant.show()) == [(2, false)]
+    expect plant.history("state") == ["cancelled"]
+    expect plant.ack(1).status() == 200 and plant.history("state") == ["cancelled"]
+    kill()
+    start([])
+    expect plant.history("state") == ["cancelled"]
+  })
+}
+
+test "a withdrawn message that the station got isn't cancelled by a blank copy" {
+  with_server(() => {
+    plant = withdrawn_in_flight()
+    expect carries(plant.fetch(1), [], copies: ["1 (withdrawn)"])
+    expect plant.history("state") == ["in_flight"]
+    expect plant.ack(1).status() == 200 and plant.history("state") == ["delivered"]
+  })
+}
+
+test "a withdrawal needs a supervisor and a range that was posted, and a refusal changes nothing" {
+  with_server(() => {
+    desk = new_desk()
+    Plant { owner, link, channel, .. } = desk.plant
+    desk.post_each(["a", "b"])
+    for (from, through) in [(0, 1), (2, 1), (4, 3), (-1, -1)] {
+      expect withdraw(desk.sam, channel, from, through).status() == 400
+    }
+
+    for body in [`{"from":1}`, `{"from":null,"through":1}`, `{"from":1,"through":1.5}`] {
+      expect desk.sam.post("/channels/{channel}/withdraw", body).status() == 400
+    }
+
+    for through in [3, Int.max_value()] {
+      expect is_conflict(withdraw(desk.sam, channel, 1, through), "beyond_posted")
+    }
+
+    expect withdraw(add_person(owner, "olga", "operator"), channel, 1, 2).status() == 403
+    expect withdraw(link, channel, 1, 2).status() == 401
+    expect withdraw(desk.sam, 99, 1, 2).status() == 404
+      and withdraw(desk.sam, 99, 0, 2).status() == 400
+    expect desk.plant.history("state") == ["waiting", "waiting"]
+  })
+}
+
+test "the database refuses to change why a message is stale, or to undo its cancelling" {
+  with_server(() => {
+    desk = new_desk()
+    desk.post_each(["a"])
+    expect desk.withdraw(1, 1) == [1, 0, 0]
+    expect breaks("stale_is_only_cancelled", "update stale_message set is_cancelled = false")
+    expect breaks("stale_is_only_cancelled", "update stale_message set withdrawn_by = 'other'")
+    expect breaks("stale_is_only_cancelled", "update stale_message set number = 2")
+    expect breaks(
+      "stale_is_only_cancelled",
+      "update stale_message set reason = 'expired', withdrawn_by = null",
+    )
+    expect breaks("stale_is_kept", "delete from stale_message")
+  })
+}
+
 // ## Against a plain model
 
 // A channel as the spec and README.md describe it. It shares no code with window.stet. Time passes
@@ -1630,6 +1757,7 @@ fn set_up_station(name: Str) -> Customer {
   _ = plant.fetch(0)
   _ = plant.ack(1)
   _ = post(plant.owner, plant.channel, "for {name}")
+  _ = withdraw(plant.owner, plant.channel, 3, 3)
 
   operator = add_person(plant.owner, "{name}-operator", "operator")
   supervisor = add_person(plant.owner, "{name}-supervisor", "supervisor")
@@ -1645,6 +1773,7 @@ fn set_up_station(name: Str) -> Customer {
     ],
     never_changes: [
       ([copy plant.link, copy operator], "select * from message"),
+      ([copy plant.link, copy operator], "select channel_id, number, reason from stale_message"),
       ([copy plant.owner, copy supervisor, copy operator], "select * from receipt"),
       (
         [copy plant.owner, copy supervisor, copy operator],
