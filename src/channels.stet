@@ -48,7 +48,11 @@ fn add_channel(admin: Admin, edit tx: Tx, new: NewChannel) -> Created<AddedChann
 // The relay doesn't look inside a message.
 type Body = Text where 1 <= it.size <= 4_096
 
-data NewMessage is Json { body: Body }
+type Subject = Text where 1 <= it.char_count() <= 100
+
+data NewMessage { body: Body, subject: Subject? = none }
+NewMessage is Json { null_is_none = false }
+
 data Posted is Json { number: Number }
 
 // A request that's repeated under its idempotency key gets the same number, and adds nothing.
@@ -57,12 +61,13 @@ fn post_message(sender: Supervisor, edit tx: Tx, id: Int, new: NewMessage) -> Cr
   claim if succeeds {
     last Window.post returned number
       and number == result.value.number
-      and save_message(channel_id: id, number: number, body: new.body) returned _
+      and save_message(channel_id: id, number: number, new: new) returned _
   }
 
   turn = window_store.take_turn(edit tx, access.channels_to_post_to(sender), id)
   (number, _) = window_store.update(edit tx, turn, (window, _) => window.post())
-  save_message(edit tx, sender, id, number, new.body, turn.now)
+  save_message(edit tx, sender, id, number, new, turn.now)
+  if new.subject is some(subject) { fate.supersede(edit tx, turn, subject) }
   Created(Posted { number })
 }
 
@@ -71,12 +76,12 @@ fn save_message(
   sender: Supervisor,
   channel_id: Int,
   number: Number,
-  body: Body,
+  new: NewMessage,
   posted_at: Moment,
 ) {
   tx.execute("""
-    insert into {access.messages_to_post(sender)} (channel_id, number, body, posted_by, posted_at)
-    values ({channel_id}, {number}, {body}, {sender.caller.id}, {posted_at})
+    insert into {access.messages_to_post(sender)} (channel_id, number, body, posted_by, posted_at, subject)
+    values ({channel_id}, {number}, {new.body}, {sender.caller.id}, {posted_at}, {new.subject})
     """)
 }
 

@@ -153,5 +153,13 @@ pub Migrations is db.Schema {
         """,
     ),
     db_rules.on_delete("stale_is_kept", "stale_message", "false"),
+    db.step("add_subject", "alter table message add column subject text"),
+    db.step(
+      "index_message_by_subject",
+      """
+        create index concurrently if not exists message_by_subject
+        on message (channel_id, subject, number) where subject is not null
+        """,
+    ),
   ]
 }

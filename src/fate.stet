@@ -11,7 +11,7 @@ pub type State = waiting | in_flight | delivered | cancelled
 pub State is Json
 
 // Why a message is stale.
-pub type Reason = withdrawn
+pub type Reason = superseded | withdrawn
 pub Reason is Json
 pub Reason is sql.Row
 
@@ -32,6 +32,18 @@ fn make_stale(edit tx: Tx, turn: Turn, from: Int, through: Int, reason: Reason, 
     where number between {max(from, turn.channel.acknowledged + 1)} and {through}
     on conflict (channel_id, number) do nothing
     """)
+}
+
+// Supersedes the messages with this subject that were posted before the turn. It only has to look
+// at the latest, whose own post did the same for the rest.
+pub fn supersede(edit tx: Tx, turn: Turn, subject: Str) {
+  latest = tx.one<Int>("""
+    select number from {access.messages_in(turn)}
+    where subject = {subject} and number <= {turn.channel.posted} order by number desc limit 1
+    """)
+    else return
+
+  make_stale(edit tx, turn, latest, latest, :superseded, none)
 }
 
 pub fn withdraw(edit tx: Tx, turn: Turn, by: Supervisor, from: Int, through: Int) {

@@ -20,6 +20,7 @@ data Stored is Row {
   posted_by: Text,
   posted_by_name: Text,
   posted_at: Moment,
+  subject: Text?,
   stale: Reason?,
   withdrawn_by_name: Text?,
   acknowledged_at: Moment?,
@@ -32,7 +33,7 @@ data Stored is Row {
 // message by its key, where a plain join might scan the channel up to the page.
 fn stored_messages(person: SignedIn<Text>, channel_id: Int) -> sql.Rows<Stored> {
   """
-    select message.number, body, posted_by, sender.name as posted_by_name, posted_at,
+    select message.number, body, posted_by, sender.name as posted_by_name, posted_at, subject,
       stale.reason as stale, coalesce(stale.is_cancelled, false) as is_cancelled,
       (select name from {access.names(person)} withdrawer where withdrawer.id = stale.withdrawn_by)
         as withdrawn_by_name,
@@ -57,6 +58,7 @@ data Entry {
   posted_by: Text,
   posted_by_name: Text,
   posted_at: Moment,
+  subject: Text?,
   stale: Reason?,
   withdrawn_by_name: Text?,
   acknowledged_at: Moment?,
@@ -72,6 +74,7 @@ fn Entry.of(stored: Stored) -> Entry {
     posted_by: stored.posted_by,
     posted_by_name: stored.posted_by_name,
     posted_at: stored.posted_at,
+    subject: stored.subject,
     stale: stored.stale,
     withdrawn_by_name: stored.withdrawn_by_name,
     acknowledged_at: stored.acknowledged_at,

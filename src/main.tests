@@ -1407,6 +1407,71 @@ test "the database refuses to change why a message is stale, or to undo its canc
   })
 }
 
+// ## Superseding
+
+fn Desk.post_json(self, message: Str) -> Reply {
+  @sam.post("/channels/{@plant.channel}/messages", message)
+}
+
+fn Desk.post_about(self, subject: Str, body: Str) -> Reply {
+  @post_json(json.object().put("body", body).put("subject", subject).finish())
+}
+
+test "a post supersedes its own channel's earlier messages with that subject" {
+  with_server(() => {
+    desk = new_desk()
+    plant = desk.plant
+    for (subject, body) in [("flow", "40"), ("flow", "41"), ("mode", "auto"), ("flow", "42")] {
+      expect desk.post_about(subject, body).status() == 201
+    }
+
+    desk.post_each(["STOP"])
+    other = Desk { ..copy desk, plant: Plant { ..copy plant, channel: plant.channel - 1 } }
+    expect other.post_about("flow", "7").status() == 201
+    expect plant.history("state") == ["cancelled", "cancelled", "waiting", "waiting", "waiting"]
+    expect plant.history("subject") == ["flow", "flow", "mode", "flow", "null"]
+    expect plant.show().int_at("behind") == 5
+
+    expect carries(plant.fetch(0), ["1 (superseded)", "2 (superseded)", "3 auto", "4 42", "5 STOP"])
+    expect plant.ack(5).status() == 200
+    expect plant.history("state")
+      == ["cancelled", "cancelled", "delivered", "delivered", "delivered"]
+    acknowledged_at = plant.look(1).text_at("acknowledged_at")
+    wait(1s)
+    expect plant.ack(5).status() == 200
+    expect plant.history("acknowledged_at") == List.filled(5, acknowledged_at)
+    expect plant.look(1).text_at("body") == "40"
+      and plant.look(1).text_at("posted_by_name") == "sam"
+
+    // One that has been acknowledged can't go stale.
+    expect desk.post_about("flow", "43").status() == 201 and field(plant.look(4), "stale") == "null"
+  })
+}
+
+test "a subject has 1 to 100 characters, and is compared exactly" {
+  with_server(() => {
+    desk = new_desk()
+    for subject in ["", "é".repeat(101), "a\0b"] {
+      expect desk.post_about(subject, "x").status() == 400
+    }
+
+    expect desk.post_json(`{"body":"x","subject":null}`).status() == 400
+
+    subjects = ["é".repeat(100), "flow", "Flow", "flow ", "fl%", "é", "e\u{301}"]
+    for subject in subjects { expect desk.post_about(subject, "x").status() == 201 }
+    expect desk.plant.history("subject") == subjects
+    expect desk.plant.history("state").all(state => state == "waiting")
+  })
+}
+
+test "of several posts with one subject at the same time, only the last isn't superseded" {
+  with_server(() => {
+    desk = new_desk()
+    _ = tasks.map_index(4, task => desk.post_about("flow", "{task}"))
+    expect desk.plant.history("stale") == ["superseded", "superseded", "superseded", "null"]
+  })
+}
+
 // ## Against a plain model
 
 // A channel as the spec and README.md describe it. It shares no code with window.stet. Time passes
