@@ -97,6 +97,11 @@ pub fn channels_to_post_to(_: Supervisor) -> sql.Writable<Channels, sql.Everyone
   Channels.rows()
 }
 
+// Anyone who looks at a message may have to take its channel's turn, to record that it has expired.
+pub fn channels_to_look_into(_: SignedIn<Text>) -> sql.Writable<Channels, sql.Everyone> {
+  Channels.rows()
+}
+
 pub fn all_channels(_: SignedIn<Text>) -> sql.Rows<Channels> { Channels.rows().read_only() }
 
 pub fn own_channels(link: Link) -> sql.Writable<Channels, sql.Everyone> {

@@ -50,7 +50,10 @@ type Body = Text where 1 <= it.size <= 4_096
 
 type Subject = Text where 1 <= it.char_count() <= 100
 
-data NewMessage { body: Body, subject: Subject? = none }
+// From a second to a week.
+type LifetimeMs = Int where 1_000 <= it <= 604_800_000
+
+data NewMessage { body: Body, subject: Subject? = none, expires_in_ms: LifetimeMs? = none }
 NewMessage is Json { null_is_none = false }
 
 data Posted is Json { number: Number }
@@ -79,9 +82,11 @@ fn save_message(
   new: NewMessage,
   posted_at: Moment,
 ) {
+  expires_at = new.expires_in_ms.map(ms => posted_at + Duration.from_ms(ms))
   tx.execute("""
-    insert into {access.messages_to_post(sender)} (channel_id, number, body, posted_by, posted_at, subject)
-    values ({channel_id}, {number}, {new.body}, {sender.caller.id}, {posted_at}, {new.subject})
+    insert into {access.messages_to_post(sender)}
+      (channel_id, number, body, posted_by, posted_at, subject, expires_at)
+    values ({channel_id}, {number}, {new.body}, {sender.caller.id}, {posted_at}, {new.subject}, {expires_at})
     """)
 }
 

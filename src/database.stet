@@ -161,5 +161,6 @@ pub Migrations is db.Schema {
         on message (channel_id, subject, number) where subject is not null
         """,
     ),
+    db.step("add_expires_at", "alter table message add column expires_at timestamptz"),
   ]
 }

@@ -11,7 +11,7 @@ pub type State = waiting | in_flight | delivered | cancelled
 pub State is Json
 
 // Why a message is stale.
-pub type Reason = superseded | withdrawn
+pub type Reason = expired | superseded | withdrawn
 pub Reason is Json
 pub Reason is sql.Row
 
@@ -22,16 +22,34 @@ pub table state(is_cancelled: Bool, is_acknowledged: Bool, is_sent: Bool) -> Sta
   false | false | false => :waiting
 }
 
-// Makes the messages `from` to `through` stale, unless they're acknowledged or stale already. Those
-// that haven't been sent are cancelled.
-fn make_stale(edit tx: Tx, turn: Turn, from: Int, through: Int, reason: Reason, by: Text?) {
+// Records which of the messages `from` to `through` have expired, unless they're acknowledged or
+// stale already. Those that haven't been sent are cancelled.
+//
+// A message is stale from its `expires_at` on, whether or not this has been called. So whatever
+// shows, sends, acknowledges or calls back a message has to allow for that, by calling this first.
+pub fn record_expiries(edit tx: Tx, turn: Turn, from: Int, through: Int) {
+  tx.execute("""
+    insert into {access.stale_in(turn)} (channel_id, number, reason, is_cancelled)
+    select channel_id, number, 'expired', number > {turn.channel.sent}
+    from {unacknowledged(turn, from, through)} where expires_at <= {turn.now}
+    on conflict (channel_id, number) do nothing
+    """)
+}
+
+// Like `record_expiries`, but makes the rest stale too, for another reason.
+fn call_back(edit tx: Tx, turn: Turn, from: Int, through: Int, reason: Reason, by: Text?) {
+  record_expiries(edit tx, turn, from, through)
   tx.execute("""
     insert into {access.stale_in(turn)} (channel_id, number, reason, withdrawn_by, is_cancelled)
     select channel_id, number, {reason}, {by}, number > {turn.channel.sent}
-    from {access.messages_in(turn)}
-    where number between {max(from, turn.channel.acknowledged + 1)} and {through}
+    from {unacknowledged(turn, from, through)}
     on conflict (channel_id, number) do nothing
     """)
+}
+
+fn unacknowledged(turn: Turn, from: Int, through: Int) -> sql.Rows<access.Messages> {
+  first = max(from, turn.channel.acknowledged + 1)
+  access.messages_in(turn).where("number between {first} and {through}")
 }
 
 // Supersedes the messages with this subject that were posted before the turn. It only has to look
@@ -43,11 +61,11 @@ pub fn supersede(edit tx: Tx, turn: Turn, subject: Str) {
     """)
     else return
 
-  make_stale(edit tx, turn, latest, latest, :superseded, none)
+  call_back(edit tx, turn, latest, latest, :superseded, none)
 }
 
 pub fn withdraw(edit tx: Tx, turn: Turn, by: Supervisor, from: Int, through: Int) {
-  make_stale(edit tx, turn, from, through, :withdrawn, by.caller.id)
+  call_back(edit tx, turn, from, through, :withdrawn, by.caller.id)
 }
 
 // Cancels stale messages that are going as blanks to a station that says it hasn't got them.
@@ -80,6 +98,7 @@ pub fn count_withdrawn(edit tx: Tx, turn: Turn, from: Int, through: Int) -> Coun
 // Records the time of an acknowledgement, for the messages that it's the first to cover.
 pub fn record_acknowledgement(edit tx: Tx, turn: Turn, through: Int) {
   if through <= turn.channel.acknowledged { return }
+  record_expiries(edit tx, turn, 1, through)
   tx.execute("""
     insert into {access.receipts_in(turn)} (channel_id, number, acknowledged_at)
     select {turn.channel_id}, number, {turn.now}

@@ -36,15 +36,23 @@ table explain(refusal: Refusal) -> error.Error {
 // `received` is the last message that the station holds.
 data Position is Json { received: Number }
 
-data Stored is Row { number: Int, body: Text, posted_at: Moment, stale: Reason? }
+data Stored is Row {
+  number: Int,
+  body: Text,
+  posted_at: Moment,
+  expires_at: Moment?,
+  stale: Reason?,
+}
 
 // One that's stale is a blank, which has no body.
-data Message { number: Int, body: Text?, posted_at: Moment, stale: Reason? }
+data Message { number: Int, body: Text?, posted_at: Moment, expires_at: Moment?, stale: Reason? }
 Message is Json { writes_null = true }
 
-fn Message.of(stored: Stored) -> Message {
-  Stored { number, body, posted_at, stale } = stored
-  Message { number, body: if stale is none { body } else { none }, posted_at, stale }
+fn Message.of(stored: Stored, now: Moment) -> Message {
+  Stored { number, body, posted_at, expires_at, .. } = stored
+  has_expired = expires_at is some(moment) and moment <= now
+  stale: Reason? = if stored.stale is none and has_expired { :expired } else { stored.stale }
+  Message { number, body: if stale is none { body } else { none }, posted_at, expires_at, stale }
 }
 
 data Fetched is Json { messages: List<Message>, copies: List<Message>, acknowledged: Number }
@@ -82,6 +90,9 @@ fn fetch(caller: SignedIn<Text>, edit tx: Tx, id: Int, position: Position) -> ht
 
   messages = load_messages(edit tx, turn, batch.fresh)
   copies = load_messages(edit tx, turn, batch.copies)
+  if [messages, copies].any(list => list.any(message => message.stale == :expired)) {
+    fate.record_expiries(edit tx, turn, 1, saved.channel.sent)
+  }
 
   // A blank among the copies says nothing about what the station got before.
   blanks = messages.filter(message => message.stale is not none)
@@ -103,12 +114,12 @@ fn load_messages(edit tx: Tx, turn: Turn, numbers: [Int]) -> List<Message> {
 
   if numbers.is_empty() { return [] }
   rows = tx.all<Stored>("""
-    select number, body, posted_at,
+    select number, body, posted_at, expires_at,
       (select reason from {access.stale_in(turn)} where stale_message.number = message.number) as stale
     from {access.messages_in(turn)} where number = any({numbers})
     """)
 
-  numbered.pick(rows, numbers, row => row.number).map(row => Message.of(row))
+  numbered.pick(rows, numbers, row => row.number).map(row => Message.of(row, turn.now))
 }
 
 data Acknowledgement is Json { through: Number }

@@ -29,6 +29,7 @@ claim never uses Db.write except [
   window_store.update,
   channels.add_channel,
   channels.save_message,
+  fate.record_expiries,
   fate.supersede,
   fate.withdraw,
   fate.cancel,

@@ -1472,6 +1472,162 @@ test "of several posts with one subject at the same time, only the last isn't su
   })
 }
 
+// ## Expiring
+
+// Returns when the message expires.
+fn Desk.post_expiring(self, body: Str, ms: Int) -> Moment {
+  reply = @post_json(json.object().put("body", body).put("expires_in_ms", ms).finish())
+  time_at(@plant.look(reply.int_at("number")), "expires_at")
+}
+
+fn Plant.fate_of(self, number: Int) -> Text {
+  shown = @look(number)
+  "{shown.text_at("state")}, {field(shown, "stale")}"
+}
+
+test "a message expires with no call from the link, unless it has been acknowledged" {
+  with_server(() => {
+    desk = new_desk()
+    plant = desk.plant
+    expires_at = desk.post_expiring("open", 1_000)
+    _ = desk.post_expiring("close", 60_000)
+    expect plant.fate_of(1) == "waiting, null"
+    wait_until(expires_at + 50ms)
+    expect plant.fate_of(1) == "cancelled, expired"
+
+    reply = plant.fetch(0)
+    expect carries(reply, ["1 (expired)", "2 close"])
+    expect time_at(reply, "messages.0.expires_at") == expires_at
+    expect time_at(reply, "messages.1.expires_at") == time_at(reply, "messages.1.posted_at") + 60s
+
+    _ = desk.post_expiring("open", 1_000)
+    expect carries(plant.fetch(2), ["3 open"]) and plant.ack(3).status() == 200
+    wait(2s)
+    expect plant.fate_of(3) == "delivered, null"
+  })
+}
+
+test "a lifetime is a second to a week, and a message with none has a null `expires_at`" {
+  with_server(() => {
+    desk = new_desk()
+    desk.post_each(["a", "b"])
+    for ms in ["999", "604800001", "null", "-1", "1000.5", `"1000"`] {
+      expect desk.post_json(`{"body":"x","expires_in_ms":` + ms + "}").status() == 400
+    }
+
+    expect desk.plant.history("state") == ["waiting", "waiting"]
+    expect desk.plant.history("expires_at") == ["null", "null"]
+    expect desk.post_expiring("c", 604_800_000)
+      == time_at(desk.plant.look(3), "posted_at") + 7 * day
+    expect field(desk.plant.fetch(0), "messages.0.expires_at") == "null"
+  })
+}
+
+test "a repeated post supersedes nothing more and keeps its expiry, and the first reason stands" {
+  with_server(() => {
+    desk = new_desk()
+    plant = desk.plant
+    keyed = Desk { ..copy desk, sam: desk.sam.with_header("idempotency-key", "first") }
+    first = `{"body":"a","subject":"flow","expires_in_ms":60000}`
+    expect keyed.post_json(first).int_at("number") == 1
+    expires_at = plant.look(1).text_at("expires_at")
+    expect desk.post_about("flow", "b").status() == 201
+      and desk.post_about("Flow", "c").status() == 201
+
+    wait(1s)
+    expect keyed.post_json(first).int_at("number") == 1
+    expect plant.look(1).text_at("expires_at") == expires_at
+    expect plant.history("state") == ["cancelled", "waiting", "waiting"]
+    expect desk.withdraw(1, 1) == [1, 0, 0]
+    wait(60s)
+    expect plant.fate_of(1) == "cancelled, superseded"
+    expect field(plant.look(1), "withdrawn_by_name") == "null"
+    expect carries(plant.fetch(0), ["1 (superseded)", "2 b", "3 c"])
+  })
+}
+
+type FirstToNotice = history | withdrawal | post | resend | copy_sent | ack
+
+test "whatever first meets an expired message in flight, its reason is `expired`" {
+  first = each(FirstToNotice.all)
+  with_server(() => {
+    desk = new_desk(timeout_ms: 2_000)
+    plant = desk.plant
+    expect desk.post_json(`{"body":"a","subject":"flow","expires_in_ms":1000}`).status() == 201
+    expect carries(plant.fetch(0), ["1 a"])
+    wait(3s)
+    expect match first {
+      :history => plant.history("stale") == ["expired"]
+      :withdrawal => desk.withdraw(1, 1) == [0, 1, 0]
+      :post => desk.post_about("flow", "b").status() == 201
+      :resend => carries(plant.fetch(0), ["1 (expired)"])
+      :copy_sent => carries(plant.fetch(1), [], copies: ["1 (expired)"])
+      :ack => plant.ack(1).status() == 200
+    }
+
+    // It's on record, so it no longer depends on the clock.
+    expect test_db.rows("select number from stale_message where reason = 'expired'").size == 1
+    state = match first {
+      :resend => "cancelled"
+      :ack => "delivered"
+      else => "in_flight"
+    }
+
+    expect plant.fate_of(1) == "{state}, expired"
+  })
+}
+
+test "a fetch that waits for its turn until a message has expired gets a blank" {
+  with_server(() => {
+    desk = new_desk()
+    _ = desk.post_expiring("open", 1_000)
+    expect carries(held_up(each(Lock.all), 2s, () => desk.plant.fetch(0)), ["1 (expired)"])
+  })
+}
+
+// A lock on the table stops the link's request after its turn has come, and before it commits.
+test "a look at an expired message waits for a fetch or an acknowledgement that was in time" {
+  (is_ack, is_listed) = (each(false, true), each(false, true))
+  with_server(() => {
+    desk = new_desk()
+    plant = desk.plant
+    _ = desk.post_expiring("open", 1_000)
+    if is_ack { _ = plant.fetch(0) }
+    _ = tasks.map_index(3, task => match task {
+      0 => hold_locks("lock table in_flight in exclusive mode", 2s)
+      1 => {
+        wait(200ms)
+        expect if is_ack {
+          plant.ack(1).status() == 200
+        } else {
+          carries(plant.fetch(0), ["1 open"])
+        }
+      }
+      else => {
+        wait(1_500ms)
+        (state, stale) = if is_ack { ("delivered", "null") } else { ("in_flight", "expired") }
+        if is_listed { expect plant.history("state") == [state] }
+        expect plant.fate_of(1) == "{state}, {stale}"
+      }
+    })
+  })
+}
+
+test "a look doesn't wait for its channel unless there's an expiry to record" {
+  with_server(() => {
+    desk = new_desk()
+    wait_until(desk.post_expiring("open", 1_000))
+    _ = desk.post_expiring("close", 60_000)
+    expect desk.plant.fate_of(1) == "cancelled, expired"
+    released_at = Clock.now() + 2s
+    _ = tasks.map_index(2, task => {
+      if task == 0 { return hold_locks("update channel set name = name", 2s) }
+      wait(200ms)
+      expect desk.plant.history("state") == ["cancelled", "waiting"] and Clock.now() < released_at
+    })
+  })
+}
+
 // ## Against a plain model
 
 // A channel as the spec and README.md describe it. It shares no code with window.stet. Time passes
