@@ -1630,10 +1630,21 @@ test "a look doesn't wait for its channel unless there's an expiry to record" {
 
 // ## Against a plain model
 
-// A channel as the spec and README.md describe it. It shares no code with window.stet. Time passes
-// in waits of 20 s, and the timeout is 30 s, so a message is overdue after two of them. The other
+// A channel as the spec and README.md describe it. It shares no code with the server. Time passes
+// in waits of 20 s, and a timeout or a lifetime is 30 s, so it's over after two of them. The other
 // actions take less than 10 s in all.
-data ModelMessage { body: Text, sends: Int = 0, waits: Int = 0, is_acknowledged: Bool = false }
+data ModelMessage {
+  body: Text,
+  subject: Text? = none,
+  waits_to_live: Int? = none,
+  sends: Int = 0,
+  waits: Int = 0,
+  is_acknowledged: Bool = false,
+  stale: Text? = none,
+  was_stale_unsent: Bool = false,
+  was_blank_in_messages: Bool = false,
+}
+
 data Model { plant: Plant, window_size: Int, messages: List<ModelMessage> = [] }
 
 fn Model.sent(self) -> Int { @messages.count(message => message.sends > 0) }
@@ -1641,10 +1652,70 @@ fn Model.acknowledged(self) -> Int { @messages.count(message => message.is_ackno
 
 fn ModelMessage.is_overdue(self) -> Bool { @sends > 0 and not @is_acknowledged and @waits >= 2 }
 
-fn Model.post(edit self) {
+fn ModelMessage.go_stale(edit self, reason: Str) {
+  if @is_acknowledged or @stale is not none { return }
+  @stale = reason
+  @was_stale_unsent = @sends == 0
+}
+
+fn ModelMessage.state(self) -> Text {
+  if @was_stale_unsent or @was_blank_in_messages { return "cancelled" }
+  if @is_acknowledged { "delivered" } else if @sends > 0 { "in_flight" } else { "waiting" }
+}
+
+fn Model.post(edit self, subject: Text? = none, expires: Bool = false) {
   body = "channel {@plant.channel}, message {@messages.size + 1}"
-  expect post(@plant.owner, @plant.channel, body).int_at("number") == @messages.size + 1
-  @messages.push(ModelMessage { body })
+  var sent = json.object().put("body", body)
+  if expires { sent = sent.put("expires_in_ms", 30_000) }
+  if subject is some(text) {
+    sent = sent.put("subject", text)
+    for edit earlier in @messages {
+      if earlier.subject == subject { earlier.go_stale("superseded") }
+    }
+  }
+
+  reply = @plant.owner.post("/channels/{@plant.channel}/messages", sent.finish())
+  expect reply.int_at("number") == @messages.size + 1
+  @messages.push(ModelMessage { body, subject, waits_to_live: if expires { 2 } else { none } })
+}
+
+fn Model.count_wait(edit self) {
+  for edit message in @messages {
+    message.waits += 1
+    message.waits_to_live = message.waits_to_live.map(waits => waits - 1)
+    if message.waits_to_live == 0 { message.go_stale("expired") }
+  }
+}
+
+fn Model.withdraw(edit self, from: Int, through: Int) {
+  reply = withdraw(@plant.owner, @plant.channel, from, through)
+  if through > @messages.size {
+    expect is_conflict(reply, "beyond_posted")
+    return
+  }
+
+  for number in from..=through { @messages[number - 1].go_stale("withdrawn") }
+  for state in ["cancelled", "in_flight", "delivered"] {
+    expect reply.int_at(state)
+      == @messages[from - 1..through].count(message => message.state() == state)
+  }
+}
+
+fn Model.expect_history(self) {
+  listed = @plant.owner.get("/channels/{@plant.channel}/messages")
+  expect listed.int_at("items.size") == @messages.size
+  for at, message in @messages {
+    names = ["body", "subject", "state", "stale", "withdrawn_by_name"]
+    expect names.map(name => field(listed, "items.{at}.{name}")) == [
+      copy message.body,
+      message.subject else "null",
+      message.state(),
+      message.stale else "null",
+      if message.stale == "withdrawn" { "owner" } else { "null" },
+    ]
+
+    expect (field(listed, "items.{at}.acknowledged_at") != "null") == message.is_acknowledged
+  }
 }
 
 fn is_conflict(reply: Reply, code: Str) -> Bool { reply.status() == 409 and reply.contains(code) }
@@ -1685,12 +1756,17 @@ fn Model.fetch(edit self, received: Int) {
     if is_resend or (message.sends == 0 and not has_missed_one) {
       message.sends += 1
       message.waits = 0
-      going.push((at + 1, copy message.body))
+      if message.stale is some(reason) {
+        going.push((at + 1, "{at + 1} ({reason})"))
+        if at + 1 > received { message.was_blank_in_messages = true }
+      } else {
+        going.push((at + 1, "{at + 1} {message.body}"))
+      }
     }
   }
 
-  expect numbered_bodies(reply, "copies") == going.filter(((number, _)) => number <= received)
-  expect numbered_bodies(reply, "messages") == going.filter(((number, _)) => number > received)
+  expect items_in(reply, "copies") == going.filter(item => item.0 <= received).map(item => item.1)
+  expect items_in(reply, "messages") == going.filter(item => item.0 > received).map(item => item.1)
   expect reply.int_at("acknowledged") == @acknowledged()
 }
 
@@ -1742,9 +1818,7 @@ fn play(actions: [Action]) {
       :ack(which, lag) => models[Int(which)].ack(max(models[Int(which)].sent() - lag, 0))
       :wait => {
         wait(20s)
-        for edit model in models {
-          for edit message in model.messages { message.waits += 1 }
-        }
+        for edit model in models { model.count_wait() }
       }
       :crash => {
         kill()
@@ -1785,6 +1859,92 @@ test "the server agrees with the model when a window is partly overdue" {
     :fetch(:wide, 0),
     :fetch(:narrow, 0),
   ]))
+}
+
+type Topic = flow | mode | none_given
+
+// A range's ends are counted back from the last message posted, so -1 is just beyond it.
+type Step =
+  | post(Topic, expires: Bool)
+  | withdraw(Lag, Lag)
+  | fetch(has_all: Bool)
+  | ack(has_all: Bool)
+  | wait
+  | look
+
+type Steps = List<Step> where 20 <= it.size <= 30
+
+// A look records what has expired, so it's a step of its own, which the others can't count on.
+test "messages go stale as they do in the model" (steps: Steps) {
+  set_time_limit(5m)
+  with_server(() => {
+    var model = Model { plant: timed_plant(30_000), window_size: 3 }
+    for topic in Topic.all { model.post(topic.name, expires: topic == :flow) }
+    for step in steps {
+      (acknowledged, sent) = (model.acknowledged(), model.sent())
+      match step {
+        :post(topic, expires) =>
+          model.post(if topic == :none_given { none } else { topic.name }, expires)
+        :withdraw(one, other) => {
+          ends = [one, other].map(lag => max(model.messages.size - lag, 1)).sorted()
+          model.withdraw(ends[0], ends[1])
+        }
+        :fetch(has_all) => model.fetch(if has_all { sent } else { (acknowledged + sent) / 2 })
+        :ack(has_all) => model.ack(if has_all { sent } else { min(acknowledged + 1, sent) })
+        :wait => {
+          wait(20s)
+          model.count_wait()
+        }
+        :look => model.expect_history()
+      }
+    }
+
+    model.expect_history()
+    model.expect_operators_view()
+  })
+}
+
+type Mishap = post(Topic, expires: Bool) | withdraw(Lag) | poll | lose_reply | lose_ack | wait
+type Mishaps = List<Mishap> where 12 <= it.size <= 20
+
+// This knows none of the rules for states. It holds what people are told to what a station did.
+test "a station has had every delivered message and no cancelled one, and those never change" (
+  mishaps: Mishaps,
+) {
+  set_time_limit(5m)
+  with_server(() => {
+    desk = new_desk(timeout_ms: 2_000, window_size: 3)
+    plant = desk.plant
+    desk.post_each(["set 1", "set 2"])
+    var got = List<Text>(), told = plant.history("state")
+    for mishap in mishaps {
+      match mishap {
+        :post(topic, expires) => {
+          message = json.object().put("body", "set {told.size + 1}").put("subject", topic.name)
+          sent = if expires { message.put("expires_in_ms", 1_000) } else { message }
+          expect desk.post_json(sent.finish()).status() == 201
+        }
+        :withdraw(lag) => _ = desk.withdraw(max(told.size - lag - 1, 1), told.size)
+        :poll | :lose_ack => {
+          got.append(items_in(plant.fetch(got.size), "messages"))
+          if mishap is :poll { expect plant.ack(got.size).status() == 200 }
+        }
+        :lose_reply => _ = plant.fetch(got.size)
+        :wait => wait(2s)
+      }
+
+      states = plant.history("state")
+      for at, item in got { expect item.starts_with("{at + 1} ") }
+      for at, state in states {
+        had_body = got.has("{at + 1} set {at + 1}")
+        if state == "delivered" { expect had_body }
+        if state == "cancelled" { expect not had_body }
+        if told.get(at) is some(was) and was is "cancelled" | "delivered" { expect state == was }
+      }
+
+      told = states
+    }
+  })
 }
 
 // ## Races and failures
