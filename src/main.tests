@@ -2085,6 +2085,42 @@ test "whatever fails as a deadline passes, the message is sent again" {
   })
 }
 
+test "in any order of a first fetch, a withdrawal and some looks, `cancelled` means a blank" {
+  set_time_limit(2m)
+  with_server(() => {
+    desk = new_desk()
+    plant = desk.plant
+    desk.post_each(["open"])
+    var replies = List<Reply>()
+    simulate(only: [], () => {
+      replies = tasks.map_index(4, task => match task {
+        0 => plant.fetch(0)
+        1 => withdraw(desk.sam, plant.channel, 1, 1)
+        else => plant.look(1)
+      })
+    })
+
+    is_cancelled = replies[1].int_at("cancelled") == 1
+    expect carries(replies[0], [if is_cancelled { "1 (withdrawn)" } else { "1 open" }])
+    expect is_cancelled or replies[2..].all(look => look.text_at("state") != "cancelled")
+    expect plant.history("state") == [if is_cancelled { "cancelled" } else { "in_flight" }]
+  })
+}
+
+test "whatever fails, a withdrawal is all or nothing" {
+  set_time_limit(5m)
+  with_server(() => {
+    plant = new_plant()
+    plant.post_up_to(2)
+    var was_accepted = false
+    simulate(() => was_accepted = withdraw(plant.owner, plant.channel, 1, 2).end is :status(200))
+
+    reply = plant.fetch(0)
+    expect carries(reply, ["1 (withdrawn)", "2 (withdrawn)"])
+      or (not was_accepted and carries(reply, ["1 set 1", "2 set 2"]))
+  })
+}
+
 // A long search found these faults: several power losses, and then a reset of every connection
 // during the next start. The scene fails if the server exits.
 test "the server carries on if it loses its database connection as it starts" {

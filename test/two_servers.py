@@ -153,6 +153,67 @@ def check_largest_window():
     assert [m["number"] for m in fetch(channel, 256)["messages"]] == [257]
 
 
+def check_call_back_races():
+    """A first fetch races with a withdrawal or an expiry, while an operator keeps looking."""
+    def race(i):
+        channel, expires = add_channel(f"race {i}", 16), i % 2 == 0
+        path = f"/channels/{channel}"
+        call(owner, f"{path}/messages", {"body": "open", "expires_in_ms": 1000 if expires else 60000})
+        posted_at = call(owner, f"{path}/messages/1")["posted_at"]
+        moment = datetime.fromisoformat(posted_at).timestamp() + 1
+
+        def at(offset, action):
+            time.sleep(max(moment + offset - time.time(), 0))
+            return action()
+
+        def keep_looking():
+            states = []
+            while not fetched.done():
+                states.append(call(owner, f"{path}/messages/1")["state"])
+            return states
+
+        with ThreadPoolExecutor(2) as pool:
+            fetched = pool.submit(at, random.uniform(-0.01, 0.005), lambda: fetch(channel, 0))
+            looked = pool.submit(at, -0.02, keep_looking)
+            counts = {} if expires else at(0, lambda: call(owner, f"{path}/withdraw", {"from": 1, "through": 1}))
+
+        [message] = fetched.result()["messages"]
+        if "cancelled" in looked.result() or counts.get("cancelled"):
+            assert message["body"] is None, (message, looked.result(), counts)
+        state = call(owner, f"{path}/messages/1")["state"]
+        assert (message["body"], state) in [("open", "in_flight"), (None, "cancelled")], (message, state)
+
+    with ThreadPoolExecutor(16) as pool:
+        list(pool.map(race, range(96)))
+
+
+def check_largest_withdrawal():
+    """100,000 messages are withdrawn at once, of which every tenth has expired by then."""
+    channel, count = add_channel("backlog", 256), 100_000
+    path = f"/channels/{channel}"
+    post(channel, "delivered")
+    post(channel, "in flight")
+    fetch(channel, 0)
+    acknowledge(channel, 1)
+
+    # Posting these one at a time would take minutes.
+    subprocess.run(["psql", os.environ["DATABASE_URL"], "--quiet", "--no-psqlrc", "--command", f"""
+        insert into message (channel_id, number, body, posted_by, expires_at)
+        select channel_id, n, 'set ' || n, posted_by, case when n % 10 = 0 then now() end
+        from message, generate_series(3, {count}) n where channel_id = {channel} and number = 1;
+        update channel set posted = {count} where id = {channel};
+        analyze"""], check=True)
+    post(channel, "STOP")
+
+    for _ in range(2):
+        counts = call(owner, f"{path}/withdraw", {"from": 1, "through": count})
+        assert counts == {"cancelled": count - 2, "in_flight": 1, "delivered": 1}, counts
+    last = [call(owner, f"{path}/messages/{number}") for number in range(count - 1, count + 2)]
+    assert [message["stale"] for message in last] == ["withdrawn", "expired", None]
+    messages = fetch(channel, 2)["messages"]
+    assert [(m["number"], m["body"]) for m in messages] == [(number, None) for number in range(3, 258)]
+
+
 def start_servers():
     for port in PORTS:
         start(port)
@@ -174,5 +235,7 @@ try:
     check_times_of_posting()
     check_busy_deadlines()
     check_largest_window()
+    check_call_back_races()
+    check_largest_withdrawal()
 finally:
     stop_servers()
