@@ -67,6 +67,10 @@ fn post_message(sender: Supervisor, edit tx: Tx, id: Int, new: NewMessage) -> Cr
       and save_message(channel_id: id, number: number, new: new) returned _
   }
 
+  // It supersedes the messages with its own subject, and no others.
+  claim before fate.supersede(_, _, subject) { new.subject == subject }
+  claim if succeeds and new.subject is not none { fate.supersede returned _ }
+
   turn = window_store.take_turn(edit tx, access.channels_to_post_to(sender), id)
   (number, _) = window_store.update(edit tx, turn, (window, _) => window.post())
   save_message(edit tx, sender, id, number, new, turn.now)
@@ -93,6 +97,18 @@ fn save_message(
 data Range is Json { from: Int, through: Int }
 
 fn withdraw(supervisor: Supervisor, edit tx: Tx, id: Int, range: Range) -> Counts {
+  // It calls back just the range that was asked for, and only if all of that has been posted.
+  claim if succeeds { fate.withdraw called }
+  claim before fate.withdraw(_, turn, _, first, last) {
+    first == range.from
+      and last == range.through
+      and turn.channel_id == id
+      and 1 <= first <= last <= turn.channel.posted
+  }
+
+  // It sends nothing, and moves no deadline.
+  claim never uses window_store.update
+
   Range { from, through } = range
   if not (1 <= from <= through) {
     fail error.bad_request("`from` must be from 1 to `through`.")

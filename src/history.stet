@@ -93,6 +93,8 @@ fn Entry.of(stored: Stored) -> Entry {
 // acknowledgement may have had its turn just in time, and not have been committed yet. So this
 // waits for the channel and records what has expired. Returns whether `rows` have to be read again.
 fn settle(person: SignedIn<Text>, channel_id: Int, rows: [Stored]) -> Bool {
+  claim never uses window_store.update
+
   if not rows.any(row => row.is_due) { return false }
   db.beside_the_request(() => db.transaction(tx => {
     turn = window_store.take_turn(edit tx, access.channels_to_look_into(person), channel_id)

@@ -49,10 +49,27 @@ data Message { number: Int, body: Text?, posted_at: Moment, expires_at: Moment?,
 Message is Json { writes_null = true }
 
 fn Message.of(stored: Stored, now: Moment) -> Message {
+  claim result.number == stored.number and result.expires_at == stored.expires_at
+
+  // The first reason stands, and a message that has none goes out with its own body.
+  claim if stored.stale is not none {
+    result.stale == stored.stale and result.body is none
+  } else if stored.expires_at is some(moment) and now >= moment {
+    result.stale == :expired and result.body is none
+  } else {
+    result.stale is none and result.body == stored.body
+  }
+
   Stored { number, body, posted_at, expires_at, .. } = stored
   has_expired = expires_at is some(moment) and moment <= now
   stale: Reason? = if stored.stale is none and has_expired { :expired } else { stored.stale }
   Message { number, body: if stale is none { body } else { none }, posted_at, expires_at, stale }
+}
+
+// It has a body unless it's stale, and none from the moment that it expires.
+spec fn Message.is_fit_to_send(self, now: Moment) -> Bool {
+  (@body is none) == (@stale is not none)
+    and if @expires_at is some(moment) and moment <= now { @body is none }
 }
 
 data Fetched is Json { messages: List<Message>, copies: List<Message>, acknowledged: Number }
@@ -78,6 +95,22 @@ fn fetch(caller: SignedIn<Text>, edit tx: Tx, id: Int, position: Position) -> ht
     last Window.fetch returned batch
       and reply.messages.size == batch.fresh.size
       and reply.copies.size == batch.copies.size
+  }
+
+  // No body goes out that's stale when the fetch's turn comes.
+  claim before respond(reply) {
+    last window_store.take_turn returned turn
+      and (every message in reply.messages { message.is_fit_to_send(turn.now) })
+      and every message in reply.copies { message.is_fit_to_send(turn.now) }
+  }
+
+  // It cancels the blanks in `messages`, and nothing else.
+  claim fate.cancel.calls.size <= 1
+  claim before respond(reply) {
+    any fate.cancel(_, _, numbers) returned _ {
+      numbers
+        == reply.messages.filter(message => message.stale is not none).map(blank => blank.number)
+    }
   }
 
   link = Link.for_change(edit tx, caller)
@@ -112,6 +145,10 @@ fn load_messages(edit tx: Tx, turn: Turn, numbers: [Int]) -> List<Message> {
     result.size == numbers.size and every at, message in result { message.number == numbers[at] }
   }
 
+  claim if succeeds {
+    every message in result { message.is_fit_to_send(turn.now) }
+  }
+
   if numbers.is_empty() { return [] }
   rows = tx.all<Stored>("""
     select number, body, posted_at, expires_at,
@@ -129,6 +166,7 @@ fn acknowledge(caller: SignedIn<Text>, edit tx: Tx, id: Int, ack: Acknowledgemen
   // It acknowledges what the station reported, and nothing else.
   claim before Window.acknowledge(_, through) { through == ack.through }
   claim if succeeds { Window.acknowledge returned _ }
+  claim if succeeds { fate.record_acknowledgement(through: ack.through) called }
 
   channels = access.own_channels(Link.for_change(edit tx, caller))
   turn = window_store.take_turn(edit tx, channels, id)

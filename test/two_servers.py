@@ -202,7 +202,7 @@ def check_largest_withdrawal():
         select channel_id, n, 'set ' || n, posted_by, case when n % 10 = 0 then now() end
         from message, generate_series(3, {count}) n where channel_id = {channel} and number = 1;
         update channel set posted = {count} where id = {channel};
-        analyze"""], check=True)
+        analyze message"""], check=True)
     post(channel, "STOP")
 
     for _ in range(2):
