@@ -26,7 +26,7 @@ pub table state(is_cancelled: Bool, is_acknowledged: Bool, is_sent: Bool) -> Sta
 // stale already. Those that haven't been sent are cancelled.
 //
 // A message is stale from its `expires_at` on, whether or not this has been called. So whatever
-// shows, sends, acknowledges or calls back a message has to allow for that, by calling this first.
+// shows, sends, acknowledges or calls back a message that's due has to call this in its turn.
 pub fn record_expiries(edit tx: Tx, turn: Turn, from: Int, through: Int) {
   tx.execute("""
     insert into {access.stale_in(turn)} (channel_id, number, reason, is_cancelled)

@@ -1577,6 +1577,15 @@ test "whatever first meets an expired message in flight, its reason is `expired`
   })
 }
 
+test "a message that's first sent after it expired is cancelled, though nobody had looked at it" {
+  with_server(() => {
+    desk = new_desk()
+    wait_until(desk.post_expiring("open", 1_000))
+    expect carries(desk.plant.fetch(0), ["1 (expired)"]) and desk.plant.ack(1).status() == 200
+    expect desk.plant.fate_of(1) == "cancelled, expired"
+  })
+}
+
 test "a fetch that waits for its turn until a message has expired gets a blank" {
   with_server(() => {
     desk = new_desk()
