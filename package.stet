@@ -10,3 +10,6 @@ limits src/main.stet
 
   // A group's key can name any channel, so this first checks that the caller may reach it.
   only src/window_store may use db.unchecked, server/db_group.update
+
+  // An operator may take a channel's turn, but only to record what has expired.
+  only src/history may use src/access.channels_to_look_into
