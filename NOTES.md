@@ -1,7 +1,12 @@
 # Notes
 
 ## Open questions
-None.
+- **Should a window be able to shrink below what's in flight?** The ticket for resizing allows any size
+  from 1 to 256, but that would break rule 2, and taking messages back out of flight would break rule
+  12. So such a resize gets 409 `too_many_in_flight`. That makes a busy window hard to shrink, and one
+  that's too large for its link to carry can't shrink until its messages get through or are withdrawn
+  and acknowledged as blanks. The relay could instead remember the smaller size and let the window
+  drain to it, but then a reply and the operators' views would need both sizes.
 
 ## What must always hold
 1. A channel's messages are numbered 1, 2, 3 and so on, and one that was accepted is never lost or
@@ -26,6 +31,9 @@ None.
     link reports truly, a station has had the body of every delivered message, and never gets that of
     a cancelled one.
 11. A withdrawal is all or nothing, and a refused request changes nothing.
+12. A resize itself sends nothing, acknowledges nothing, moves no deadline and changes no message's
+    state.
+13. Only an admin or an owner changes a window's size, and only that of the channel that they named.
 
 ## Other rules
 - A message's deadline runs from the fetch that sends it.
@@ -44,7 +52,9 @@ None.
   the station has.
 - The relay never gives up on a message, and its timeout doesn't grow.
 - Messages are kept after they're acknowledged. Nothing deletes one.
-- A channel's station, window size and timeout can't be changed, and nor can an account's role.
+- A channel's station, name and timeout can't be changed, and nor can an account's role.
+- A resize's body is judged first (400), then its channel (404), and then `too_many_in_flight`.
+- A resize that's repeated under an idempotency key gets its first reply, and doesn't undo a later one.
 - A station's name is unique, and a channel's is unique within its station. Each has 1 to 100
   characters.
 - A station's key outlasts its maker's sessions and password, and a message is still delivered after
