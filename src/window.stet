@@ -106,6 +106,18 @@ pub fn Window.acknowledge(edit self, through: Number) {
   @in_flight.retain((number, _) => number > through)
 }
 
+pub data TooManyInFlight {}
+
+// What has been sent can't be taken back, so a window only shrinks as far as what's in flight.
+pub fn Window.resize(edit self, size: WindowSize) {
+  claim fails == (old @channel.sent - old @channel.acknowledged > size)
+  claim @channel == if fails { old @channel } else { Channel { ..old @channel, window_size: size } }
+  claim identical(@in_flight, old @in_flight)
+
+  if @channel.sent - @channel.acknowledged > size { fail TooManyInFlight {} }
+  @channel.window_size = size
+}
+
 // The numbers of the messages that a fetch sends. The station already holds those in `copies`.
 pub data Batch { copies: List<Int> = [], fresh: List<Int> = [] }
 

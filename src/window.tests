@@ -71,14 +71,41 @@ test "the relay never gives up on a message, and its timeout doesn't grow" {
   expect window.channel == Channel { ..five_posted().channel, sent: 3 }
 }
 
-type Event = post | fetch | lost_fetch | acknowledge(behind: u8) | wait(seconds: u8)
+test "a window shrinks as far as what's in flight, and no further" {
+  var window = five_posted()
+  _ = window.fetch(0, start)
+  window.acknowledge(1)
+  before = copy window
+  expect window.resize(1) fails TooManyInFlight {}
+  expect window == before
+
+  window.resize(2)
+  expect window.fetch(3, start) == Batch {}
+  expect window.fetch(2, start + 10s) == Batch { copies: [2], fresh: [3] }
+}
+
+test "a window that grows has room at once, but not for a station that has missed a message" {
+  var window = five_posted()
+  _ = window.fetch(0, start)
+  window.resize(4)
+  expect window.fetch(2, start) == Batch {}
+  expect window.fetch(3, start) == Batch { fresh: [4] }
+}
+
+type Event =
+  | post
+  | fetch
+  | lost_fetch
+  | acknowledge(behind: u8)
+  | wait(seconds: u8)
+  | resize(size: u8)
 
 // The station acts on all that it's given as fresh, and filters nothing itself.
 test "over a lossy link, a station acts on each message once, in order" (
   size: u8,
   events: List<Event>,
 ) {
-  window_size = 1 + Int(size) % 5
+  var window_size = 1 + Int(size) % 5
   var window = Window { channel: Channel { window_size, ack_timeout_ms: 100_000 } }
   var now = start, acted_on = List<Int>(), posted = List<Int>()
   for event in events {
@@ -88,6 +115,15 @@ test "over a lossy link, a station acts on each message once, in order" (
       :lost_fetch => _ = window.fetch(acted_on.size, now)
       :acknowledge(behind) => window.acknowledge(max(acted_on.size - Int(behind) % 4, 0))
       :wait(seconds) => now += Duration.from_seconds(seconds)
+      :resize(drawn) => {
+        wanted = 1 + Int(drawn) % 5
+        if window.in_flight.size > wanted {
+          expect window.resize(wanted) fails TooManyInFlight {}
+        } else {
+          window.resize(wanted)
+          window_size = wanted
+        }
+      }
     }
 
     expect window.is_valid() and window.in_flight.size <= window_size
