@@ -81,6 +81,7 @@ pub fn keys_to_manage(_: Admin) -> sql.Writable<StationKeys, sql.Everyone> { Sta
 
 pub type Channels {}
 
+// No statement may set these. A window's size is only changed through window_store.stet.
 Channels is tables.Shared {
   name = "channel"
   fixed = ["station_id", "window_size", "ack_timeout_ms"]

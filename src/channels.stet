@@ -1,19 +1,22 @@
-// Admins open channels to stations, and supervisors post messages to them and withdraw those.
+// Admins open channels to stations and resize their windows. Supervisors post messages to them, and
+// withdraw those.
 import error
 import json { Json }
 import sql { Row }
 import server/db { Tx }
 import server/http { Created }
+import server/row
 import server/row_ids { Id }
 import server/verbs { Verbs }
 import ./access { Admin, Channels, Supervisor }
 import ./fate { Counts }
 import ./stations { Name }
-import ./window { Number, TimeoutMs, Window, WindowSize }
+import ./window { Number, TimeoutMs, TooManyInFlight, Window, WindowSize }
 import ./window_store
 
 pub fn add_routes(edit router: http.Router<Text>) {
   router.change("POST /channels", add_channel)
+  router.change("POST /channels/:id/resize", resize)
   router.change("POST /channels/:id/messages", post_message)
   router.change("POST /channels/:id/withdraw", withdraw)
 }
@@ -25,7 +28,7 @@ data NewChannel is Json {
   ack_timeout_ms: TimeoutMs = window.default_timeout_ms,
 }
 
-data AddedChannel is Json, Row {
+data Settings is Json, Row {
   id: Id<Channels>,
   station_id: Int,
   name: Text,
@@ -33,16 +36,30 @@ data AddedChannel is Json, Row {
   ack_timeout_ms: Int,
 }
 
-fn add_channel(admin: Admin, edit tx: Tx, new: NewChannel) -> Created<AddedChannel> {
+fn add_channel(admin: Admin, edit tx: Tx, new: NewChannel) -> Created<Settings> {
   all_stations = access.stations_to_manage(admin)
   _ = error.found(tx.one<Int>("select id from {all_stations} where id = {new.station_id}"))
-  added = tx.execute_one<AddedChannel>("""
+  added = tx.execute_one<Settings>("""
     insert into {access.channels_to_manage(admin)} (station_id, name, window_size, ack_timeout_ms)
     values ({new.station_id}, {new.name}, {new.window_size}, {new.ack_timeout_ms})
     on conflict (station_id, name) do nothing returning *
     """)
 
   Created(added else fail error.conflict("The station has such a channel.", code: "name_taken"))
+}
+
+data NewSize is Json { window_size: WindowSize }
+
+fn resize(admin: Admin, edit tx: Tx, id: Int, new: NewSize) -> Settings {
+  channels = access.channels_to_manage(admin)
+  turn = window_store.take_turn(edit tx, channels, id)
+  _ = window_store.update(edit tx, turn, (window, _) => {
+    window.resize(new.window_size)
+  }) catch TooManyInFlight(_) {
+    fail error.conflict("More messages than that are in flight.", code: "too_many_in_flight")
+  }
+
+  row.required(tx.find<Settings>(channels, id))
 }
 
 // The relay doesn't look inside a message.

@@ -1637,6 +1637,166 @@ test "a look doesn't wait for its channel unless there's an expiry to record" {
   })
 }
 
+// ## Resizing
+
+fn resize(client: TestClient, channel: Int, size: Int) -> Reply {
+  client.post("/channels/{channel}/resize", json.object().put("window_size", size).finish())
+}
+
+// The admin ada, and a channel of her plant's.
+data Office { plant: Plant, ada: TestClient }
+
+fn new_office(timeout_ms: Int = 30_000, window_size: Int = 16) -> Office {
+  plant = timed_plant(timeout_ms, window_size)
+  Office { ada: add_person(plant.owner, "ada", "admin"), plant }
+}
+
+fn Office.resize(self, size: Int) -> Reply { resize(@ada, @plant.channel, size) }
+
+fn from_to(first: Int, last: Int) -> List<Int> {
+  List.filled_by(last + 1 - first, at => first + at)
+}
+
+test "a resize shows in the reply and to operators, and is of just the channel that it names" {
+  with_server(() => {
+    office = new_office()
+    plant = office.plant
+    expect office.ada.post("/channels", `{"station_id":1,"name":"valves"}`).status() == 201
+    plant.post_up_to(40)
+    for _ in 0..2 {
+      reply = office.resize(32)
+      expect reply.status() == 200
+      expect reply.body
+        == `{"id":2,"station_id":1,"name":"timed","window_size":32,"ack_timeout_ms":30000}`
+    }
+
+    operator = add_person(plant.owner, "olga", "operator")
+    (listed, shown) = (operator.get("/channels"), operator.get("/channels/{plant.channel}"))
+    for (name, value) in [("window_size", 32), ("sent", 0), ("waiting", 40)] {
+      expect listed.int_at("items.1.{name}") == value and shown.int_at(name) == value
+    }
+
+    expect [0, 2].map(at => listed.int_at("items.{at}.window_size")) == [3, 16]
+    expect has(plant.fetch(0), from_to(1, 32))
+  })
+}
+
+test "a larger window leaves what's in flight alone, and the next fetch fills it" {
+  with_server(() => {
+    office = new_office(window_size: 2)
+    plant = office.plant
+    plant.post_up_to(5)
+    expect has(plant.fetch(0), [1, 2])
+    before = plant.show().json_at("window")
+    wait(1s)
+    expect office.resize(4).status() == 200
+
+    shown = plant.show()
+    expect window_in(shown) == [1, 2] and flights_in(shown) == [(1, false), (1, false)]
+    expect shown.json_at("window") == before and plant.fate_of(3) == "waiting, null"
+    expect has(plant.fetch(2), [3, 4]) and has(plant.fetch(4), [])
+  })
+}
+
+test "a station whose reply was lost gets the larger window at the deadline, and nothing before" {
+  with_server(() => {
+    office = new_office(timeout_ms: 2_000, window_size: 2)
+    plant = office.plant
+    plant.post_up_to(5)
+    _ = plant.fetch(0)
+    deadline = plant.deadline()
+    expect office.resize(4).status() == 200 and has(plant.fetch(0), [])
+    wait_until(deadline)
+    expect has(plant.fetch(0), [1, 2, 3, 4])
+    expect flights_in(plant.show()).map(flight => flight.0) == [2, 2, 1, 1]
+  })
+}
+
+test "a smaller window lasts through a restart" {
+  with_server(() => {
+    office = new_office(window_size: 8)
+    plant = office.plant
+    plant.post_up_to(10)
+    expect has(plant.fetch(0), from_to(1, 8)) and plant.ack(8).status() == 200
+    expect office.resize(1).status() == 200
+    kill()
+    start([])
+    expect has(plant.fetch(8), [9]) and plant.ack(9).status() == 200
+    expect has(plant.fetch(9), [10])
+  })
+}
+
+test "the largest window takes a STOP past 300 blanks in two fetches" {
+  set_time_limit(2m)
+  with_server(() => {
+    office = new_office()
+    plant = office.plant
+    plant.post_up_to(300)
+    expect withdraw(plant.owner, plant.channel, 1, 300).int_at("cancelled") == 300
+    expect post(plant.owner, plant.channel, "STOP").int_at("number") == 301
+    expect office.resize(256).status() == 200
+
+    blanks = from_to(1, 300).map(number => "{number} (withdrawn)")
+    expect carries(plant.fetch(0), blanks[..256]) and plant.ack(256).status() == 200
+    expect carries(plant.fetch(256), blanks[256..] + ["301 STOP"])
+  })
+}
+
+test "a resize needs an admin, a channel and a size of 1 to 256, and a refusal changes nothing" {
+  with_server(() => {
+    office = new_office()
+    Plant { owner, link, channel, .. } = office.plant
+    for size in [0, 257] { expect office.resize(size).status() == 400 }
+    for body in [
+      `{"window_size":null}`,
+      `{"window_size":"4"}`,
+      `{"window_size":4.5}`,
+      `{"window_size":4,"ack_timeout_ms":5000}`,
+      `{}`,
+      "",
+    ] {
+      expect office.ada.post("/channels/{channel}/resize", body).status() == 400
+    }
+
+    for role in ["supervisor", "operator"] {
+      expect resize(add_person(owner, role, role), channel, 4).status() == 403
+    }
+
+    expect resize(link, channel, 4).status() == 401
+    expect resize(office.ada, 99, 4).status() == 404 and resize(office.ada, 99, 0).status() == 400
+    expect office.plant.show().int_at("window_size") == 16
+    expect resize(owner, channel, 4).int_at("window_size") == 4
+  })
+}
+
+test "a window can't shrink below what's in flight, until enough of that is acknowledged" {
+  with_server(() => {
+    office = new_office(window_size: 4)
+    plant = office.plant
+    plant.post_up_to(6)
+    _ = plant.fetch(0)
+    before = test_db.rows("select * from channel, in_flight")
+    expect is_conflict(office.resize(3), "too_many_in_flight")
+    expect office.resize(4).status() == 200
+    expect test_db.rows("select * from channel, in_flight") == before
+
+    expect plant.ack(1).status() == 200 and office.resize(3).status() == 200
+    expect has(plant.fetch(4), [])
+    wait_until(plant.deadline())
+    expect has(plant.fetch(2), [3, 4], copies: [2])
+  })
+}
+
+test "a resize that's repeated under its idempotency key doesn't undo a later one" {
+  with_server(() => {
+    office = new_office()
+    keyed = Office { ..copy office, ada: office.ada.with_header("idempotency-key", "first") }
+    first = keyed.resize(32)
+    expect first.status() == 200 and office.resize(8).status() == 200
+    expect keyed.resize(32).body == first.body and office.plant.show().int_at("window_size") == 8
+  })
+}
+
 // ## Against a plain model
 
 // A channel as the spec and README.md describe it. It shares no code with the server. Time passes
@@ -2193,13 +2353,14 @@ fn set_up_station(name: Str) -> Customer {
     staff_only: ["/accounts/*", "/stations/*", "/channels/*", "/keys", "/logout", "/password"],
     refused: [
       (operator, "POST DELETE /accounts/* /stations/* /channels/*"),
-      (supervisor, "POST DELETE /accounts/* /stations/* /channels"),
+      (supervisor, "POST DELETE /accounts/* /stations/* /channels /channels/:id/resize"),
       (operator, "/keys"),
       (supervisor, "/keys"),
     ],
     never_changes: [
       ([copy plant.link, copy operator], "select * from message"),
       ([copy plant.link, copy operator], "select channel_id, number, reason from stale_message"),
+      ([copy plant.link, copy supervisor, copy operator], "select id, window_size from channel"),
       ([copy plant.owner, copy supervisor, copy operator], "select * from receipt"),
       (
         [copy plant.owner, copy supervisor, copy operator],

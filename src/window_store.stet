@@ -16,11 +16,9 @@ fn keep_rules<T: Owned, E>(
   spec before = (old window).channel
   claim if succeeds and (old window).is_valid() { window.is_valid() }
 
-  // A channel's settings never change.
-  claim if succeeds {
-    window.channel.window_size == before.window_size
-      and window.channel.ack_timeout_ms == before.ack_timeout_ms
-  }
+  // A channel's timeout never changes, and only a resize changes its window's size.
+  claim if succeeds { window.channel.ack_timeout_ms == before.ack_timeout_ms }
+  claim if succeeds and window.channel.window_size != before.window_size { Window.resize called }
 
   // No number is used twice or skipped.
   claim if succeeds { before.posted <= window.channel.posted <= before.posted + 1 }
