@@ -1900,6 +1900,17 @@ fn Model.ack(edit self, through: Int) {
   expect reply.int_at("acknowledged") == @acknowledged()
 }
 
+fn Model.resize(edit self, size: Int) {
+  reply = resize(@plant.owner, @plant.channel, size)
+  if @messages.count(message => message.sends > 0 and not message.is_acknowledged) > size {
+    expect is_conflict(reply, "too_many_in_flight")
+    return
+  }
+
+  @window_size = size
+  expect reply.int_at("id") == @plant.channel and reply.int_at("window_size") == size
+}
+
 fn numbered_bodies(reply: Reply, list: Str) -> List<(Int, Text)> {
   List.filled_by(reply.int_at("{list}.size"), at => {
     (reply.int_at("{list}.{at}.number"), reply.text_at("{list}.{at}.body"))
@@ -1974,8 +1985,18 @@ fn two_models() -> List<Model> {
 // How far a number is below the highest one sent, so -1 is just beyond it.
 type Lag = Int where -1 <= it <= 4
 
+type SmallSize = Int where 1 <= it <= 4
+
 type Which = wide | narrow
-type Action = post(Which) | fetch(Which, Lag) | ack(Which, Lag) | wait | crash
+
+type Action =
+  | post(Which)
+  | fetch(Which, Lag)
+  | ack(Which, Lag)
+  | resize(Which, SmallSize)
+  | wait
+  | crash
+
 type Actions = List<Action> where it.size <= 24
 
 fn play(actions: [Action]) {
@@ -1985,6 +2006,7 @@ fn play(actions: [Action]) {
       :post(which) => models[Int(which)].post()
       :fetch(which, lag) => models[Int(which)].fetch(max(models[Int(which)].sent() - lag, 0))
       :ack(which, lag) => models[Int(which)].ack(max(models[Int(which)].sent() - lag, 0))
+      :resize(which, size) => models[Int(which)].resize(size)
       :wait => {
         wait(20s)
         for edit model in models { model.count_wait() }
@@ -2030,6 +2052,28 @@ test "the server agrees with the model when a window is partly overdue" {
   ]))
 }
 
+test "the server agrees with the model when an overdue window is resized" {
+  with_server(() => play([
+    :post(:wide),
+    :post(:wide),
+    :fetch(:wide, 0),
+    :fetch(:narrow, 0),
+    :wait,
+    :wait,
+    :resize(:wide, 2),
+    :resize(:narrow, 2),
+    :ack(:wide, 2),
+    :resize(:wide, 2),
+    :crash,
+    :fetch(:wide, 1),
+    :fetch(:narrow, 1),
+    :resize(:narrow, 1),
+    :resize(:wide, 4),
+    :fetch(:wide, 1),
+    :fetch(:wide, 0),
+  ]))
+}
+
 type Topic = flow | mode | none_given
 
 // A range's ends are counted back from the last message posted, so -1 is just beyond it.
@@ -2038,6 +2082,7 @@ type Step =
   | withdraw(Lag, Lag)
   | fetch(has_all: Bool)
   | ack(has_all: Bool)
+  | resize(SmallSize)
   | wait
   | look
 
@@ -2060,6 +2105,7 @@ test "messages go stale as they do in the model" (steps: Steps) {
         }
         :fetch(has_all) => model.fetch(if has_all { sent } else { (acknowledged + sent) / 2 })
         :ack(has_all) => model.ack(if has_all { sent } else { min(acknowledged + 1, sent) })
+        :resize(size) => model.resize(size)
         :wait => {
           wait(20s)
           model.count_wait()
@@ -2073,7 +2119,15 @@ test "messages go stale as they do in the model" (steps: Steps) {
   })
 }
 
-type Mishap = post(Topic, expires: Bool) | withdraw(Lag) | poll | lose_reply | lose_ack | wait
+type Mishap =
+  | post(Topic, expires: Bool)
+  | withdraw(Lag)
+  | resize(SmallSize)
+  | poll
+  | lose_reply
+  | lose_ack
+  | wait
+
 type Mishaps = List<Mishap> where 12 <= it.size <= 20
 
 // This knows none of the rules for states. It holds what people are told to what a station did.
@@ -2094,6 +2148,10 @@ test "a station has had every delivered message and no cancelled one, and those 
           expect desk.post_json(sent.finish()).status() == 201
         }
         :withdraw(lag) => _ = desk.withdraw(max(told.size - lag - 1, 1), told.size)
+        :resize(size) => {
+          reply = resize(plant.owner, plant.channel, size)
+          expect reply.status() == 200 or is_conflict(reply, "too_many_in_flight")
+        }
         :poll | :lose_ack => {
           got.append(items_in(plant.fetch(got.size), "messages"))
           if mishap is :poll { expect plant.ack(got.size).status() == 200 }
@@ -2287,6 +2345,75 @@ test "whatever fails, a withdrawal is all or nothing" {
     reply = plant.fetch(0)
     expect carries(reply, ["1 (withdrawn)", "2 (withdrawn)"])
       or (not was_accepted and carries(reply, ["1 set 1", "2 set 2"]))
+  })
+}
+
+test "in any order of a fetch and a resize, no more is in flight than the window's size" {
+  set_time_limit(2m)
+  with_server(() => {
+    plant = new_plant()
+    plant.post_up_to(4)
+    var replies = List<Reply>()
+    simulate(only: [], () => {
+      replies = tasks.map_index(3, task => match task {
+        0 => plant.fetch(0)
+        1 => resize(plant.owner, plant.channel, 1)
+        else => post(plant.owner, plant.channel, "set 5")
+      })
+    })
+
+    size = if is_conflict(replies[1], "too_many_in_flight") { 3 } else { 1 }
+    expect size == 3 or replies[1].int_at("window_size") == 1
+    expect has(replies[0], from_to(1, size)) and replies[2].int_at("number") == 5
+    shown = plant.show()
+    expect ["window_size", "sent", "posted"].map(name => shown.int_at(name)) == [size, size, 5]
+  })
+}
+
+test "a fetch that's waiting for its channel goes by a resize that's ahead of it" {
+  with_server(() => {
+    plant = new_plant()
+    plant.post_up_to(3)
+    _ = tasks.map_index(3, task => {
+      wait(1s * task)
+      match task {
+        0 => hold_locks("update st_group set count = count", 3s)
+        1 => expect resize(plant.owner, plant.channel, 1).status() == 200
+        else => expect has(plant.fetch(0), [1])
+      }
+    })
+  })
+}
+
+test "a resize that's waiting for its channel counts what a fetch ahead of it has sent" {
+  with_server(() => {
+    plant = new_plant()
+    plant.post_up_to(3)
+    _ = tasks.map_index(3, task => {
+      wait(1s * task)
+      match task {
+        0 => hold_locks("update st_group set count = count", 3s)
+        1 => expect has(plant.fetch(0), [1, 2, 3])
+        else => expect is_conflict(resize(plant.owner, plant.channel, 1), "too_many_in_flight")
+      }
+    })
+  })
+}
+
+test "whatever fails, a resize that was accepted lasts, and none touches what's in flight" {
+  set_time_limit(5m)
+  with_server(() => {
+    plant = timed_plant(86_400_000, window_size: 1)
+    plant.post_up_to(3)
+    _ = plant.fetch(0)
+    before = plant.show().json_at("window")
+    var was_accepted = false
+    simulate(() => was_accepted = resize(plant.owner, plant.channel, 2).end is :status(200))
+
+    shown = plant.show()
+    size = shown.int_at("window_size")
+    expect size == 2 or (size == 1 and not was_accepted)
+    expect shown.json_at("window") == before and has(plant.fetch(1), from_to(2, size))
   })
 }
 

@@ -30,8 +30,10 @@ def start(port):
     raise AssertionError("the server didn't start")
 
 
-def call(token, path, body=None):
-    """Sends a request to either server, and returns the reply, which has to be a success."""
+def call(token, path, body=None, conflict=None):
+    """Sends a request to either server, and returns the reply, which has to be a success.
+
+    If it's refused with the code `conflict`, this returns None."""
     headers = {"Content-Type": "application/json"}
     if token:
         headers["Authorization"] = f"Bearer {token}"
@@ -43,6 +45,8 @@ def call(token, path, body=None):
     response = connection.getresponse()
     text = response.read()
     connection.close()
+    if conflict and response.status == 409 and conflict.encode() in text:
+        return None
     assert response.status in (200, 201), (path, response.status, text)
     return json.loads(text)
 
@@ -62,6 +66,13 @@ def fetch(channel, received):
 
 def acknowledge(channel, through):
     call(key, f"/link/channels/{channel}/ack", {"through": through})
+
+
+def resize(channel, size):
+    """Returns whether the window could be given that size."""
+    reply = call(owner, f"/channels/{channel}/resize", {"window_size": size}, "too_many_in_flight")
+    assert reply is None or reply["window_size"] == size, reply
+    return reply is not None
 
 
 def fetch_until_sent(channel, received):
@@ -153,6 +164,29 @@ def check_largest_window():
     assert [m["number"] for m in fetch(channel, 256)["messages"]] == [257]
 
 
+def check_resize_races():
+    """Two admins keep resizing a window while a link works through its backlog."""
+    channel, count, acted_on = add_channel("resized", 16), 200, []
+    for number in range(1, count + 1):
+        post(channel, f"set {number}")
+
+    with ThreadPoolExecutor(3) as pool:
+        def keep_resizing():
+            while not watched.done():
+                resize(channel, random.randint(1, 8))
+
+        watched = pool.submit(watch, channel, count)
+        admins = [pool.submit(keep_resizing) for _ in range(2)]
+        while len(acted_on) < count:
+            reply = fetch_until_sent(channel, len(acted_on))
+            acted_on += [(message["number"], message["body"]) for message in reply["messages"]]
+            acknowledge(channel, len(acted_on))
+
+    for task in [watched, *admins]:
+        task.result()
+    assert acted_on == [(number, f"set {number}") for number in range(1, count + 1)]
+
+
 def check_call_back_races():
     """A first fetch races with a withdrawal or an expiry, while an operator keeps looking."""
     def race(i):
@@ -213,6 +247,11 @@ def check_largest_withdrawal():
     messages = fetch(channel, 2)["messages"]
     assert [(m["number"], m["body"]) for m in messages] == [(number, None) for number in range(3, 258)]
 
+    # The fullest window, with that backlog behind it, shrinks only as it's acknowledged.
+    assert resize(channel, 256) and not resize(channel, 255)
+    acknowledge(channel, 256)
+    assert resize(channel, 1) and fetch(channel, 257)["messages"] == []
+
 
 def start_servers():
     for port in PORTS:
@@ -235,6 +274,7 @@ try:
     check_times_of_posting()
     check_busy_deadlines()
     check_largest_window()
+    check_resize_races()
     check_call_back_races()
     check_largest_withdrawal()
 finally:
