@@ -3,7 +3,7 @@
 import error
 import json { Json }
 import sql { Row }
-import server/db { Tx }
+import server/db { Db, Tx }
 import server/http { Created }
 import server/row
 import server/row_ids { Id }
@@ -51,6 +51,14 @@ fn add_channel(admin: Admin, edit tx: Tx, new: NewChannel) -> Created<Settings> 
 data NewSize is Json { window_size: WindowSize }
 
 fn resize(admin: Admin, edit tx: Tx, id: Int, new: NewSize) -> Settings {
+  // It gives the size that was asked for to the channel that was named, and to no other.
+  claim if succeeds { Window.resize returned _ }
+  claim before Window.resize(_, size) { size == new.window_size }
+  claim before window_store.update(_, turn, _) { turn.channel_id == id }
+
+  // It writes nothing but the window, so it leaves the record of each message's fate alone.
+  claim never uses Db.write except [window_store.take_turn, window_store.update]
+
   channels = access.channels_to_manage(admin)
   turn = window_store.take_turn(edit tx, channels, id)
   _ = window_store.update(edit tx, turn, (window, _) => {

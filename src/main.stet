@@ -42,6 +42,9 @@ claim never uses Db.write except [
 claim before Window.fetch(_, _, _) inside http.run_route { Link.for_change returned _ }
 claim before Window.acknowledge(_, _) inside http.run_route { Link.for_change returned _ }
 
+// A window is only resized by the route for that, whose caller has to be an admin or an owner.
+claim never uses Window.resize except [channels.resize]
+
 // An account's role is only set when it's made.
 claim never uses members.set_role except [accounts.add_account]
 

@@ -39,6 +39,8 @@ pub type Window {
   pub readonly channel: Channel = Channel {},
   pub readonly in_flight: Map<Int, Flight> = Map(),  // Keyed by the messages' numbers.
 }
+  // Only a resize changes its size. `tables` is what loads it.
+  claim every method except [resize, tables] { @channel.window_size == old @channel.window_size }
 
 pub fn Window.empty() -> Window { Window {} }
 

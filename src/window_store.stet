@@ -16,9 +16,14 @@ fn keep_rules<T: Owned, E>(
   spec before = (old window).channel
   claim if succeeds and (old window).is_valid() { window.is_valid() }
 
-  // A channel's timeout never changes, and only a resize changes its window's size.
+  // A channel's timeout never changes.
   claim if succeeds { window.channel.ack_timeout_ms == before.ack_timeout_ms }
-  claim if succeeds and window.channel.window_size != before.window_size { Window.resize called }
+
+  // A resize posts nothing, sends nothing, acknowledges nothing and moves no deadline.
+  claim if succeeds and window.channel.window_size != before.window_size {
+    window.channel == Channel { ..before, window_size: window.channel.window_size }
+      and identical(window.in_flight, (old window).in_flight)
+  }
 
   // No number is used twice or skipped.
   claim if succeeds { before.posted <= window.channel.posted <= before.posted + 1 }
