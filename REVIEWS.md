@@ -49,3 +49,46 @@ program, and I didn't run the tests on them. They are why README.md's list neede
 - A post takes its number from channel 1, whichever was named.
 - Every change, a resize included, is made to the next channel's window.
 - The resize route refuses every size but 1.
+
+## 2027-01-07, of fc72a12
+
+**No bug found.** The code is the same as in the review above, so I looked where that one didn't.
+
+### What I tried, on the built server and Postgres
+- Odd account names and passwords, odd JSON and idempotency keys, and a post repeated after a logout and
+  after a new password. No key or password reached the log.
+- 13,122 posts while a proxy cut 3,001 of the relay's database connections, often just as a commit was
+  answered. None that was accepted was lost, and none was doubled, with or without an idempotency key.
+  Every key that was shown worked, and none did once its revoking had succeeded.
+- Four copies starting at once on an empty database, and 25 kills during a first start. Upgrades from
+  4a77f50 and 1ca89bf with messages in flight. README.md's commands, on a release.
+- 600 half-sent fetches, 12 unread replies of 6 MB, and floods of fetches, false keys and logins. Another
+  station never waited over 0.2 s. A request whose caller was shut out while it was half sent was refused.
+- Lists of 2,501 accounts, 1,201 keys and 489 channels, which were complete. Revoking 1,200 keys in one
+  disable. Fetching just after a large withdrawal, while Postgres's statistics were out of date.
+- A backup and a restore. I also imitated a full database (by triggers) and a database clock that's set
+  back (by a proxy that shifted the times that the relay asks for).
+
+### Gaps that could hurt a user, worst first
+These are for the owner to decide. Neither README.md nor NOTES.md speaks of 1 or 6.
+1. **After a restore, a channel is stuck and its numbers are used twice.** Back up when 5 messages are
+   acknowledged, deliver 6 and 7, and restore. "STOP" is then accepted as 6. Each fetch with
+   `received: 7` gets 409 `beyond_sent`, however many more are posted. A link that goes back to 5 gets
+   the STOP as 6, which a station that only acts on the number after its last would drop. A key that was
+   revoked after the backup works again, too.
+2. **Setting the database's clock back holds up a STOP for that long.** With a timeout of 1,000 ms, lose a
+   fetch's reply, set the clock back an hour and post "STOP". Fetches get nothing and `is_overdue` is
+   false, and neither a withdrawal nor a resize helps. A message that had expired without anyone's
+   looking at it also went out with its body. One that had been looked at stayed `cancelled`.
+3. **A station that loses its count acts twice.** It gets 1 and 2, acknowledges 1, and restarts. A fetch
+   with `received: 0` gets 409, and `GET /link/channels` says 1. After the deadline, a fetch with
+   `received: 1` gets 2 in `messages` again. README.md doesn't tell a link to save `received` on disk.
+4. **One busy channel can hold up the others.** While a million messages were being withdrawn from one
+   channel, and 20 posts waited for it, a post to another channel took 4.8 s. With none waiting it took
+   0.01 s. README.md only says that the channel itself waits.
+5. **While the database is full, nothing new goes out and nothing can be called back.** A post, a first
+   send, an acknowledgement, a withdrawal and a page of history with an expiry to record each got 507,
+   and a login got 503. Once there was room, the channel carried on with nothing lost.
+6. **Starting with another `OWNER_NAME` adds a second owner,** even by a typing slip, and nobody can disable
+   them (403 `outranked`). Starting with another `OWNER_PASSWORD` changes nothing, so the old one still
+   works. README.md only says that these make the first account.
