@@ -1787,6 +1787,64 @@ test "a window can't shrink below what's in flight, until enough of that is ackn
   })
 }
 
+// The `window_size` and `shrinking_to` of a channel in a reply.
+fn sizes_in(reply: Reply, prefix: Str = "") -> (Int, Int?) {
+  (reply.int_at("{prefix}window_size"), reply.json_at("{prefix}shrinking_to").to_int())
+}
+
+test "a window that's too large for its link shrinks, and a STOP gets through" {
+  set_time_limit(2m)
+  with_server(() => {
+    office = new_office(timeout_ms: 2_000)
+    plant = office.plant
+    expect post(plant.owner, plant.channel, "STOP").status() == 201
+    plant.post_up_to(300, from: 2)
+    expect office.resize(256).status() == 200 and plant.fetch(0).int_at("messages.size") == 256
+    reply = office.resize(4)
+    expect reply.status() == 200 and sizes_in(reply) == (256, 4)
+
+    wait_until(plant.deadline())
+    expect carries(plant.fetch(0), ["1 STOP", "2 set 2", "3 set 3", "4 set 4"])
+    expect flights_in(plant.show()) == List.filled(4, (2, false)) + List.filled(252, (1, true))
+    expect has(plant.fetch(0), []) and has(plant.fetch(4), [])
+    expect plant.ack(4).status() == 200 and sizes_in(plant.show()) == (252, 4)
+    for received in 4..300 by 4 {
+      expect has(plant.fetch(received), from_to(received + 1, received + 4))
+      expect plant.ack(received + 4).status() == 200
+    }
+
+    expect sizes_in(plant.show()) == (4, none) and plant.show().int_at("behind") == 0
+  })
+}
+
+test "a window shrinks with each acknowledgement, even after a restart" {
+  with_server(() => {
+    office = new_office()
+    plant = office.plant
+    plant.post_up_to(40)
+    expect has(plant.fetch(0), from_to(1, 16)) and office.resize(4).status() == 200
+    kill()
+    start([])
+
+    expect plant.ack(10).status() == 200
+    expect sizes_in(plant.owner.get("/channels"), "items.1.") == (6, 4) and has(plant.fetch(16), [])
+    expect plant.ack(14).status() == 200
+    expect sizes_in(plant.owner.get("/channels"), "items.1.") == (4, none)
+    expect has(plant.fetch(16), [17, 18])
+  })
+}
+
+test "a later resize replaces the size that a window is shrinking to" {
+  with_server(() => {
+    office = new_office()
+    plant = office.plant
+    plant.post_up_to(40)
+    expect has(plant.fetch(0), from_to(1, 16)) and plant.ack(10).status() == 200
+    expect sizes_in(office.resize(2)) == (6, 2) and sizes_in(office.resize(8)) == (8, none)
+    expect has(plant.fetch(16), [17, 18])
+  })
+}
+
 test "a resize that's repeated under its idempotency key doesn't undo a later one" {
   with_server(() => {
     office = new_office()
