@@ -217,15 +217,23 @@ pub fn Window.fetch(edit self, received: Number, now: Moment) -> Batch {
   Batch { copies: numbered.run(first, received), fresh: numbered.run(received + 1, last) }
 }
 
-// A station is never stuck. However much was lost, once the deadlines have passed, a station that
-// acknowledges what it holds and then fetches is sent its next message. Nothing calls this.
-pub fn next_message_gets_through(edit window: Window, received: Number, now: Moment) -> Bool {
+// A station is never stuck, however little its link can carry. Whatever was lost, once the window
+// has been resized to suit the link and the deadlines have passed, a station that acknowledges what
+// it holds and then fetches is sent its next message, in a reply that fits. Nothing calls this.
+pub fn next_message_gets_through(
+  edit window: Window,
+  link_carries: WindowSize,
+  received: Number,
+  now: Moment,
+) -> Bool {
   claim succeeds and result
 
   Channel { posted, sent, acknowledged, .. } = copy window.channel
   is_waiting = window.is_valid() and acknowledged <= received <= sent and received < posted
   if not is_waiting or window.in_flight.any((_, flight) => flight.deadline > now) { return true }
 
+  window.resize(link_carries)
   window.acknowledge(received)
-  window.fetch(received, now).fresh.first() == received + 1
+  batch = window.fetch(received, now)
+  batch.fresh.first() == received + 1 and batch.copies.size + batch.fresh.size <= link_carries
 }
