@@ -1,22 +1,17 @@
 # Notes
 
 ## Open questions
-- **Should a window be able to shrink below what's in flight?** The ticket for resizing allows any size
-  from 1 to 256, but that would break rule 2, and taking messages back out of flight would break rule
-  12. So such a resize gets 409 `too_many_in_flight`. That makes a busy window hard to shrink, and one
-  that's too large for its link to carry can't shrink until its messages get through or are withdrawn
-  and acknowledged as blanks. The relay could instead remember the smaller size and let the window
-  drain to it, but then a reply and the operators' views would need both sizes.
+None.
 
 ## What must always hold
 1. A channel's messages are numbered 1, 2, 3 and so on, and one that was accepted is never lost or
    changed.
-2. No more messages are in flight than the window's size, and the first in the window is the oldest
-   one unacknowledged.
+2. No more messages are in flight than the `window_size` shown, and the first in the window is the
+   oldest one unacknowledged.
 3. An acknowledgement of n covers every message up to n, and no other. One beyond the highest number
    sent is refused, and an older one changes nothing.
-4. A fetch at or after a message's deadline sends it again unless it has been acknowledged, and
-   nothing is sent again before some deadline in its window has come.
+4. A fetch at or after a message's deadline sends it again unless it has been acknowledged or is out
+   of a shrinking window's reach. Nothing is sent again before some deadline within reach has come.
 5. A station is given every number in order, with no gaps, and never one that it already has. A blank
    counts like any other message.
 6. Only a station's own key fetches or acknowledges its messages, and only a supervisor, or someone
@@ -33,7 +28,9 @@
 11. A withdrawal is all or nothing, and a refused request changes nothing.
 12. A resize itself sends nothing, acknowledges nothing, moves no deadline and changes no message's
     state.
-13. Only an admin or an owner changes a window's size, and only that of the channel that they named.
+13. Only an admin or an owner chooses a window's size, and only that of the channel that they named.
+14. Every size from 1 to 256 is accepted, and from then on a fetch's `messages` go no further than the
+    last acknowledgement plus that size.
 
 ## Other rules
 - A message's deadline runs from the fetch that sends it.
@@ -53,7 +50,8 @@
 - The relay never gives up on a message, and its timeout doesn't grow.
 - Messages are kept after they're acknowledged. Nothing deletes one.
 - A channel's station, name and timeout can't be changed, and nor can an account's role.
-- A resize's body is judged first (400), then its channel (404), and then `too_many_in_flight`.
+- A resize's body is judged first (400), and then its channel (404).
+- A message that's out of a shrinking window's reach is still shown with `is_overdue` from its deadline on.
 - A resize that's repeated under an idempotency key gets its first reply, and doesn't undo a later one.
 - A station's name is unique, and a channel's is unique within its station. Each has 1 to 100
   characters.

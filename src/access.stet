@@ -84,7 +84,7 @@ pub type Channels {}
 // No statement may set these. A window's size is only changed through window_store.stet.
 Channels is tables.Shared {
   name = "channel"
-  fixed = ["station_id", "window_size", "ack_timeout_ms"]
+  fixed = ["station_id", "window_size", "shrinking_to", "ack_timeout_ms"]
 }
 
 pub Channels is row_ids.Table {

@@ -11,7 +11,7 @@ import server/verbs { Verbs }
 import ./access { Admin, Channels, Supervisor }
 import ./fate { Counts }
 import ./stations { Name }
-import ./window { Number, TimeoutMs, TooManyInFlight, Window, WindowSize }
+import ./window { Number, TimeoutMs, Window, WindowSize }
 import ./window_store
 
 pub fn add_routes(edit router: http.Router<Text>) {
@@ -28,13 +28,16 @@ data NewChannel is Json {
   ack_timeout_ms: TimeoutMs = window.default_timeout_ms,
 }
 
-data Settings is Json, Row {
+data Settings is Row {
   id: Id<Channels>,
   station_id: Int,
   name: Text,
   window_size: Int,
+  shrinking_to: Int?,
   ack_timeout_ms: Int,
 }
+
+Settings is Json { writes_null = true }
 
 fn add_channel(admin: Admin, edit tx: Tx, new: NewChannel) -> Created<Settings> {
   all_stations = access.stations_to_manage(admin)
@@ -61,12 +64,7 @@ fn resize(admin: Admin, edit tx: Tx, id: Int, new: NewSize) -> Settings {
 
   channels = access.channels_to_manage(admin)
   turn = window_store.take_turn(edit tx, channels, id)
-  _ = window_store.update(edit tx, turn, (window, _) => {
-    window.resize(new.window_size)
-  }) catch TooManyInFlight(_) {
-    fail error.conflict("More messages than that are in flight.", code: "too_many_in_flight")
-  }
-
+  _ = window_store.update(edit tx, turn, (window, _) => window.resize(new.window_size))
   row.required(tx.find<Settings>(channels, id))
 }
 

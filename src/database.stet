@@ -162,5 +162,16 @@ pub Migrations is db.Schema {
         """,
     ),
     db.step("add_expires_at", "alter table message add column expires_at timestamptz"),
+
+    // The check refuses an older build's acknowledgement while a window is shrinking, since that
+    // wouldn't lower its size. So such a build mustn't start again.
+    db.step(
+      "add_shrinking_to",
+      """
+        alter table channel add column shrinking_to bigint,
+          add constraint shrinks_while_full check (
+            shrinking_to is null or (shrinking_to < window_size and window_size = sent - acknowledged))
+        """,
+    ).block_rollback(),
   ]
 }

@@ -549,7 +549,7 @@ test "a channel needs a station, a name of its own there, and a window of 1 to 2
     }
 
     plain = owner.post("/channels", `{"station_id":1,"name":"valves"}`)
-    expect plain.int_at("window_size") == 16 and plain.int_at("ack_timeout_ms") == 30_000
+    expect sizes_in(plain) == (16, none) and plain.int_at("ack_timeout_ms") == 30_000
   })
 }
 
@@ -646,6 +646,7 @@ test "the database refuses a gap, a changed message and an overfull window" {
     run_sql("update channel set name = 'renamed'")
     expect breaks("last_message_is_counted", "update channel set posted = 6")
     expect breaks("window_fits", "update channel set sent = 4")
+    expect breaks("shrinks_while_full", "update channel set shrinking_to = 1")
     expect breaks("counts_in_order", "update channel set acknowledged = 1")
     expect breaks("counts_in_order", "update channel set window_size = 9, sent = 6")
     expect breaks("number_fkey", "insert into in_flight values (1, 6, 1, now(), false)")
@@ -1667,7 +1668,7 @@ test "a resize shows in the reply and to operators, and is of just the channel t
       reply = office.resize(32)
       expect reply.status() == 200
       expect reply.body
-        == `{"id":2,"station_id":1,"name":"timed","window_size":32,"ack_timeout_ms":30000}`
+        == `{"id":2,"station_id":1,"name":"timed","window_size":32,"shrinking_to":null,"ack_timeout_ms":30000}`
     }
 
     operator = add_person(plant.owner, "olga", "operator")
@@ -1769,18 +1770,18 @@ test "a resize needs an admin, a channel and a size of 1 to 256, and a refusal c
   })
 }
 
-test "a window can't shrink below what's in flight, until enough of that is acknowledged" {
+test "a shrink that's undone changes nothing, and one that's finished leaves a plain window" {
   with_server(() => {
     office = new_office(window_size: 4)
     plant = office.plant
     plant.post_up_to(6)
     _ = plant.fetch(0)
     before = test_db.rows("select * from channel, in_flight")
-    expect is_conflict(office.resize(3), "too_many_in_flight")
+    expect sizes_in(office.resize(3)) == (4, 3)
     expect office.resize(4).status() == 200
     expect test_db.rows("select * from channel, in_flight") == before
 
-    expect plant.ack(1).status() == 200 and office.resize(3).status() == 200
+    expect plant.ack(1).status() == 200 and sizes_in(office.resize(3)) == (3, none)
     expect has(plant.fetch(4), [])
     wait_until(plant.deadline())
     expect has(plant.fetch(2), [3, 4], copies: [2])
@@ -1872,6 +1873,7 @@ data ModelMessage {
   was_blank_in_messages: Bool = false,
 }
 
+// `window_size` is the one that was last asked for.
 data Model { plant: Plant, window_size: Int, messages: List<ModelMessage> = [] }
 
 fn Model.sent(self) -> Int { @messages.count(message => message.sends > 0) }
@@ -1958,15 +1960,16 @@ fn Model.ack(edit self, through: Int) {
   expect reply.int_at("acknowledged") == @acknowledged()
 }
 
+// The `window_size` and `shrinking_to` that are shown.
+fn Model.sizes(self) -> (Int, Int?) {
+  in_flight = @messages.count(message => message.sends > 0 and not message.is_acknowledged)
+  if in_flight > @window_size { (in_flight, @window_size) } else { (@window_size, none) }
+}
+
 fn Model.resize(edit self, size: Int) {
   reply = resize(@plant.owner, @plant.channel, size)
-  if @messages.count(message => message.sends > 0 and not message.is_acknowledged) > size {
-    expect is_conflict(reply, "too_many_in_flight")
-    return
-  }
-
   @window_size = size
-  expect reply.int_at("id") == @plant.channel and reply.int_at("window_size") == size
+  expect reply.int_at("id") == @plant.channel and sizes_in(reply) == @sizes()
 }
 
 fn numbered_bodies(reply: Reply, list: Str) -> List<(Int, Text)> {
@@ -1985,11 +1988,13 @@ fn Model.fetch(edit self, received: Int) {
     return
   }
 
-  is_resend = @messages.any(message => message.is_overdue())
+  is_resend =
+    @messages.first_items(@acknowledged() + @window_size).any(message => message.is_overdue())
   has_missed_one = received < @sent()
   var room = @window_size, going = List<(Int, Text)>()
   for at, edit message in @messages {
-    if message.is_acknowledged or room == 0 { continue }
+    is_held = at < received
+    if message.is_acknowledged or (room <= 0 and not is_held) { continue }
     room -= 1
     if is_resend or (message.sends == 0 and not has_missed_one) {
       message.sends += 1
@@ -2011,7 +2016,7 @@ fn Model.fetch(edit self, received: Int) {
 fn Model.expect_operators_view(self) {
   shown = @plant.owner.get("/channels/{@plant.channel}")
   in_flight = @messages.filter(message => message.sends > 0 and not message.is_acknowledged)
-  expect shown.int_at("window_size") == @window_size and shown.int_at("ack_timeout_ms") == 30_000
+  expect sizes_in(shown) == @sizes() and shown.int_at("ack_timeout_ms") == 30_000
   expect shown.int_at("posted") == @messages.size
   expect shown.int_at("sent") == @sent() and shown.int_at("acknowledged") == @acknowledged()
   expect shown.int_at("waiting") == @messages.count(message => message.sends == 0)
@@ -2132,6 +2137,24 @@ test "the server agrees with the model when an overdue window is resized" {
   ]))
 }
 
+test "the server agrees with the model when a shrinking window is sent again" {
+  with_server(() => play([
+    :post(:wide),
+    :post(:wide),
+    :fetch(:wide, 0),
+    :resize(:wide, 1),
+    :fetch(:wide, 0),
+    :wait,
+    :wait,
+    :fetch(:wide, 1),
+    :fetch(:wide, 1),
+    :ack(:wide, 2),
+    :fetch(:wide, 1),
+    :resize(:wide, 3),
+    :fetch(:wide, 1),
+  ]))
+}
+
 type Topic = flow | mode | none_given
 
 // A range's ends are counted back from the last message posted, so -1 is just beyond it.
@@ -2206,10 +2229,7 @@ test "a station has had every delivered message and no cancelled one, and those 
           expect desk.post_json(sent.finish()).status() == 201
         }
         :withdraw(lag) => _ = desk.withdraw(max(told.size - lag - 1, 1), told.size)
-        :resize(size) => {
-          reply = resize(plant.owner, plant.channel, size)
-          expect reply.status() == 200 or is_conflict(reply, "too_many_in_flight")
-        }
+        :resize(size) => expect resize(plant.owner, plant.channel, size).status() == 200
         :poll | :lose_ack => {
           got.append(items_in(plant.fetch(got.size), "messages"))
           if mishap is :poll { expect plant.ack(got.size).status() == 200 }
@@ -2420,11 +2440,12 @@ test "in any order of a fetch and a resize, no more is in flight than the window
       })
     })
 
-    size = if is_conflict(replies[1], "too_many_in_flight") { 3 } else { 1 }
-    expect size == 3 or replies[1].int_at("window_size") == 1
+    size = replies[1].int_at("window_size")
+    expect [(3, some(1)), (1, none)].has(sizes_in(replies[1]))
     expect has(replies[0], from_to(1, size)) and replies[2].int_at("number") == 5
     shown = plant.show()
-    expect ["window_size", "sent", "posted"].map(name => shown.int_at(name)) == [size, size, 5]
+    expect sizes_in(shown) == sizes_in(replies[1])
+    expect ["sent", "posted"].map(name => shown.int_at(name)) == [size, 5]
   })
 }
 
@@ -2452,7 +2473,7 @@ test "a resize that's waiting for its channel counts what a fetch ahead of it ha
       match task {
         0 => hold_locks("update st_group set count = count", 3s)
         1 => expect has(plant.fetch(0), [1, 2, 3])
-        else => expect is_conflict(resize(plant.owner, plant.channel, 1), "too_many_in_flight")
+        else => expect sizes_in(resize(plant.owner, plant.channel, 1)) == (3, 1)
       }
     })
   })
@@ -2545,7 +2566,10 @@ fn set_up_station(name: Str) -> Customer {
     never_changes: [
       ([copy plant.link, copy operator], "select * from message"),
       ([copy plant.link, copy operator], "select channel_id, number, reason from stale_message"),
-      ([copy plant.link, copy supervisor, copy operator], "select id, window_size from channel"),
+      (
+        [copy plant.link, copy supervisor, copy operator],
+        "select id, coalesce(shrinking_to, window_size) from channel",
+      ),
       ([copy plant.owner, copy supervisor, copy operator], "select * from receipt"),
       (
         [copy plant.owner, copy supervisor, copy operator],

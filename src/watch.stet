@@ -15,11 +15,12 @@ pub fn add_routes(edit router: http.Router<Text>) {
   router.query("GET /channels/:id", show_channel)
 }
 
-data Status is Json, Row {
+data Status is Row {
   id: Int,
   station_id: Int,
   name: Text,
   window_size: Int,
+  shrinking_to: Int?,
   ack_timeout_ms: Int,
   posted: Int,
   sent: Int,
@@ -30,9 +31,11 @@ data Status is Json, Row {
   behind_seconds: Int,  // The age of the oldest of those, or 0 if there's none.
 }
 
+Status is Json { writes_null = true }
+
 fn statuses(person: SignedIn<Text>) -> sql.Rows<Status> {
   """
-    select id, station_id, name, window_size, ack_timeout_ms, posted, sent, acknowledged,
+    select id, station_id, name, window_size, shrinking_to, ack_timeout_ms, posted, sent, acknowledged,
       sent - acknowledged as in_flight, posted - sent as waiting, posted - acknowledged as behind,
       coalesce(extract(epoch from now() - message.posted_at)::bigint, 0) as behind_seconds
     from {access.all_channels(person)}

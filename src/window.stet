@@ -3,6 +3,9 @@
 //     1 ..= acknowledged          done
 //     acknowledged + 1 ..= sent   in flight, and at most `window_size` of them
 //     sent + 1 ..= posted         waiting for room, or for the link to fetch them
+//
+// What has been sent can't be taken back. So a window that's resized below what's in flight shrinks
+// as that's acknowledged, and meanwhile a fetch only reaches as far as the new size.
 
 import sql
 import server/db_group
@@ -22,6 +25,7 @@ pub const default_timeout_ms: TimeoutMs = 30_000
 
 pub data Channel {
   window_size: WindowSize = default_size,
+  shrinking_to: WindowSize? = none,
   ack_timeout_ms: TimeoutMs = default_timeout_ms,
   posted: Number = 0,
   sent: Number = 0,
@@ -29,6 +33,16 @@ pub data Channel {
 }
 
 pub Channel is sql.Row
+
+// The size that an admin last gave the window.
+pub fn Channel.chosen_size(self) -> WindowSize { @shrinking_to else @window_size }
+
+// Gives the window that size, or gets as near to it as what's in flight allows.
+fn Channel.fit_to(edit self, size: WindowSize) {
+  in_flight = @sent - @acknowledged
+  @window_size = max(size, in_flight)
+  @shrinking_to = if in_flight > size { size } else { none }
+}
 
 // A message that has been sent, and not yet acknowledged. It's overdue from its deadline on.
 pub data Flight { sends: Int, deadline: Moment }
@@ -39,8 +53,10 @@ pub type Window {
   pub readonly channel: Channel = Channel {},
   pub readonly in_flight: Map<Int, Flight> = Map(),  // Keyed by the messages' numbers.
 }
-  // Only a resize changes its size. `tables` is what loads it.
-  claim every method except [resize, tables] { @channel.window_size == old @channel.window_size }
+  // Only a resize chooses its size. `tables` is what loads it.
+  claim every method except [resize, tables] {
+    @channel.chosen_size() == old @channel.chosen_size()
+  }
 
 pub fn Window.empty() -> Window { Window {} }
 
@@ -69,17 +85,34 @@ pub fn Window.is_valid(self) -> Bool {
   }
 
   // A new channel's window is valid, whatever its settings.
-  claim if @channel.sent == 0 and @channel.acknowledged == 0 and @in_flight.is_empty() { result }
+  claim if @channel.sent == 0
+      and @channel.acknowledged == 0
+      and @channel.shrinking_to is none
+      and @in_flight.is_empty() {
+    result
+  }
 
-  Channel { window_size, posted, sent, acknowledged, .. } = @channel
+  Channel { window_size, shrinking_to, posted, sent, acknowledged, .. } = @channel
   acknowledged <= sent <= posted
     and sent - acknowledged <= window_size
+    and (shrinking_to is not some(size) or size < window_size == sent - acknowledged)
     and (every number in acknowledged + 1..sent + 1 { @in_flight.has(number) })
     and every number, _ in @in_flight { acknowledged < number <= sent }
 }
 
 spec fn Window.sends_of(self, number: Int) -> Int {
   if @in_flight.get(number) is some(flight) { flight.sends } else { 0 }
+}
+
+// It's as `before` was, but for its size. That's `size`, unless more are in flight, and then it's
+// the number in flight and is shrinking to `size`.
+spec fn Channel.is_sized(self, before: Channel, size: Int) -> Bool {
+  self == Channel { ..before, window_size: @window_size, shrinking_to: @shrinking_to }
+    and if @sent - @acknowledged > size {
+      @window_size == @sent - @acknowledged and @shrinking_to is some(goal) and goal == size
+    } else {
+      @window_size == size and @shrinking_to is none
+    }
 }
 
 // Returns the new message's number.
@@ -97,27 +130,25 @@ pub fn Window.acknowledge(edit self, through: Number) {
   claim fails == (through > old @channel.sent)
   claim if fails or through <= old @channel.acknowledged { identical(self, old self) }
   claim if succeeds and through > old @channel.acknowledged {
-    @channel == Channel { ..old @channel, acknowledged: through } and every number: Int {
-      @in_flight.get(number) == if number <= through { none } else { (old @in_flight).get(number) }
-    }
+    @channel.is_sized(Channel { ..old @channel, acknowledged: through }, old @channel.chosen_size())
+      and every number: Int {
+        @in_flight.get(number)
+          == if number <= through { none } else { (old @in_flight).get(number) }
+      }
   }
 
   if through > @channel.sent { fail Refusal.beyond_sent }
   if through <= @channel.acknowledged { return }
   @channel.acknowledged = through
+  @channel.fit_to(@channel.chosen_size())
   @in_flight.retain((number, _) => number > through)
 }
 
-pub data TooManyInFlight {}
-
-// What has been sent can't be taken back, so a window only shrinks as far as what's in flight.
 pub fn Window.resize(edit self, size: WindowSize) {
-  claim fails == (old @channel.sent - old @channel.acknowledged > size)
-  claim @channel == if fails { old @channel } else { Channel { ..old @channel, window_size: size } }
+  claim succeeds and @channel.is_sized(old @channel, size)
   claim identical(@in_flight, old @in_flight)
 
-  if @channel.sent - @channel.acknowledged > size { fail TooManyInFlight {} }
-  @channel.window_size = size
+  @channel.fit_to(size)
 }
 
 // The numbers of the messages that a fetch sends. The station already holds those in `copies`.
@@ -126,19 +157,23 @@ pub data Batch { copies: List<Int> = [], fresh: List<Int> = [] }
 // Sends what's due to a station that holds every message up to `received`.
 //
 // A station can't use what comes after a gap. So once any message is overdue, the whole window is
-// sent again (go-back-N), and until then a station that has missed one is sent nothing.
+// sent again (go-back-N), and until then a station that has missed one is sent nothing. A message
+// that's beyond the chosen size is out of reach: it starts no resend, and only goes as a copy.
 pub fn Window.fetch(edit self, received: Number, now: Moment) -> Batch {
   spec before = old self
+  spec within_reach = before.channel.acknowledged + before.channel.chosen_size()
+  spec is_resend =
+    before.in_flight.any((number, flight) => number <= within_reach and flight.deadline <= now)
   claim fails == (received > before.channel.sent or received < before.channel.acknowledged)
   claim if fails { identical(self, before) }
 
   // It posts nothing, acknowledges nothing, and leaves the channel's settings alone.
   claim @channel == Channel { ..before.channel, sent: @channel.sent }
 
-  // The station gets no gap, nothing that it has, and nothing that wasn't posted.
+  // The station gets no gap, nothing that it has, and nothing that's out of reach or wasn't posted.
   claim if succeeds {
     every at, number in result.fresh {
-      number == received + 1 + at and number <= before.channel.posted
+      number == received + 1 + at and number <= within_reach and number <= before.channel.posted
     }
   }
 
@@ -162,41 +197,42 @@ pub fn Window.fetch(edit self, received: Number, now: Moment) -> Batch {
     }
   }
 
-  // Every message whose deadline has come is sent again, and nothing is sent again until one has.
+  // Every message within reach whose deadline has come is sent again, and nothing is sent again
+  // until one has.
   claim if succeeds and before.is_valid() {
     every number, flight in before.in_flight {
-      if flight.deadline <= now { result.fresh.has(number) or result.copies.has(number) }
+      if number <= within_reach and flight.deadline <= now {
+        result.fresh.has(number) or result.copies.has(number)
+      }
     }
   }
 
-  claim if succeeds and not before.in_flight.any((_, flight) => flight.deadline <= now) {
+  claim if succeeds and not is_resend {
     result.copies.is_empty() and every number in result.fresh { number > before.channel.sent }
   }
 
   // A station that has missed nothing is sent all that there's room for.
-  spec last_with_room =
-    min(before.channel.posted, before.channel.acknowledged + before.channel.window_size)
+  spec last_with_room = max(received, min(before.channel.posted, within_reach))
   claim if succeeds and before.is_valid() and received == before.channel.sent {
     received + result.fresh.size == last_with_room
   }
 
-  // Once any deadline has come, it's sent the whole window, whatever it has missed.
-  claim if succeeds
-      and before.is_valid()
-      and before.in_flight.any((_, flight) => flight.deadline <= now) {
+  // In a resend it gets all its copies and all that's within reach, whatever it has missed.
+  claim if succeeds and before.is_valid() and is_resend {
     before.channel.acknowledged + result.copies.size == received
       and received + result.fresh.size == last_with_room
   }
 
-  Channel { window_size, ack_timeout_ms, posted, sent, acknowledged, .. } = copy @channel
+  Channel { ack_timeout_ms, posted, sent, acknowledged, .. } = copy @channel
   if received > sent { fail Refusal.beyond_sent }
   if received < acknowledged { fail Refusal.behind_acknowledged }
 
-  goes_back = @in_flight.any((_, flight) => flight.deadline <= now)
+  reach = acknowledged + @channel.chosen_size()
+  goes_back = @in_flight.any((number, flight) => number <= reach and flight.deadline <= now)
   if received < sent and not goes_back { return Batch {} }
 
   first = if goes_back { acknowledged + 1 } else { sent + 1 }
-  last = min(posted, acknowledged + window_size)
+  last = max(received, min(posted, reach))
   deadline = now + Duration.from_ms(ack_timeout_ms)
   for number in first..last + 1 {
     invariant every other: Int {
@@ -213,7 +249,7 @@ pub fn Window.fetch(edit self, received: Number, now: Moment) -> Batch {
     @in_flight[number] = Flight { sends: earlier_sends + 1, deadline }
   }
 
-  @channel.sent = last
+  @channel.sent = max(sent, last)
   Batch { copies: numbered.run(first, received), fresh: numbered.run(received + 1, last) }
 }
 
@@ -234,6 +270,10 @@ pub fn next_message_gets_through(
 
   window.resize(link_carries)
   window.acknowledge(received)
+  prove if received < sent {
+    window.in_flight.get(received + 1) is some(next) and next.deadline <= now
+  }
+
   batch = window.fetch(received, now)
   batch.fresh.first() == received + 1 and batch.copies.size + batch.fresh.size <= link_carries
 }

@@ -71,17 +71,35 @@ test "the relay never gives up on a message, and its timeout doesn't grow" {
   expect window.channel == Channel { ..five_posted().channel, sent: 3 }
 }
 
-test "a window shrinks as far as what's in flight, and no further" {
+test "a window shrinks as far as what's in flight, and further as that's acknowledged" {
+  var window = five_posted()
+  _ = window.fetch(0, start)
+  window.resize(1)
+  for (through, size, goal) in [(0, 3, some(1)), (1, 2, some(1)), (2, 1, none), (3, 1, none)] {
+    window.acknowledge(through)
+    expect window.channel.window_size == size and window.channel.shrinking_to == goal
+  }
+}
+
+test "a window that has shrunk to what's in flight is still sent again whole" {
   var window = five_posted()
   _ = window.fetch(0, start)
   window.acknowledge(1)
-  before = copy window
-  expect window.resize(1) fails TooManyInFlight {}
-  expect window == before
-
   window.resize(2)
   expect window.fetch(3, start) == Batch {}
   expect window.fetch(2, start + 10s) == Batch { copies: [2], fresh: [3] }
+}
+
+test "a message that's out of reach starts no resend, and is only sent as a copy" {
+  var window = five_posted()
+  _ = window.fetch(0, start)
+  window.resize(1)
+  expect window.fetch(2, start + 10s) == Batch { copies: [1, 2] }
+  expect [1, 2, 3].map(number => window.in_flight.get(number)?.sends else 0) == [2, 2, 1]
+  expect window.fetch(2, start + 10s) == Batch {}
+
+  window.acknowledge(2)
+  expect window.fetch(2, start + 10s) == Batch { fresh: [3] }
 }
 
 test "a window that grows has room at once, but not for a station that has missed a message" {
@@ -109,6 +127,7 @@ test "over a lossy link, a station acts on each message once, in order" (
   var window = Window { channel: Channel { window_size, ack_timeout_ms: 100_000 } }
   var now = start, acted_on = List<Int>(), posted = List<Int>()
   for event in events {
+    (had, was_in_flight) = (acted_on.size, window.in_flight.size)
     match event {
       :post => posted.push(window.post())
       :fetch => acted_on.append(window.fetch(acted_on.size, now).fresh)
@@ -116,17 +135,15 @@ test "over a lossy link, a station acts on each message once, in order" (
       :acknowledge(behind) => window.acknowledge(max(acted_on.size - Int(behind) % 4, 0))
       :wait(seconds) => now += Duration.from_seconds(seconds)
       :resize(drawn) => {
-        wanted = 1 + Int(drawn) % 5
-        if window.in_flight.size > wanted {
-          expect window.resize(wanted) fails TooManyInFlight {}
-        } else {
-          window.resize(wanted)
-          window_size = wanted
-        }
+        window_size = 1 + Int(drawn) % 5
+        window.resize(window_size)
       }
     }
 
-    expect window.is_valid() and window.in_flight.size <= window_size
+    expect window.is_valid()
+      and window.channel.window_size == max(window_size, window.in_flight.size)
+    expect window.in_flight.size <= max(window_size, was_in_flight)
+    expect acted_on.size - had <= window_size
     expect acted_on == posted[..acted_on.size]
   }
 

@@ -20,9 +20,12 @@ fn keep_rules<T: Owned, E>(
   claim if succeeds { window.channel.ack_timeout_ms == before.ack_timeout_ms }
 
   // A resize posts nothing, sends nothing, acknowledges nothing and moves no deadline.
-  claim if succeeds and window.channel.window_size != before.window_size {
-    window.channel == Channel { ..before, window_size: window.channel.window_size }
-      and identical(window.in_flight, (old window).in_flight)
+  claim if succeeds and window.channel.chosen_size() != before.chosen_size() {
+    window.channel == Channel {
+      ..before,
+      window_size: window.channel.window_size,
+      shrinking_to: window.channel.shrinking_to,
+    } and identical(window.in_flight, (old window).in_flight)
   }
 
   // No number is used twice or skipped.

@@ -30,10 +30,8 @@ def start(port):
     raise AssertionError("the server didn't start")
 
 
-def call(token, path, body=None, conflict=None):
-    """Sends a request to either server, and returns the reply, which has to be a success.
-
-    If it's refused with the code `conflict`, this returns None."""
+def call(token, path, body=None):
+    """Sends a request to either server, and returns the reply, which has to be a success."""
     headers = {"Content-Type": "application/json"}
     if token:
         headers["Authorization"] = f"Bearer {token}"
@@ -45,8 +43,6 @@ def call(token, path, body=None, conflict=None):
     response = connection.getresponse()
     text = response.read()
     connection.close()
-    if conflict and response.status == 409 and conflict.encode() in text:
-        return None
     assert response.status in (200, 201), (path, response.status, text)
     return json.loads(text)
 
@@ -69,10 +65,11 @@ def acknowledge(channel, through):
 
 
 def resize(channel, size):
-    """Returns whether the window could be given that size."""
-    reply = call(owner, f"/channels/{channel}/resize", {"window_size": size}, "too_many_in_flight")
-    assert reply is None or reply["window_size"] == size, reply
-    return reply is not None
+    """Returns the size that the window has now."""
+    reply = call(owner, f"/channels/{channel}/resize", {"window_size": size})
+    assert reply["shrinking_to"] == (size if reply["window_size"] > size else None), reply
+    assert reply["window_size"] >= size, reply
+    return reply["window_size"]
 
 
 def fetch_until_sent(channel, received):
@@ -248,9 +245,10 @@ def check_largest_withdrawal():
     assert [(m["number"], m["body"]) for m in messages] == [(number, None) for number in range(3, 258)]
 
     # The fullest window, with that backlog behind it, shrinks only as it's acknowledged.
-    assert resize(channel, 256) and not resize(channel, 255)
+    assert resize(channel, 256) == 256 and resize(channel, 1) == 256
+    assert [m["number"] for m in fetch_until_sent(channel, 257)["copies"]] == list(range(2, 258))
     acknowledge(channel, 256)
-    assert resize(channel, 1) and fetch(channel, 257)["messages"] == []
+    assert call(owner, path)["window_size"] == 1 and fetch(channel, 257)["messages"] == []
 
 
 def start_servers():
