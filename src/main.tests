@@ -1408,6 +1408,57 @@ test "the database refuses to change why a message is stale, or to undo its canc
   })
 }
 
+// ## Fetches that arrive late
+
+fn Plant.fetch_with(self, received: Int, serial: Int) -> Reply {
+  body = json.object().put("received", received).put("serial", serial).finish()
+  @link.post("/link/channels/{@channel}/fetch", body)
+}
+
+// The highest serial of each of the station's channels.
+fn Plant.serials(self) -> List<Int> {
+  listed = @link.get("/link/channels")
+  List.filled_by(listed.int_at("items.size"), at => listed.int_at("items.{at}.serial"))
+}
+
+test "a fetch that was overtaken can't cancel a message that the station got" {
+  with_server(() => {
+    desk = new_desk(timeout_ms: 1_000)
+    plant = desk.plant
+    desk.post_each(["OPEN"])
+    expect carries(plant.fetch_with(0, serial: 2), ["1 OPEN"]) and desk.withdraw(1, 1) == [0, 1, 0]
+    wait_until(plant.deadline())
+    kill()
+    start([])
+
+    before = test_db.rows("select * from channel, in_flight, stale_message")
+    for serial in [1, 2] { expect is_conflict(plant.fetch_with(0, serial), "overtaken") }
+    expect test_db.rows("select * from channel, in_flight, stale_message") == before
+    expect plant.ack(1).status() == 200 and plant.fate_of(1) == "delivered, withdrawn"
+    expect plant.serials() == [0, 2]
+  })
+}
+
+test "a later serial still cancels what the station missed, and a refused one isn't counted" {
+  with_server(() => {
+    desk = new_desk(timeout_ms: 1_000)
+    plant = desk.plant
+    desk.post_each(["OPEN"])
+    expect plant.fetch_with(0, serial: 1).status() == 200 and desk.withdraw(1, 1) == [0, 1, 0]
+    wait_until(plant.deadline())
+    expect carries(plant.fetch_with(0, serial: 3), ["1 (withdrawn)"])
+    expect plant.fate_of(1) == "cancelled, withdrawn"
+
+    for serial in ["0", "null", `"4"`, "9007199254740992", "-1", "4.5"] {
+      body = `{"received":1,"serial":` + serial + "}"
+      expect plant.link.post("/link/channels/{plant.channel}/fetch", body).status() == 400
+    }
+
+    expect is_conflict(plant.fetch_with(5, serial: 9), "beyond_sent")
+    expect plant.fetch(1).status() == 200 and plant.serials() == [0, 3]
+  })
+}
+
 // ## Superseding
 
 fn Desk.post_json(self, message: Str) -> Reply {
