@@ -23,8 +23,8 @@ None.
 9. No fetch whose turn comes once a message is stale carries its body. Every other message goes out
    with its own.
 10. Once anyone has been told that a message is `cancelled` or `delivered`, that never changes. If its
-    link reports truly, a station has had the body of every delivered message, and never gets that of
-    a cancelled one.
+    link raises its serial and reports truly, a station has had the body of every delivered message,
+    and never gets that of a cancelled one, however late its fetches arrive.
 11. A withdrawal is all or nothing, and a refused request changes nothing.
 12. A resize itself sends nothing, acknowledges nothing, moves no deadline and changes no message's
     state.
@@ -47,6 +47,7 @@ None.
 - `behind_seconds` is rounded to the nearest second.
 - The relay doesn't remember `received`, so a fetch that gives too low a one can get `messages` that
   the station has.
+- A channel's highest serial outlasts its station's key, and a fetch that sends nothing still raises it.
 - The relay never gives up on a message, and its timeout doesn't grow.
 - Messages are kept after they're acknowledged. Nothing deletes one.
 - A channel's station, name and timeout can't be changed, and nor can an account's role.

@@ -173,5 +173,6 @@ pub Migrations is db.Schema {
             shrinking_to is null or (shrinking_to < window_size and window_size = sent - acknowledged))
         """,
     ).block_rollback(),
+    db.step("add_serial", "alter table channel add column serial bigint not null default 0"),
   ]
 }

@@ -9,7 +9,7 @@ import ./access { Link }
 import ./fate { Reason }
 import ./numbered
 import ./stations { Paging }
-import ./window { Number, Refusal, Window }
+import ./window { Number, Refusal, Serial, Window }
 import ./window_store { Turn }
 
 pub fn add_routes(edit router: http.Router<Text>) {
@@ -22,19 +22,21 @@ pub fn add_routes(edit router: http.Router<Text>) {
   })
 }
 
-data OwnChannel is Json, Row { id: Int, name: Text, acknowledged: Int }
+data OwnChannel is Json, Row { id: Int, name: Text, acknowledged: Int, serial: Int }
 
 fn list_channels(caller: SignedIn<Text>, paging: Paging) -> Page<OwnChannel> {
   db.page<OwnChannel>(access.own_channels(Link.of(caller)).read_only(), "id", paging.page())
 }
 
 table explain(refusal: Refusal) -> error.Error {
+  :overtaken           => error.conflict("A fetch has already given that serial, or a higher one.", code: "overtaken")
   :beyond_sent         => error.conflict("That's beyond the highest number sent.", code: "beyond_sent")
   :behind_acknowledged => error.conflict("The station has acknowledged more than that.", code: "behind_acknowledged")
 }
 
 // `received` is the last message that the station holds.
-data Position is Json { received: Number }
+data Position { received: Number, serial: Serial? = none }
+Position is Json { null_is_none = false }
 
 data Stored is Row {
   number: Int,
@@ -90,6 +92,10 @@ fn fetch(caller: SignedIn<Text>, edit tx: Tx, id: Int, position: Position) -> ht
     }
   }
 
+  // It only cancels or sends anything once the window has accepted the link's own serial.
+  claim before Window.fetch(_, _, _, serial) { serial == position.serial }
+  claim before fate.cancel(_, _, _) { Window.fetch returned _ }
+
   // The reply has all that the window counted as sent.
   claim before respond(reply) {
     last Window.fetch returned batch
@@ -116,7 +122,7 @@ fn fetch(caller: SignedIn<Text>, edit tx: Tx, id: Int, position: Position) -> ht
   link = Link.for_change(edit tx, caller)
   turn = window_store.take_turn(edit tx, access.own_channels(link), id)
   (batch, saved) = window_store.update(edit tx, turn, (window, now) => {
-    window.fetch(position.received, now)
+    window.fetch(position.received, now, position.serial)
   }) catch Refusal(refusal) {
     fail explain(refusal)
   }

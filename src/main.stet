@@ -39,7 +39,7 @@ claim never uses Db.write except [
 ]
 
 // Messages are only sent or acknowledged in a request that has locked a station's key.
-claim before Window.fetch(_, _, _) inside http.run_route { Link.for_change returned _ }
+claim before Window.fetch(_, _, _, _) inside http.run_route { Link.for_change returned _ }
 claim before Window.acknowledge(_, _) inside http.run_route { Link.for_change returned _ }
 
 // A window is only resized by the route for that, whose caller has to be an admin or an owner.

@@ -1459,6 +1459,24 @@ test "a later serial still cancels what the station missed, and a refused one is
   })
 }
 
+test "a serial is judged after the body and the channel, and before `received`" {
+  with_server(() => {
+    (plant, other) = (new_plant("North"), new_plant("South"))
+    plant.post_up_to(1)
+    highest = 9_007_199_254_740_991
+    expect has(plant.fetch_with(0, highest), [1]) and plant.ack(1).status() == 200
+    expect plant.fetch_with(-1, serial: 1).status() == 400
+    expect Plant { ..copy plant, link: other.link }.fetch_with(1, serial: 1).status() == 404
+    for received in 0..=2 {
+      expect is_conflict(plant.fetch_with(received, highest), "overtaken")
+    }
+
+    // The serial is the channel's, whichever key gave it.
+    rekeyed = Plant { ..copy plant, link: new_link(plant.owner, plant.station_id) }
+    expect rekeyed.serials() == [highest] and other.fetch_with(0, serial: 1).status() == 200
+  })
+}
+
 // ## Superseding
 
 fn Desk.post_json(self, message: Str) -> Reply {
@@ -1925,7 +1943,12 @@ data ModelMessage {
 }
 
 // `window_size` is the one that was last asked for.
-data Model { plant: Plant, window_size: Int, messages: List<ModelMessage> = [] }
+data Model {
+  plant: Plant,
+  window_size: Int,
+  messages: List<ModelMessage> = [],
+  serials: List<Int> = [],
+}
 
 fn Model.sent(self) -> Int { @messages.count(message => message.sends > 0) }
 fn Model.acknowledged(self) -> Int { @messages.count(message => message.is_acknowledged) }
@@ -2029,8 +2052,18 @@ fn numbered_bodies(reply: Reply, list: Str) -> List<(Int, Text)> {
   })
 }
 
-fn Model.fetch(edit self, received: Int) {
-  reply = @plant.fetch(received)
+fn Model.fetch(edit self, received: Int, serial: Int? = none) {
+  reply = if serial is some(given) {
+    @plant.fetch_with(received, given)
+  } else {
+    @plant.fetch(received)
+  }
+
+  if serial is some(given) and not @serials.all(earlier => given > earlier) {
+    expect is_conflict(reply, "overtaken")
+    return
+  }
+
   if received > @sent() or received < @acknowledged() {
     expect is_conflict(
       reply,
@@ -2039,6 +2072,7 @@ fn Model.fetch(edit self, received: Int) {
     return
   }
 
+  if serial is some(given) { @serials.push(given) }
   is_resend =
     @messages.first_items(@acknowledged() + @window_size).any(message => message.is_overdue())
   has_missed_one = received < @sent()
@@ -2100,12 +2134,14 @@ fn two_models() -> List<Model> {
 type Lag = Int where -1 <= it <= 4
 
 type SmallSize = Int where 1 <= it <= 4
+type SmallSerial = Int where 1 <= it <= 5
 
 type Which = wide | narrow
 
 type Action =
   | post(Which)
   | fetch(Which, Lag)
+  | serial_fetch(Which, Lag, SmallSerial)
   | ack(Which, Lag)
   | resize(Which, SmallSize)
   | wait
@@ -2119,6 +2155,8 @@ fn play(actions: [Action]) {
     match action {
       :post(which) => models[Int(which)].post()
       :fetch(which, lag) => models[Int(which)].fetch(max(models[Int(which)].sent() - lag, 0))
+      :serial_fetch(which, lag, serial) =>
+        models[Int(which)].fetch(max(models[Int(which)].sent() - lag, 0), serial)
       :ack(which, lag) => models[Int(which)].ack(max(models[Int(which)].sent() - lag, 0))
       :resize(which, size) => models[Int(which)].resize(size)
       :wait => {
@@ -2132,6 +2170,7 @@ fn play(actions: [Action]) {
     }
 
     for model in models { model.expect_operators_view() }
+    expect models[0].plant.serials()[1..] == models.map(model => model.serials.max() else 0)
   }
 }
 
@@ -2266,7 +2305,8 @@ type Mishap =
 
 type Mishaps = List<Mishap> where 12 <= it.size <= 20
 
-// A link that reports truly. `fetches` has the `received` of each one that it has made.
+// A link that reports truly, and counts its serials from one. `fetches` has the `received` of each
+// one that it has made.
 data TrueLink { plant: Plant, got: List<Text> = [], fetches: List<Int> = [] }
 
 // Makes a fetch, which has yet to arrive, and returns its position in `fetches`.
@@ -2276,7 +2316,7 @@ fn TrueLink.make_fetch(edit self) -> Int {
 }
 
 // The network may deliver a fetch at any time, and more than once.
-fn TrueLink.arrive(self, at: Int) -> Reply { @plant.fetch(@fetches[at]) }
+fn TrueLink.arrive(self, at: Int) -> Reply { @plant.fetch_with(@fetches[at], serial: at + 1) }
 
 // This knows none of the rules for states. It holds what people are told to what a station did.
 test "a station has had every delivered message and no cancelled one, and those never change" (
@@ -2487,6 +2527,23 @@ test "in any order of a first fetch, a withdrawal and some looks, `cancelled` me
     expect carries(replies[0], [if is_cancelled { "1 (withdrawn)" } else { "1 open" }])
     expect is_cancelled or replies[2..].all(look => look.text_at("state") != "cancelled")
     expect plant.history("state") == [if is_cancelled { "cancelled" } else { "in_flight" }]
+  })
+}
+
+test "in any order of several fetches, no serial is accepted twice or after a higher one" {
+  set_time_limit(2m)
+  with_server(() => {
+    plant = new_plant()
+    plant.post_up_to(1)
+    var replies = List<Reply>()
+    simulate(only: [], () => {
+      replies = tasks.map_index(3, task => plant.fetch_with(0, serial: min(task + 1, 2)))
+    })
+
+    accepted = replies.map(reply => not is_conflict(reply, "overtaken"))
+    expect accepted[1] != accepted[2] and plant.serials() == [2]
+    expect has(replies[if accepted[0] { 0 } else if accepted[1] { 1 } else { 2 }], [1])
+    expect flights_in(plant.show()) == [(1, false)]
   })
 }
 

@@ -14,6 +14,9 @@ import ./numbered
 // A message's number, or 0 for none. The limit is what any JSON reader holds exactly.
 pub type Number = Int where 0 <= it < 1 << 53
 
+// A link raises this with each fetch, so that one which arrives late can be told from a new one.
+pub type Serial = Int where 1 <= it < 1 << 53
+
 // A window is loaded whole for each change, and a fetch may return all of it.
 pub type WindowSize = Int where 1 <= it <= 256
 
@@ -30,6 +33,7 @@ pub data Channel {
   posted: Number = 0,
   sent: Number = 0,
   acknowledged: Number = 0,
+  serial: Number = 0,  // The highest that a successful fetch has given.
 }
 
 pub Channel is sql.Row
@@ -65,7 +69,7 @@ pub fn Window.tables(edit self, edit group: db_group.Tables) {
   group.rows("in_flight (channel_id, number)", edit @in_flight)
 }
 
-pub type Refusal = beyond_sent | behind_acknowledged
+pub type Refusal = overtaken | beyond_sent | behind_acknowledged
 
 // What's in flight is exactly the run after the last acknowledgement, and fits the window.
 pub fn Window.is_valid(self) -> Bool {
@@ -159,16 +163,22 @@ pub data Batch { copies: List<Int> = [], fresh: List<Int> = [] }
 // A station can't use what comes after a gap. So once any message is overdue, the whole window is
 // sent again (go-back-N), and until then a station that has missed one is sent nothing. A message
 // that's beyond the chosen size is out of reach: it starts no resend, and only goes as a copy.
-pub fn Window.fetch(edit self, received: Number, now: Moment) -> Batch {
+pub fn Window.fetch(edit self, received: Number, now: Moment, serial: Serial? = none) -> Batch {
   spec before = old self
   spec within_reach = before.channel.acknowledged + before.channel.chosen_size()
   spec is_resend =
     before.in_flight.any((number, flight) => number <= within_reach and flight.deadline <= now)
-  claim fails == (received > before.channel.sent or received < before.channel.acknowledged)
+  spec is_late = serial is some(given) and given <= before.channel.serial
+  claim fails
+    == (is_late or received > before.channel.sent or received < before.channel.acknowledged)
+  claim (fails Refusal.overtaken) == is_late
   claim if fails { identical(self, before) }
 
   // It posts nothing, acknowledges nothing, and leaves the channel's settings alone.
-  claim @channel == Channel { ..before.channel, sent: @channel.sent }
+  claim @channel == Channel { ..before.channel, sent: @channel.sent, serial: @channel.serial }
+
+  // Its serial is remembered, even if it sends nothing.
+  claim if succeeds { @channel.serial == (serial else before.channel.serial) }
 
   // The station gets no gap, nothing that it has, and nothing that's out of reach or wasn't posted.
   claim if succeeds {
@@ -224,8 +234,10 @@ pub fn Window.fetch(edit self, received: Number, now: Moment) -> Batch {
   }
 
   Channel { ack_timeout_ms, posted, sent, acknowledged, .. } = copy @channel
+  if serial is some(given) and given <= @channel.serial { fail Refusal.overtaken }
   if received > sent { fail Refusal.beyond_sent }
   if received < acknowledged { fail Refusal.behind_acknowledged }
+  if serial is some(given) { @channel.serial = given }
 
   reach = acknowledged + @channel.chosen_size()
   goes_back = @in_flight.any((number, flight) => number <= reach and flight.deadline <= now)

@@ -28,6 +28,9 @@ fn keep_rules<T: Owned, E>(
     } and identical(window.in_flight, (old window).in_flight)
   }
 
+  // A fetch that has been overtaken stays so.
+  claim if succeeds { window.channel.serial >= before.serial }
+
   // No number is used twice or skipped.
   claim if succeeds { before.posted <= window.channel.posted <= before.posted + 1 }
 
