@@ -506,6 +506,38 @@ test "whatever fails, an account is disabled and all its keys are revoked, or no
   })
 }
 
+// ## Disabling an owner
+
+fn person(name: Str) -> Person {
+  reply = try_log_in(name, password)
+  Person { id: reply.text_at("id"), client: as_user(name).with_login(reply) }
+}
+
+fn is_outranked(reply: Reply) -> Bool { reply.status() == 403 and reply.contains("outranked") }
+
+test "an owner who was added by a slip is shut out for good, with their keys" {
+  with_server(() => {
+    kill()
+    start(["OWNER_NAME=ownr"])
+    (owner, ownr) = (person("owner"), person("ownr"))
+    link = new_link(ownr.client, add_station(owner.client, "North"))
+    expect is_outranked(disable(add_admin(owner.client, "ada").client, ownr.id))
+    expect is_outranked(disable(owner.client, owner.id))
+
+    expect is_conflict(disable(owner.client, ownr.id), "has_keys")
+    expect key_works(link) and ownr.client.get("/accounts").status() == 200
+    expect disable(owner.client, ownr.id, revoke_keys).status() == 204
+    expect not key_works(link) and ownr.client.get("/accounts").status() == 401
+    expect try_log_in("ownr", password).status() == 403
+
+    for name in ["ownr", "OWNR"] {
+      kill()
+      start(["OWNER_NAME={name}"])
+      expect try_log_in(name, password).status() == 403
+    }
+  })
+}
+
 // ## Posting
 
 // A plant with one station, whose channel has a window of three and a timeout of ten seconds.
