@@ -538,6 +538,54 @@ test "an owner who was added by a slip is shut out for good, with their keys" {
   })
 }
 
+// Three owners, two admins and one of each other role.
+fn everyone() -> List<(Person, Role)> {
+  owner = person("owner")
+  roles: List<Role> = [:owner, :owner, :admin, :admin, :supervisor, :operator]
+  var people: List<(Person, Role)> = [(copy owner, :owner)]
+  for at, role in roles {
+    expect add_account(owner.client, "person{at}", role.name).status() == 201
+    people.push((person("person{at}"), role))
+  }
+
+  people
+}
+
+fn Person.has_access(self) -> Bool {
+  status = @client.get("/stations").status()
+  expect status is 200 | 401
+  status == 200
+}
+
+type Anybody = Int where 0 <= it < 7
+type Disablings = List<(Anybody, Anybody)> where 4 <= it.size <= 10
+
+test "whoever has disabled whom, an owner remains, and can shut out everyone else" (
+  disablings: Disablings,
+) {
+  set_time_limit(5m)
+  with_server(() => {
+    people = everyone()
+    var disabled = List<Int>()
+    for (by, whom) in disablings {
+      ((caller, rank), (target, target_rank)) = (people[by], people[whom])
+      may = by != whom
+        and (rank == :owner or (rank == :admin and target_rank is :supervisor | :operator))
+      status = disable(caller.client, target.id).status()
+      expect status == if disabled.has(by) { 401 } else if may { 204 } else { 403 }
+      if status == 204 { disabled.push(whom) }
+    }
+
+    for at, (one, _) in people { expect one.has_access() == not disabled.has(at) }
+    (last, rank) = people.first_where(((one, _)) => one.has_access()) else panic("someone remains")
+    expect rank == :owner
+    for (one, _) in people {
+      expect disable(last.client, one.id).status() == if one.id == last.id { 403 } else { 204 }
+      expect one.has_access() == (one.id == last.id)
+    }
+  })
+}
+
 // ## Posting
 
 // A plant with one station, whose channel has a window of three and a timeout of ten seconds.
