@@ -31,6 +31,7 @@ None.
 13. Only an admin or an owner chooses a window's size, and only that of the channel that they named.
 14. Every size from 1 to 256 is accepted, and from then on a fetch's `messages` go no further than the
     last acknowledgement plus that size.
+15. Only an owner disables an owner, nobody disables themselves, and one owner always remains.
 
 ## Other rules
 - A message's deadline runs from the fetch that sends it.
@@ -62,7 +63,8 @@ None.
   of `{}` is the same as none, but a `keys` of null is refused.
 - A request for a key that loses a race with its maker's being disabled gets 401, or 403
   `bad_password` if it had got as far as the check of their password.
-- An admin can give any role up to their own, and can only disable someone whose role is lower.
+- An admin or an owner can give any role up to their own.
+- Of two owners who disable each other at once, the one who loses gets 401. That can take a second.
 - A link that names another station's channel gets 404, as if it didn't exist.
 - If the database drops out just as the server is checking for the owner's account, it tries up to ten
   times before it exits.

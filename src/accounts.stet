@@ -88,8 +88,21 @@ fn disable_account(
   disable(admin, edit tx, id, if body.bytes.is_empty() { none } else { form.read().keys })
 }
 
-// Only someone of a lower role can be disabled, so the last owner can't be.
+// An owner may disable anyone else, and an admin only someone of a lower role. The library holds a
+// caller's own account until their change commits, so an owner who disables another always remains.
+fn permission_to_disable(admin: Admin, id: Str) -> members.Permission {
+  if admin.role == Int(Role.owner) and id != admin.id {
+    members.allowed_by_app()
+  } else {
+    members.as_staff(admin)
+  }
+}
+
 fn disable(admin: Admin, edit tx: Tx, id: Str, choice: KeyChoice?) {
+  // Only an owner gets past the library's rule about ranks, and never to disable themselves.
+  claim before members.allowed_by_app() { admin.role == Int(Role.owner) and id != admin.id }
+  claim before members.disable(_, disabled, _, _) { disabled == id }
+
   // Disabling waits for the account's writes and refuses any more, so it has to come first, or a
   // key that's being made would be missed. A failure afterward rolls it back.
   claim before stations.keys_made_by(_, _, maker) {
@@ -107,7 +120,7 @@ fn disable(admin: Admin, edit tx: Tx, id: Str, choice: KeyChoice?) {
     choice == :revoke and last stations.keys_made_by returned keys and keys.has(key)
   }
 
-  members.disable(edit tx, id, members.as_staff(admin), people)
+  members.disable(edit tx, id, permission_to_disable(admin, id), people)
   keys = stations.keys_made_by(admin, edit tx, id)
   match choice {
     some(:revoke) => for key in keys { stations.revoke_made_key(admin, edit tx, key) }

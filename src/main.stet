@@ -51,6 +51,9 @@ claim never uses members.set_role except [accounts.add_account]
 // No account is disabled without a look at the keys that it made.
 claim never uses members.disable except [accounts.disable]
 
+// Nothing else gets past the library's rule about ranks.
+claim never uses members.allowed_by_app except [accounts.disable]
+
 fn add_routes(edit router: http.Router<Text>) {
   accounts.add_routes(edit router)
   stations.add_routes(edit router)

@@ -586,6 +586,68 @@ test "whoever has disabled whom, an owner remains, and can shut out everyone els
   })
 }
 
+test "of two owners who disable each other at once, just one succeeds" {
+  set_time_limit(5m)
+  with_server(() => {
+    expect add_account(log_in("owner"), "other", "owner").status() == 201
+    owners = [person("owner"), person("other")]
+    var statuses = List<Int>()
+    simulate(only: [], () => {
+      statuses =
+        tasks.map_index(2, at => Int(disable(owners[at].client, owners[1 - at].id).status()))
+    })
+
+    expect statuses.sorted() == [204, 401]
+    expect owners.map(one => one.has_access()) == statuses.map(status => status == 204)
+  })
+}
+
+// A lock stops the requests once they've all been let in: before they disable anyone, or after.
+test "owners who each disable the next at once never all succeed" {
+  set_time_limit(2m)
+  (count, is_after) = (each(2, 3), each(false, true))
+  with_server(() => {
+    owners = everyone().map(((one, _)) => one)[..count]
+    statuses = tasks.map_index(count + 1, task => {
+      if task == count {
+        if is_after {
+          hold_locks("lock table station_key", 2s)
+        } else {
+          hold_locks("lock table st_member in share mode", 2s)
+        }
+
+        return none
+      }
+
+      wait(200ms)
+      some(disable(owners[task].client, owners[(task + 1) % count].id).status())
+    })
+
+    for at, one in owners {
+      expect statuses[at] == 204 or (statuses[at] == 401 and not one.has_access())
+      expect owners[(at + 1) % count].has_access() == (statuses[at] != 204)
+    }
+
+    expect owners.any(one => one.has_access())
+  })
+}
+
+test "a start with another password, or with an account's name, changes no account" {
+  with_server(() => {
+    owner = log_in("owner")
+    _ = add_admin(owner, "ada")
+    before = owner.get("/accounts").body
+    for name in ["owner", "ada"] {
+      kill()
+      start(["OWNER_NAME={name}", "OWNER_PASSWORD=another password"])
+      expect [password, "another password"].map(typed => try_log_in(name, typed).status())
+        == [200, 401]
+    }
+
+    expect owner.get("/accounts").body == before
+  })
+}
+
 // ## Posting
 
 // A plant with one station, whose channel has a window of three and a timeout of ten seconds.

@@ -30,8 +30,8 @@ def start(port):
     raise AssertionError("the server didn't start")
 
 
-def call(token, path, body=None):
-    """Sends a request to either server, and returns the reply, which has to be a success."""
+def send(token, path, body=None):
+    """Sends a request to either server, and returns the reply's status and text."""
     headers = {"Content-Type": "application/json"}
     if token:
         headers["Authorization"] = f"Bearer {token}"
@@ -43,7 +43,13 @@ def call(token, path, body=None):
     response = connection.getresponse()
     text = response.read()
     connection.close()
-    assert response.status in (200, 201), (path, response.status, text)
+    return response.status, text
+
+
+def call(token, path, body=None):
+    """Like `send`, but returns the reply's JSON, and it has to be a success."""
+    status, text = send(token, path, body)
+    assert status in (200, 201), (path, status, text)
     return json.loads(text)
 
 
@@ -251,6 +257,25 @@ def check_largest_withdrawal():
     assert call(owner, path)["window_size"] == 1 and fetch(channel, 257)["messages"] == []
 
 
+def check_owner_races():
+    """Two owners disable each other at once, and the one who's left takes on another."""
+    def log_in(name):
+        return call(None, "/login", {"name": name, "password": PASSWORD})
+
+    left = log_in("owner")
+    for turn in range(8):
+        call(left["token"], "/accounts", {"name": f"owner{turn}", "password": PASSWORD, "role": "owner"})
+        pair = [left, log_in(f"owner{turn}")]
+        with ThreadPoolExecutor(2) as pool:
+            statuses = list(pool.map(
+                lambda by, whom: send(by["token"], f"/accounts/{whom['id']}/disable", {"keys": "keep"})[0],
+                pair, reversed(pair)))
+        assert sorted(statuses) == [204, 401], statuses
+        left = pair[statuses.index(204)]
+        accounts = call(left["token"], "/accounts")["items"]
+        assert [account["id"] for account in accounts if not account["is_disabled"]] == [left["id"]]
+
+
 def start_servers():
     for port in PORTS:
         start(port)
@@ -275,5 +300,6 @@ try:
     check_resize_races()
     check_call_back_races()
     check_largest_withdrawal()
+    check_owner_races()
 finally:
     stop_servers()
