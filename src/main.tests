@@ -6,7 +6,9 @@ import tasks
 import time
 import server/access_test { Customer }
 import server/db { Schema }
-import server/scenarios { Reply, TestClient, anonymous, as_user, day, kill, start, wait }
+import server/scenarios {
+  Reply, TestClient, anonymous, as_user, day, kill, move_clock, start, wait,
+}
 import server/test_db
 import server/two_worlds
 
@@ -1090,6 +1092,19 @@ test "a window that an older build saved goes by its deadlines, and not by that 
     expect has(plant.fetch(0), []) and flights_in(plant.show()) == [(1, false)]
     wait_until(plant.deadline())
     expect has(plant.fetch(0), [1]) and has(plant.fetch(0), [])
+  })
+}
+
+test "setting the clock back doesn't hold up a STOP" {
+  with_server(() => {
+    plant = timed_plant(2_000, window_size: 16)
+    plant.post_up_to(1)
+    _ = plant.fetch(0)
+    move_clock(-1h)
+    expect post(plant.owner, plant.channel, "STOP").status() == 201
+    expect flights_in(plant.show()) == [(1, true)]
+    expect carries(plant.fetch(0), ["1 set 1", "2 STOP"]) and carries(plant.fetch(0), [])
+    expect flights_in(plant.show()) == [(2, false), (1, false)]
   })
 }
 
