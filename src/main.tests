@@ -2302,6 +2302,7 @@ type Action =
   | ack(Which, Lag)
   | resize(Which, SmallSize)
   | wait
+  | set_clock_back
   | crash
 
 type Actions = List<Action> where it.size <= 24
@@ -2319,6 +2320,12 @@ fn play(actions: [Action]) {
       :wait => {
         wait(20s)
         for edit model in models { model.count_wait() }
+      }
+      :set_clock_back => {
+        move_clock(-1h)
+        for edit model in models {
+          for edit message in model.messages { message.waits = 2 }  // Every deadline has come.
+        }
       }
       :crash => {
         kill()

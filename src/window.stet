@@ -221,6 +221,15 @@ pub fn Window.fetch(edit self, received: Number, now: Moment, serial: Serial? = 
     result.copies.is_empty() and every number in result.fresh { number > before.channel.sent }
   }
 
+  // Whatever the clock has done, it leaves nothing within reach to wait for more than a timeout.
+  claim if succeeds and before.is_valid() {
+    every number, flight in @in_flight {
+      if number <= within_reach {
+        now < flight.deadline <= now + Duration.from_ms(before.channel.ack_timeout_ms)
+      }
+    }
+  }
+
   // A station that has missed nothing is sent all that there's room for.
   spec last_with_room = max(received, min(before.channel.posted, within_reach))
   claim if succeeds and before.is_valid() and received == before.channel.sent {
