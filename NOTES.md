@@ -12,6 +12,7 @@ None.
    sent is refused, and an older one changes nothing.
 4. A fetch at or after a message's deadline sends it again unless it has been acknowledged or is out
    of a shrinking window's reach. Nothing is sent again before some deadline within reach has come.
+   A deadline that's further ahead than the channel's timeout counts as having come.
 5. A station is given every number in order, with no gaps, and never one that it already has. A blank
    counts like any other message.
 6. Only a station's own key fetches or acknowledges its messages, and only a supervisor, or someone

@@ -1864,6 +1864,18 @@ test "a look doesn't wait for its channel unless there's an expiry to record" {
   })
 }
 
+test "setting the clock back puts off an expiry that nobody has seen, and no other" {
+  with_server(() => {
+    desk = new_desk()
+    plant = desk.plant
+    _ = desk.post_expiring("seen", 1_000)
+    wait_until(desk.post_expiring("unseen", 1_000))
+    expect plant.fate_of(1) == "cancelled, expired"
+    move_clock(-1h)
+    expect carries(plant.fetch(0), ["1 (expired)", "2 unseen"])
+  })
+}
+
 // ## Resizing
 
 fn resize(client: TestClient, channel: Int, size: Int) -> Reply {

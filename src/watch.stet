@@ -9,6 +9,7 @@ import server/verbs { Verbs }
 import ./access
 import ./numbered
 import ./stations { Paging }
+import ./window { Flight }
 
 pub fn add_routes(edit router: http.Router<Text>) {
   router.read("GET /channels", list_channels)
@@ -48,7 +49,8 @@ fn list_channels(person: SignedIn<Text>, paging: Paging) -> Page<Status> {
   db.page<Status>(statuses(person), "id", paging.page())
 }
 
-data InFlight is Json, Row { number: Int, sends: Int, deadline: Moment, is_overdue: Bool }
+data Stored is Row { number: Int, flight: Flight, now: Moment }
+data InFlight is Json { number: Int, sends: Int, deadline: Moment, is_overdue: Bool }
 data Detail is Json { status: format.Flat<Status>, window: List<InFlight> }
 
 // The counts and the rows only agree because a `query` reads them as they were at one moment.
@@ -63,12 +65,17 @@ fn show_channel(person: SignedIn<Text>, edit tx: Tx, id: Int) -> Detail {
   status = error.found(tx.find<Status>(statuses(person), id))
 
   // The subquery reads the clock once, for the whole window.
-  rows = tx.all<InFlight>("""
-    select number, sends, deadline, deadline <= (select clock_timestamp()) as is_overdue
+  rows = tx.all<Stored>("""
+    select number, sends, deadline, (select clock_timestamp()) as now
     from {access.all_in_flight(person)} where channel_id = {id}
     """)
 
   numbers = numbered.run(status.acknowledged + 1, status.sent)
-  window = numbered.pick(rows, numbers, flight => flight.number)
+  window = numbered.pick(rows, numbers, row => row.number).map(row => {
+    Stored { number, flight, now } = row
+    is_overdue = flight.is_overdue(now, status.ack_timeout_ms)
+    InFlight { number, sends: flight.sends, deadline: flight.deadline, is_overdue }
+  })
+
   Detail { status: format.Flat(status), window }
 }

@@ -48,9 +48,15 @@ fn Channel.fit_to(edit self, size: WindowSize) {
   @shrinking_to = if in_flight > size { size } else { none }
 }
 
-// A message that has been sent, and not yet acknowledged. It's overdue from its deadline on.
+// A message that has been sent, and not yet acknowledged.
 pub data Flight { sends: Int, deadline: Moment }
 pub Flight is sql.Row
+
+// A deadline that's further ahead than the timeout counts as having come. The clock has been set
+// back, so there's no telling how long the message has waited.
+pub fn Flight.is_overdue(self, now: Moment, timeout_ms: Int) -> Bool {
+  @deadline <= now or @deadline - now > Duration.from_ms(timeout_ms)
+}
 
 // Only the methods here change it, so no route can send or acknowledge a message in another way.
 pub type Window {
@@ -166,8 +172,10 @@ pub data Batch { copies: List<Int> = [], fresh: List<Int> = [] }
 pub fn Window.fetch(edit self, received: Number, now: Moment, serial: Serial? = none) -> Batch {
   spec before = old self
   spec within_reach = before.channel.acknowledged + before.channel.chosen_size()
-  spec is_resend =
-    before.in_flight.any((number, flight) => number <= within_reach and flight.deadline <= now)
+  spec is_resend = before.in_flight.any(
+    (number, flight) => number <= within_reach
+      and flight.is_overdue(now, before.channel.ack_timeout_ms)
+  )
   spec is_late = serial is some(given) and given <= before.channel.serial
   claim fails
     == (is_late or received > before.channel.sent or received < before.channel.acknowledged)
@@ -208,7 +216,7 @@ pub fn Window.fetch(edit self, received: Number, now: Moment, serial: Serial? = 
   }
 
   // Every message within reach whose deadline has come is sent again, and nothing is sent again
-  // until one has.
+  // until one is overdue.
   claim if succeeds and before.is_valid() {
     every number, flight in before.in_flight {
       if number <= within_reach and flight.deadline <= now {
@@ -225,7 +233,7 @@ pub fn Window.fetch(edit self, received: Number, now: Moment, serial: Serial? = 
   claim if succeeds and before.is_valid() {
     every number, flight in @in_flight {
       if number <= within_reach {
-        now < flight.deadline <= now + Duration.from_ms(before.channel.ack_timeout_ms)
+        flight.deadline <= now + Duration.from_ms(before.channel.ack_timeout_ms)
       }
     }
   }
@@ -249,7 +257,8 @@ pub fn Window.fetch(edit self, received: Number, now: Moment, serial: Serial? = 
   if serial is some(given) { @channel.serial = given }
 
   reach = acknowledged + @channel.chosen_size()
-  goes_back = @in_flight.any((number, flight) => number <= reach and flight.deadline <= now)
+  goes_back =
+    @in_flight.any((number, flight) => number <= reach and flight.is_overdue(now, ack_timeout_ms))
   if received < sent and not goes_back { return Batch {} }
 
   first = if goes_back { acknowledged + 1 } else { sent + 1 }

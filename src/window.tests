@@ -49,6 +49,14 @@ test "a station that missed a message gets nothing until its deadline, and then 
   expect window.in_flight.get(3) == Flight { sends: 2, deadline: start + 20s }
 }
 
+test "a deadline that's any further ahead than the timeout has come" {
+  var window = five_posted()
+  _ = window.fetch(0, start)
+  expect window.fetch(0, start) == Batch {}
+  expect window.fetch(0, start - 1us) == Batch { fresh: [1, 2, 3] }
+  expect window.fetch(0, start - 1us) == Batch {}
+}
+
 test "a late acknowledgement calls off the resend" {
   var window = five_posted()
   _ = window.fetch(0, start)

@@ -49,10 +49,13 @@ fn keep_rules<T: Owned, E>(
     }
   }
 
-  // Nothing is sent again before some deadline in the window has come.
+  // Nothing is sent again before some deadline in the window has come, or is further ahead than
+  // the timeout.
   claim if succeeds
       and (old window).is_valid()
-      and (old window).in_flight.all((_, flight) => now < flight.deadline) {
+      and (old window).in_flight.all(
+        (_, flight) => now < flight.deadline <= now + Duration.from_ms(before.ack_timeout_ms)
+      ) {
     every number, was in (old window).in_flight {
       number <= window.channel.acknowledged or window.in_flight.get(number) == was
     }
