@@ -1,0 +1,148 @@
+#!/usr/bin/env python3
+# Backs up and restores the built server's database, and then follows README.md's steps, by running
+# its own commands. It's given the program's path in PROGRAM, a free port in PORT, and an empty
+# database in DATABASE_URL.
+import http.client
+import json
+import os
+import re
+import socket
+import subprocess
+import time
+from contextlib import contextmanager
+from pathlib import Path
+
+PORT = int(os.environ["PORT"])
+DATABASE_URL = os.environ["DATABASE_URL"]
+PASSWORD = "a password for the script"
+README = (Path(__file__).resolve().parent.parent / "README.md").read_text()
+
+
+@contextmanager
+def serving():
+    settings = {"OWNER_NAME": "owner", "OWNER_PASSWORD": PASSWORD}
+    server = subprocess.Popen([os.environ["PROGRAM"]], env={**os.environ, **settings})
+    try:
+        while True:
+            assert server.poll() is None, "the server didn't start"
+            try:
+                socket.create_connection(("127.0.0.1", PORT)).close()
+                break
+            except ConnectionRefusedError:
+                time.sleep(0.05)
+        yield
+    finally:
+        server.kill()
+        server.wait()
+
+
+def send(token, path, body=None):
+    """Returns the reply's status and JSON."""
+    headers = {"Content-Type": "application/json"}
+    if token:
+        headers["Authorization"] = f"Bearer {token}"
+    connection = http.client.HTTPConnection("127.0.0.1", PORT, timeout=60)
+    connection.request("GET" if body is None else "POST", path, None if body is None else json.dumps(body), headers)
+    response = connection.getresponse()
+    text = response.read()
+    connection.close()
+    return response.status, json.loads(text) if text else None
+
+
+def call(token, path, body=None):
+    status, reply = send(token, path, body)
+    assert status in (200, 201, 204), (path, status, reply)
+    return reply
+
+
+def log_in():
+    return call(None, "/login", {"name": "owner", "password": PASSWORD})["token"]
+
+
+def new_key(owner, station):
+    return call(owner, f"/stations/{station}/key", {"password": PASSWORD})["key"]
+
+
+class Channel:
+    """A channel, and a link that keeps README.md's rules for it. `got` has each body, or None for a blank."""
+
+    def __init__(self, owner, station, name, **settings):
+        self.id = call(owner, "/channels", {"station_id": station, "name": name, **settings})["id"]
+        self.path, self.got, self.serial = f"/channels/{self.id}", [], 0
+
+    def post(self, owner, *bodies):
+        for body in bodies:
+            call(owner, f"{self.path}/messages", {"body": body})
+
+    def fetch(self, key):
+        self.serial += 1
+        return send(key, f"/link{self.path}/fetch", {"received": len(self.got), "serial": self.serial})
+
+    def poll(self, key):
+        status, reply = self.fetch(key)
+        assert status == 200, reply
+        for message in reply["messages"]:
+            assert message["number"] == len(self.got) + 1, reply
+            self.got.append(message["body"])
+        call(key, f"/link{self.path}/ack", {"through": len(self.got)})
+
+    def states(self, owner):
+        return [message["state"] for message in call(owner, f"{self.path}/messages")["items"]]
+
+
+def from_readme(pattern):
+    found = re.search(pattern, README, re.MULTILINE | re.DOTALL)
+    assert found, f"README.md has no command that matches {pattern}"
+    return found.group(0)
+
+
+def back_up():
+    subprocess.run(["pg_dump", "--format=custom", "--file=backup", DATABASE_URL], check=True)
+
+
+def restore():
+    subprocess.run(["pg_restore", "--clean", "--dbname", DATABASE_URL, "backup"], check=True)
+    subprocess.run(["sh", "-c", from_readme(r"^ +psql [^\n]*")], check=True)
+
+
+def catch_up(owner, key, channel, window_size):
+    patterns = [r"^ +api\(\)[^\n]*", r"^ +field\(\)[^\n]*", r"^ +catch_up\(\) \($.*?^ +\)$"]
+    script = "\n".join(map(from_readme, patterns)).replace(":8080", f":{PORT}")
+    script += f"\ncatch_up {channel.id} {len(channel.got)} {window_size}"
+    settings = {**os.environ, "OWNER": owner, "KEY": key}
+    subprocess.run(["sh", "-c", script], env=settings, check=True, stdout=subprocess.DEVNULL)
+
+
+def check_station_that_is_ahead():
+    """After the backup, the station gets "OPEN" and one more, and its key is replaced."""
+    with serving():
+        owner = log_in()
+        station = call(owner, "/stations", {"name": "North"})["id"]
+        old_key, pumps = new_key(owner, station), Channel(owner, station, "pumps")
+        pumps.post(owner, "a", "b", "c", "d", "e")
+        pumps.poll(old_key)
+        pumps.post(owner, "OPEN")
+        back_up()
+        pumps.post(owner, "CLOSE")
+        pumps.poll(old_key)
+        lost_key = new_key(owner, station)
+
+    restore()
+    with serving():
+        status, reply = pumps.fetch(old_key)
+        assert len(pumps.got) == 7 and (status, reply["code"]) == (409, "beyond_sent"), reply
+        assert send(owner, "/channels")[0] == 401 and pumps.fetch(lost_key)[0] == 401
+
+        owner = log_in()
+        key = new_key(owner, station)
+        catch_up(owner, key, pumps, 16)
+        assert pumps.fetch(old_key)[0] == 401
+
+        pumps.post(owner, "STOP")
+        for _ in range(2):
+            pumps.poll(key)
+            assert pumps.got[5:] == ["OPEN", "CLOSE", "STOP"], pumps.got
+        assert pumps.states(owner)[5:] == ["delivered", "cancelled", "delivered"]
+
+
+check_station_that_is_ahead()
