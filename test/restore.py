@@ -10,6 +10,7 @@ import socket
 import subprocess
 import time
 from contextlib import contextmanager
+from itertools import product
 from pathlib import Path
 
 PORT = int(os.environ["PORT"])
@@ -145,4 +146,51 @@ def check_station_that_is_ahead():
         assert pumps.states(owner)[5:] == ["delivered", "cancelled", "delivered"]
 
 
+def check_every_position():
+    """Wherever a station has got to, it next gets the STOP, and no body from before that.
+
+    At the backup, each channel has 1 acknowledged, 2 and 3 in flight, and 4 to 6 waiting."""
+    cases = list(product(range(1, 9), (1, 2), (False, True)))
+    with serving():
+        owner = log_in()
+        station = call(owner, "/stations", {"name": "South"})["id"]
+        key, channels = new_key(owner, station), []
+        for case in cases:
+            channel = Channel(owner, station, str(case), window_size=2, ack_timeout_ms=1000)
+            channel.post(owner, "set 1")
+            channel.poll(key)
+            channel.post(owner, *(f"set {number}" for number in range(2, 7)))
+            channel.fetch(key)
+            call(owner, f"{channel.path}/resize", {"window_size": case[1]})
+            channels.append(channel)
+
+        back_up()
+        time.sleep(1)
+        for channel, (received, _, _) in zip(channels, cases):
+            channel.post(owner, "set 7", "set 8")
+            call(owner, f"{channel.path}/resize", {"window_size": 1})
+            while len(channel.got) < received:
+                channel.poll(key)
+
+    restore()
+    with serving():
+        owner = log_in()
+        key = new_key(owner, station)
+        for channel, (received, _, is_posted_to) in zip(channels, cases):
+            if is_posted_to:
+                channel.post(owner, "too soon")
+                call(owner, f"{channel.path}/withdraw", {"from": 7, "through": 7})
+            for _ in range(2 if is_posted_to else 1):  # It's safe to repeat.
+                catch_up(owner, key, channel, 8)
+
+            channel.post(owner, "STOP")
+            channel.poll(key)
+            blanks = max(6 + is_posted_to - received, 0)
+            assert channel.got == [f"set {n}" for n in range(1, received + 1)] + [None] * blanks + ["STOP"], channel.got
+            kept = min(received, 6)
+            lost = len(channel.got) - 1 - kept
+            assert channel.states(owner) == ["delivered"] * kept + ["cancelled"] * lost + ["delivered"]
+
+
 check_station_that_is_ahead()
+check_every_position()
