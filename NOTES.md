@@ -4,6 +4,8 @@
 None.
 
 ## What must always hold
+A restore from a backup takes the relay back in time, and README.md says what that undoes.
+
 1. A channel's messages are numbered 1, 2, 3 and so on, and one that was accepted is never lost or
    changed.
 2. No more messages are in flight than the `window_size` shown, and the first in the window is the
@@ -33,6 +35,8 @@ None.
 14. Every size from 1 to 256 is accepted, and from then on a fetch's `messages` go no further than the
     last acknowledgement plus that size.
 15. Only an owner disables an owner, nobody disables themselves, and one owner always remains.
+16. After a restore, the relay still refuses a station that's ahead of it. README.md's steps bring that
+    station back without its lowering `received`, and give it no body from before the restore.
 
 ## Other rules
 - A message's deadline runs from the fetch that sends it.
