@@ -155,7 +155,7 @@ pub fn Window.acknowledge(edit self, through: Number) {
 }
 
 pub fn Window.resize(edit self, size: WindowSize) {
-  claim succeeds and @channel.is_sized(old @channel, size)
+  claim succeeds and @channel.is_sized(old @channel, size) and @channel.chosen_size() == size
   claim identical(@in_flight, old @in_flight)
 
   @channel.fit_to(size)
