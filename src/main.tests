@@ -1,9 +1,7 @@
 // These tests run the real server beside an empty database, on a simulated network and clock.
 import json
 import keys { FakeKeys }
-import sql
 import tasks
-import time
 import server/access_test { Customer }
 import server/db { Schema }
 import server/scenarios {
@@ -11,33 +9,28 @@ import server/scenarios {
 }
 import server/test_db
 import server/two_worlds
+import ./tests/helpers/callers {
+  KeysBody, Person, add_account, add_admin, add_person, add_station, ask_for_key, disable,
+  keep_keys, key_works, log_in, new_link, password, person, revoke_keys, try_log_in,
+}
+import ./tests/helpers/plant {
+  Desk, Office, Plant, add_channel, new_desk, new_office, new_plant, post, resize, timed_plant,
+  wait_until, withdraw,
+}
+import ./tests/helpers/postgres { Lock, breaks, held_up, hold_locks, run_sql, store_backwards }
+import ./tests/helpers/replies {
+  carries, field, flights_in, from_to, has, is_conflict, items_in, keys_in, numbered_bodies,
+  numbers_in, sizes_in, time_at, window_in,
+}
 
 with scenarios
-
-const password: Str = "a password for tests"
 
 // The test database accepts any client, so its password is empty.
 with Keys, KeyChecks = FakeKeys.with_keys([("DATABASE_URL", "".bytes)])
 
-fn with_server(scene: fn()) {
+pub fn with_server(scene: fn()) {
   settings = ["OWNER_NAME=owner", "OWNER_PASSWORD=a password for tests"]
   test_db.run(main, database.Migrations.steps, settings: settings, scene)
-}
-
-fn try_log_in(name: Str, typed: Str) -> Reply {
-  anonymous().post("/login", json.object().put("name", name).put("password", typed).finish())
-}
-
-fn log_in(name: Str) -> TestClient { as_user(name).with_login(try_log_in(name, password)) }
-
-fn add_account(admin: TestClient, name: Str, role: Str) -> Reply {
-  body = json.object().put("name", name).put("password", password).put("role", role).finish()
-  admin.post("/accounts", body)
-}
-
-fn add_person(admin: TestClient, name: Str, role: Str) -> TestClient {
-  expect add_account(admin, name, role).status() == 201
-  log_in(name)
 }
 
 // ## People
@@ -92,19 +85,6 @@ test "a session ends at a logout, at a new password, and when its account is dis
 
 // ## Stations and their keys
 
-fn add_station(admin: TestClient, name: Str) -> Int {
-  admin.post("/stations", json.object().put("name", name).finish()).int_at("id")
-}
-
-fn ask_for_key(admin: TestClient, station_id: Int, typed: Str = password) -> Reply {
-  admin.post("/stations/{station_id}/key", json.object().put("password", typed).finish())
-}
-
-fn new_link(admin: TestClient, station_id: Int) -> TestClient {
-  key = ask_for_key(admin, station_id).text_at("key")
-  as_user("link {station_id}").with_header("authorization", "Bearer {key}")
-}
-
 test "the owner logs in and registers a station, whose name is its own" {
   with_server(() => {
     expect try_log_in("owner", "a wrong guess").status() == 401
@@ -154,22 +134,6 @@ test "two replacements at once leave one key" {
 }
 
 // ## Who made each key
-
-// Each item of `GET /keys`, as its station's name, its maker's name and whether they're disabled.
-fn keys_in(listed: Reply) -> List<Text> {
-  List.filled_by(listed.int_at("items.size"), at => {
-    station = listed.text_at("items.{at}.station_name")
-    maker = listed.text_at("items.{at}.made_by_name")
-    is_disabled = listed.json_at("items.{at}.maker_is_disabled") == "true"
-    if is_disabled { "{station} by {maker}, disabled" } else { "{station} by {maker}" }
-  })
-}
-
-data Person { id: Text, client: TestClient }
-
-fn add_admin(owner: TestClient, name: Str) -> Person {
-  Person { id: add_account(owner, name, "admin").text_at("id"), client: log_in(name) }
-}
 
 // Ann has made keys for North and South, and then Bob has replaced South's. East has none.
 data TwoAdmins { north: Plant, south: TestClient, ann: Person, bob: Person }
@@ -261,19 +225,6 @@ test "the database refuses a key that isn't listed" {
 
 // ## Disabling a key's maker
 
-fn disable(admin: TestClient, id: Str, body: Str = "") -> Reply {
-  admin.post("/accounts/{id}/disable", body)
-}
-
-const revoke_keys: Str = `{"keys":"revoke"}`
-const keep_keys: Str = `{"keys":"keep"}`
-
-fn key_works(link: TestClient) -> Bool {
-  status = link.get("/link").status()
-  expect status is 200 | 401
-  status == 200
-}
-
 test "whoever disables a key's maker has to choose, and a refusal changes nothing" {
   with_server(() => {
     TwoAdmins { north, ann, bob, .. } = two_admins()
@@ -321,12 +272,6 @@ test "keys that were kept go on working, and can be revoked later" {
 
 type Maker = owner | ann | bob
 type Site = north | south | east
-
-table KeysBody | text: Str {
-  none_sent    | ""
-  revoke       | revoke_keys
-  keep         | keep_keys
-}
 
 type KeyAction =
   | make(Maker, Site)
@@ -510,11 +455,6 @@ test "whatever fails, an account is disabled and all its keys are revoked, or no
 
 // ## Disabling an owner
 
-fn person(name: Str) -> Person {
-  reply = try_log_in(name, password)
-  Person { id: reply.text_at("id"), client: as_user(name).with_login(reply) }
-}
-
 fn is_outranked(reply: Reply) -> Bool { reply.status() == 403 and reply.contains("outranked") }
 
 test "an owner who was added by a slip is shut out for good, with their keys" {
@@ -652,37 +592,6 @@ test "a start with another password, or with an account's name, changes no accou
 
 // ## Posting
 
-// A plant with one station, whose channel has a window of three and a timeout of ten seconds.
-data Plant { owner: TestClient, link: TestClient, station_id: Int, channel: Int }
-
-fn add_channel(admin: TestClient, station_id: Int, name: Str, window_size: Int = 3) -> Reply {
-  body = json.object()
-    .put("station_id", station_id)
-    .put("name", name)
-    .put("window_size", window_size)
-    .put("ack_timeout_ms", 10_000)
-
-  admin.post("/channels", body.finish())
-}
-
-fn new_plant(name: Str = "North") -> Plant {
-  owner = log_in("owner")
-  station_id = add_station(owner, name)
-  channel = add_channel(owner, station_id, "pumps").int_at("id")
-  Plant { link: new_link(owner, station_id), owner, station_id, channel }
-}
-
-fn post(sender: TestClient, channel: Int, body: Str) -> Reply {
-  sender.post("/channels/{channel}/messages", json.object().put("body", body).finish())
-}
-
-// Posts messages whose bodies are "set 1", "set 2" and so on.
-fn Plant.post_up_to(self, last: Int, from: Int = 1) {
-  for number in from..=last {
-    expect post(@owner, @channel, "set {number}").int_at("number") == number
-  }
-}
-
 test "a channel needs a station, a name of its own there, and a window of 1 to 256" {
   with_server(() => {
     Plant { owner, station_id, .. } = new_plant()
@@ -773,17 +682,6 @@ test "a post is a repeat for a day, and only if it's the same message to the sam
   })
 }
 
-fn run_sql(statement: sql.Statement) {
-  with db.Pool = db.new_pool(), db.Db = test_db.of_scene() {
-    db.transaction(tx => tx.execute(statement))
-  }
-}
-
-fn breaks(rule: Str, statement: sql.Statement) -> Bool {
-  run_sql(statement) catch failure { return "{failure.detail()}".contains(rule) }
-  false
-}
-
 test "the database refuses a gap, a changed message and an overfull window" {
   with_server(() => {
     new_plant().post_up_to(5)
@@ -821,27 +719,6 @@ test "the database refuses a gap, a changed message and an overfull window" {
 }
 
 // ## Fetching and acknowledging
-
-fn Plant.fetch(self, received: Int) -> Reply {
-  @link.post("/link/channels/{@channel}/fetch", json.object().put("received", received).finish())
-}
-
-fn Plant.ack(self, through: Int) -> Reply {
-  @link.post("/link/channels/{@channel}/ack", json.object().put("through", through).finish())
-}
-
-// The numbers in one of a fetch's lists, each of which has to come with its own body.
-fn numbers_in(reply: Reply, list: Str) -> List<Int> {
-  List.filled_by(reply.int_at("{list}.size"), at => {
-    number = reply.int_at("{list}.{at}.number")
-    expect reply.text_at("{list}.{at}.body") == "set {number}"
-    number
-  })
-}
-
-fn has(reply: Reply, messages: [Int], copies: [Int] = []) -> Bool {
-  numbers_in(reply, "messages") == messages and numbers_in(reply, "copies") == copies
-}
 
 test "a link gets a window of messages, and more as the station acknowledges them" {
   with_server(() => {
@@ -1018,31 +895,6 @@ test "a deadline that passes while the server is down isn't forgotten" {
   })
 }
 
-fn timed_plant(timeout_ms: Int, window_size: Int = 3) -> Plant {
-  plant = new_plant()
-  body = json.object()
-    .put("station_id", plant.station_id)
-    .put("name", "timed")
-    .put("window_size", window_size)
-    .put("ack_timeout_ms", timeout_ms)
-
-  Plant { ..copy plant, channel: plant.owner.post("/channels", body.finish()).int_at("id") }
-}
-
-fn Plant.show(self) -> Reply { @owner.get("/channels/{@channel}") }
-
-// The deadline of the first message in the window.
-fn Plant.deadline(self) -> Moment { time_at(@show(), "window.0.deadline") }
-
-fn wait_until(moment: Moment) { wait(moment - Clock.now()) }
-
-// How often each message in an operator's view has been sent, and whether it's overdue.
-fn flights_in(shown: Reply) -> List<(Int, Bool)> {
-  List.filled_by(shown.int_at("window.size"), at => {
-    (shown.int_at("window.{at}.sends"), shown.json_at("window.{at}.is_overdue") == "true")
-  })
-}
-
 test "a fetch just after a deadline is sent the message again, once" {
   with_server(() => {
     plant = timed_plant(1_000)
@@ -1108,43 +960,6 @@ test "setting the clock back doesn't hold up a STOP" {
   })
 }
 
-// Keeps the locks that `statement` takes for `delay`. Only a bulk transaction may sleep.
-fn hold_locks(statement: sql.Statement, delay: Duration) {
-  var holder = test_db.of_scene()
-  holder.idle_transaction_timeout = none  // Postgres would count it by the real clock.
-  with db.Pool = db.new_pool(), db.Db = holder {
-    db.bulk_transaction(tx => {
-      _ = tx.execute_and_count(statement)
-      _ = tasks.sleep(delay)
-    })
-  }
-}
-
-// A request needs its channel's row, and a lock of db_group's that other channels may share.
-type Lock = row | group
-
-// Makes a request while another transaction holds that lock of every channel, for `delay`.
-fn held_up(lock: Lock, delay: Duration, request: concurrent fn() -> Reply) -> Reply {
-  turn = Clock.now() + delay
-  replies = tasks.map_index(2, task => {
-    if task == 0 {
-      match lock {
-        :row => hold_locks("update channel set name = name", delay)
-        :group => hold_locks("update st_group set count = count", delay)
-      }
-
-      return none
-    }
-
-    wait(200ms)
-    reply = request()
-    expect Clock.now() >= turn
-    some(reply)
-  })
-
-  replies[1] else panic("the second task has the reply")
-}
-
 test "a fetch that had to wait for its channel still gives its messages a full timeout" {
   with_server(() => {
     plant = new_plant()
@@ -1181,10 +996,6 @@ fn Plant.saved_times(self) -> Map<Text, Moment> {
   }
 
   times
-}
-
-fn time_at(reply: Reply, path: Str) -> Moment {
-  time.parse(reply.text_at(path)) else panic("it's a time")
 }
 
 type Call = post | fetch | ack
@@ -1249,18 +1060,6 @@ test "a message is overdue and sent again from its deadline on, and never before
       expect has(plant.fetch(0), [1])
     }
   })
-}
-
-// Stores messages and flights from the highest number down. Once Postgres knows how small the
-// tables are, it scans them without an index, so rows come in that order unless something sorts
-// them.
-fn store_backwards() {
-  run_sql("create index message_backwards on message (number desc)")
-  run_sql("cluster message using message_backwards")
-  run_sql("create index in_flight_backwards on in_flight (number desc)")
-  run_sql("cluster in_flight using in_flight_backwards")
-  run_sql("drop index message_backwards, in_flight_backwards")
-  run_sql("analyze message, in_flight")
 }
 
 test "a fetch's messages and copies are in order, however they're stored" {
@@ -1340,10 +1139,6 @@ test "an operator pages through a channel's messages in order, even those acknow
   })
 }
 
-fn window_in(shown: Reply) -> List<Int> {
-  List.filled_by(shown.int_at("window.size"), at => shown.int_at("window.{at}.number"))
-}
-
 test "an operator sees the oldest unacknowledged message first, however they're stored" {
   with_server(() => {
     plant = new_plant()
@@ -1357,31 +1152,6 @@ test "an operator sees the oldest unacknowledged message first, however they're 
 }
 
 // ## What became of a message
-
-// The supervisor sam, and a channel of his plant's.
-data Desk { plant: Plant, sam: TestClient }
-
-fn new_desk(timeout_ms: Int = 30_000, window_size: Int = 16) -> Desk {
-  plant = timed_plant(timeout_ms, window_size)
-  Desk { sam: add_person(plant.owner, "sam", "supervisor"), plant }
-}
-
-fn Desk.post_each(self, bodies: [Str]) {
-  for body in bodies { expect post(@sam, @plant.channel, body).status() == 201 }
-}
-
-fn Plant.look(self, number: Int) -> Reply { @owner.get("/channels/{@channel}/messages/{number}") }
-
-// A field as text, which is "null" for a null.
-fn field(reply: Reply, path: Str) -> Text {
-  if reply.json_at(path) == "null" { "null" } else { reply.text_at(path) }
-}
-
-// One field of each message in the history.
-fn Plant.history(self, name: Str) -> List<Text> {
-  listed = @owner.get("/channels/{@channel}/messages")
-  List.filled_by(listed.int_at("items.size"), at => field(listed, "items.{at}.{name}"))
-}
 
 test "an operator looks up one message, which is as the history shows it" {
   with_server(() => {
@@ -1439,31 +1209,6 @@ test "a message that an older build saw acknowledged is delivered, at no known t
 }
 
 // ## Withdrawing
-
-fn withdraw(client: TestClient, channel: Int, from: Int, through: Int) -> Reply {
-  range = json.object().put("from", from).put("through", through).finish()
-  client.post("/channels/{channel}/withdraw", range)
-}
-
-// How many of the range are then cancelled, in flight and delivered.
-fn Desk.withdraw(self, from: Int, through: Int) -> List<Int> {
-  reply = withdraw(@sam, @plant.channel, from, through)
-  expect reply.status() == 200
-  ["cancelled", "in_flight", "delivered"].map(state => reply.int_at(state))
-}
-
-// Each item in one of a fetch's lists, as its number and then its body, or why it's a blank.
-fn items_in(reply: Reply, list: Str) -> List<Text> {
-  List.filled_by(reply.int_at("{list}.size"), at => {
-    (body, stale) = (field(reply, "{list}.{at}.body"), field(reply, "{list}.{at}.stale"))
-    expect (body == "null") != (stale == "null")
-    "{reply.int_at("{list}.{at}.number")} {if stale == "null" { body } else { "({stale})" }}"
-  })
-}
-
-fn carries(reply: Reply, messages: List<Text>, copies: List<Text> = []) -> Bool {
-  items_in(reply, "messages") == messages and items_in(reply, "copies") == copies
-}
 
 test "a withdrawal cancels what hasn't been sent, and its blanks take room in the window" {
   with_server(() => {
@@ -1567,17 +1312,6 @@ test "the database refuses to change why a message is stale, or to undo its canc
 
 // ## Fetches that arrive late
 
-fn Plant.fetch_with(self, received: Int, serial: Int) -> Reply {
-  body = json.object().put("received", received).put("serial", serial).finish()
-  @link.post("/link/channels/{@channel}/fetch", body)
-}
-
-// The highest serial of each of the station's channels.
-fn Plant.serials(self) -> List<Int> {
-  listed = @link.get("/link/channels")
-  List.filled_by(listed.int_at("items.size"), at => listed.int_at("items.{at}.serial"))
-}
-
 test "a fetch that was overtaken can't cancel a message that the station got" {
   with_server(() => {
     desk = new_desk(timeout_ms: 1_000)
@@ -1636,14 +1370,6 @@ test "a serial is judged after the body and the channel, and before `received`" 
 
 // ## Superseding
 
-fn Desk.post_json(self, message: Str) -> Reply {
-  @sam.post("/channels/{@plant.channel}/messages", message)
-}
-
-fn Desk.post_about(self, subject: Str, body: Str) -> Reply {
-  @post_json(json.object().put("body", body).put("subject", subject).finish())
-}
-
 test "a post supersedes its own channel's earlier messages with that subject" {
   with_server(() => {
     desk = new_desk()
@@ -1700,17 +1426,6 @@ test "of several posts with one subject at the same time, only the last isn't su
 }
 
 // ## Expiring
-
-// Returns when the message expires.
-fn Desk.post_expiring(self, body: Str, ms: Int) -> Moment {
-  reply = @post_json(json.object().put("body", body).put("expires_in_ms", ms).finish())
-  time_at(@plant.look(reply.int_at("number")), "expires_at")
-}
-
-fn Plant.fate_of(self, number: Int) -> Text {
-  shown = @look(number)
-  "{shown.text_at("state")}, {field(shown, "stale")}"
-}
 
 test "a message expires with no call from the link, unless it has been acknowledged" {
   with_server(() => {
@@ -1878,24 +1593,6 @@ test "setting the clock back puts off an expiry that nobody has seen, and no oth
 
 // ## Resizing
 
-fn resize(client: TestClient, channel: Int, size: Int) -> Reply {
-  client.post("/channels/{channel}/resize", json.object().put("window_size", size).finish())
-}
-
-// The admin ada, and a channel of her plant's.
-data Office { plant: Plant, ada: TestClient }
-
-fn new_office(timeout_ms: Int = 30_000, window_size: Int = 16) -> Office {
-  plant = timed_plant(timeout_ms, window_size)
-  Office { ada: add_person(plant.owner, "ada", "admin"), plant }
-}
-
-fn Office.resize(self, size: Int) -> Reply { resize(@ada, @plant.channel, size) }
-
-fn from_to(first: Int, last: Int) -> List<Int> {
-  List.filled_by(last + 1 - first, at => first + at)
-}
-
 test "a resize shows in the reply and to operators, and is of just the channel that it names" {
   with_server(() => {
     office = new_office()
@@ -2024,11 +1721,6 @@ test "a shrink that's undone changes nothing, and one that's finished leaves a p
     wait_until(plant.deadline())
     expect has(plant.fetch(2), [3, 4], copies: [2])
   })
-}
-
-// The `window_size` and `shrinking_to` of a channel in a reply.
-fn sizes_in(reply: Reply, prefix: Str = "") -> (Int, Int?) {
-  (reply.int_at("{prefix}window_size"), reply.json_at("{prefix}shrinking_to").to_int())
 }
 
 test "a window that's too large for its link shrinks, and a STOP gets through" {
@@ -2190,8 +1882,6 @@ fn Model.expect_history(self) {
   }
 }
 
-fn is_conflict(reply: Reply, code: Str) -> Bool { reply.status() == 409 and reply.contains(code) }
-
 fn Model.ack(edit self, through: Int) {
   reply = @plant.ack(through)
   if through > @sent() {
@@ -2213,12 +1903,6 @@ fn Model.resize(edit self, size: Int) {
   reply = resize(@plant.owner, @plant.channel, size)
   @window_size = size
   expect reply.int_at("id") == @plant.channel and sizes_in(reply) == @sizes()
-}
-
-fn numbered_bodies(reply: Reply, list: Str) -> List<(Int, Text)> {
-  List.filled_by(reply.int_at("{list}.size"), at => {
-    (reply.int_at("{list}.{at}.number"), reply.text_at("{list}.{at}.body"))
-  })
 }
 
 fn Model.fetch(edit self, received: Int, serial: Int? = none) {
