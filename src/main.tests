@@ -10,8 +10,8 @@ import server/scenarios {
 import server/test_db
 import server/two_worlds
 import ./tests/helpers/callers {
-  KeysBody, Person, add_account, add_admin, add_person, add_station, ask_for_key, disable,
-  keep_keys, key_works, log_in, new_link, password, person, revoke_keys, try_log_in,
+  KeysBody, Person, add_account, add_person, add_station, ask_for_key, disable, keep_keys,
+  key_works, log_in, new_link, password, revoke_keys, try_log_in,
 }
 import ./tests/helpers/plant {
   Desk, Office, Plant, add_channel, new_desk, new_office, new_plant, post, resize, timed_plant,
@@ -37,11 +37,11 @@ pub fn with_server(scene: fn()) {
 
 test "only an admin adds accounts, and none above their own role" {
   with_server(() => {
-    admin = add_person(log_in("owner"), "ada", "admin")
-    supervisor = add_person(admin, "sam", "supervisor")
-    expect add_account(supervisor, "eve", "operator").status() == 403
-    expect add_account(admin, "eve", "owner").status() == 403
-    expect add_account(admin, "sam", "operator").status() == 409
+    admin = add_person(log_in("owner").client, "ada", :admin).client
+    supervisor = add_person(admin, "sam", :supervisor).client
+    expect add_account(supervisor, "eve", :operator).status() == 403
+    expect add_account(admin, "eve", :owner).status() == 403
+    expect add_account(admin, "sam", :operator).status() == 409
 
     listed = admin.get("/accounts")
     expect listed.int_at("items.size") == 3 and listed.contains(`"name":"sam","role":"supervisor"`)
@@ -50,15 +50,13 @@ test "only an admin adds accounts, and none above their own role" {
 
 test "an admin can give their own role, and only disables someone lower" {
   with_server(() => {
-    owner_id = try_log_in("owner", password).text_at("id")
-    admin = add_person(log_in("owner"), "ada", "admin")
-    peer_id = add_account(admin, "abe", "admin").text_at("id")
-    supervisor_id = add_account(admin, "sam", "supervisor").text_at("id")
-    for id in [owner_id, peer_id] {
-      expect admin.post("/accounts/{id}/disable", "").status() == 403
-    }
+    owner = log_in("owner")
+    admin = add_person(owner.client, "ada", :admin).client
+    peer_id = add_account(admin, "abe", :admin).text_at("id")
+    supervisor_id = add_account(admin, "sam", :supervisor).text_at("id")
+    for id in [owner.id, peer_id] { expect disable(admin, id).status() == 403 }
 
-    expect admin.post("/accounts/{supervisor_id}/disable", "").status() == 204
+    expect disable(admin, supervisor_id).status() == 204
 
     statuses = ["owner", "abe", "sam"].map(name => try_log_in(name, password).status())
     expect statuses == [200, 200, 403]
@@ -67,9 +65,9 @@ test "an admin can give their own role, and only disables someone lower" {
 
 test "a session ends at a logout, at a new password, and when its account is disabled" {
   with_server(() => {
-    owner = log_in("owner")
-    id = add_account(owner, "ada", "admin").text_at("id")
-    (first, second) = (log_in("ada"), log_in("ada"))
+    owner = log_in("owner").client
+    id = add_account(owner, "ada", :admin).text_at("id")
+    (first, second) = (log_in("ada").client, log_in("ada").client)
     expect first.post("/logout", "").status() == 204
     expect first.get("/accounts").status() == 401 and second.get("/accounts").status() == 200
 
@@ -77,7 +75,7 @@ test "a session ends at a logout, at a new password, and when its account is dis
     third = as_user("ada").with_login(second.post("/password", change))
     expect second.get("/accounts").status() == 401 and third.get("/accounts").status() == 200
 
-    expect owner.post("/accounts/{id}/disable", "").status() == 204
+    expect disable(owner, id).status() == 204
     expect third.get("/accounts").status() == 401
     expect try_log_in("ada", "another one").status() == 403
   })
@@ -90,7 +88,7 @@ test "the owner logs in and registers a station, whose name is its own" {
     expect try_log_in("owner", "a wrong guess").status() == 401
     expect anonymous().post("/stations", `{"name":"North"}`).status() == 401
 
-    owner = log_in("owner")
+    owner = log_in("owner").client
     expect owner.post("/stations", `{"name":"North"}`).text_at("name") == "North"
     expect owner.post("/stations", `{"name":"North"}`).status() == 409
     expect owner.post("/stations", `{"name":""}`).status() == 400
@@ -99,7 +97,7 @@ test "the owner logs in and registers a station, whose name is its own" {
 
 test "a key signs in as its own station, until it's replaced or revoked" {
   with_server(() => {
-    owner = log_in("owner")
+    owner = log_in("owner").client
     (north, south) = (add_station(owner, "North"), add_station(owner, "South"))
     (first, other) = (new_link(owner, north), new_link(owner, south))
     expect first.get("/link").text_at("name") == "North"
@@ -113,9 +111,9 @@ test "a key signs in as its own station, until it's replaced or revoked" {
 
 test "a key needs an admin and their password, and isn't a person's session" {
   with_server(() => {
-    owner = log_in("owner")
+    owner = log_in("owner").client
     north = add_station(owner, "North")
-    expect ask_for_key(add_person(owner, "sam", "supervisor"), north).status() == 403
+    expect ask_for_key(add_person(owner, "sam", :supervisor).client, north).status() == 403
     expect ask_for_key(owner, north, "a wrong guess").status() == 403
     expect ask_for_key(owner, north + 1).status() == 404
 
@@ -126,7 +124,7 @@ test "a key needs an admin and their password, and isn't a person's session" {
 
 test "two replacements at once leave one key" {
   with_server(() => {
-    owner = log_in("owner")
+    owner = log_in("owner").client
     north = add_station(owner, "North")
     links = tasks.map_index(2, _ => new_link(owner, north))
     expect links.map(link => link.get("/link").status()).sorted() == [200, 401]
@@ -139,8 +137,8 @@ test "two replacements at once leave one key" {
 data TwoAdmins { north: Plant, south: TestClient, ann: Person, bob: Person }
 
 fn two_admins() -> TwoAdmins {
-  owner = log_in("owner")
-  (ann, bob) = (add_admin(owner, "ann"), add_admin(owner, "bob"))
+  owner = log_in("owner").client
+  (ann, bob) = (add_person(owner, "ann", :admin), add_person(owner, "bob", :admin))
   (north, south) = (add_station(owner, "North"), add_station(owner, "South"))
   _ = add_station(owner, "East")
   channel = add_channel(owner, north, "pumps").int_at("id")
@@ -165,14 +163,14 @@ test "an admin sees who made each working key, and a supervisor or a link doesn'
     second = north.owner.get("/keys?limit=1&after={first.text_at("next")}")
     expect keys_in(first) == ["North by ann"] and keys_in(second) == ["South by bob"]
 
-    expect add_person(north.owner, "sam", "supervisor").get("/keys").status() == 403
+    expect add_person(north.owner, "sam", :supervisor).client.get("/keys").status() == 403
     expect north.link.get("/keys").status() == 401
   })
 }
 
 test "keys are listed by station id, with when they were made and nothing secret" {
   with_server(() => {
-    owner = log_in("owner")
+    owner = log_in("owner").client
     for number in 1..=10 { expect add_station(owner, "s{number}") == number }
     _ = new_link(owner, 10)
     wait(1m)
@@ -188,7 +186,7 @@ test "keys are listed by station id, with when they were made and nothing secret
       == json.object()
         .put("station_id", 9)
         .put("station_name", "s9")
-        .put("made_by", try_log_in("owner", password).text_at("id"))
+        .put("made_by", log_in("owner").id)
         .put("made_by_name", "owner")
         .put("made_at", listed.text_at("items.0.made_at"))
         .put("maker_is_disabled", false)
@@ -266,7 +264,7 @@ test "keys that were kept go on working, and can be revoked later" {
     expect is_conflict(disable(owner, bob.id), "has_keys")
     expect disable(owner, bob.id, revoke_keys).status() == 204
     expect not key_works(south) and key_works(north.link)
-    expect disable(owner, add_account(owner, "sam", "supervisor").text_at("id")).status() == 204
+    expect disable(owner, add_account(owner, "sam", :supervisor).text_at("id")).status() == 204
   })
 }
 
@@ -286,9 +284,9 @@ data ModelKey { link: TestClient, maker: Maker, site: Site, works: Bool = true }
 data KeysModel { people: List<Person>, disabled: List<Maker> = [], keys: List<ModelKey> = [] }
 
 fn KeysModel.new() -> KeysModel {
-  owner = Person { id: try_log_in("owner", password).text_at("id"), client: log_in("owner") }
+  owner = log_in("owner")
   for site in Site.all { expect add_station(owner.client, site.name) == Int(site) + 1 }
-  admins = ["ann", "bob"].map(name => add_admin(owner.client, name))
+  admins = ["ann", "bob"].map(name => add_person(owner.client, name, :admin))
   var model = KeysModel { people: [owner] + admins }
   model.make(:ann, :north)
   model.make(:bob, :south)
@@ -398,7 +396,7 @@ test "a key that's half made when its maker is disabled is counted as theirs" {
   body = each(KeysBody.all)
   with_server(() => {
     Plant { owner, station_id, .. } = new_plant()
-    ann = add_admin(owner, "ann")
+    ann = add_person(owner, "ann", :admin)
     replies = tasks.map_index(3, task => {
       wait(1s * task)
       match task {
@@ -461,9 +459,9 @@ test "an owner who was added by a slip is shut out for good, with their keys" {
   with_server(() => {
     kill()
     start(["OWNER_NAME=ownr"])
-    (owner, ownr) = (person("owner"), person("ownr"))
+    (owner, ownr) = (log_in("owner"), log_in("ownr"))
     link = new_link(ownr.client, add_station(owner.client, "North"))
-    expect is_outranked(disable(add_admin(owner.client, "ada").client, ownr.id))
+    expect is_outranked(disable(add_person(owner.client, "ada", :admin).client, ownr.id))
     expect is_outranked(disable(owner.client, owner.id))
 
     expect is_conflict(disable(owner.client, ownr.id), "has_keys")
@@ -482,12 +480,11 @@ test "an owner who was added by a slip is shut out for good, with their keys" {
 
 // Three owners, two admins and one of each other role.
 fn everyone() -> List<(Person, Role)> {
-  owner = person("owner")
+  owner = log_in("owner")
   roles: List<Role> = [:owner, :owner, :admin, :admin, :supervisor, :operator]
   var people: List<(Person, Role)> = [(copy owner, :owner)]
   for at, role in roles {
-    expect add_account(owner.client, "person{at}", role.name).status() == 201
-    people.push((person("person{at}"), role))
+    people.push((add_person(owner.client, "person{at}", role), role))
   }
 
   people
@@ -531,8 +528,8 @@ test "whoever has disabled whom, an owner remains, and can shut out everyone els
 test "of two owners who disable each other at once, just one succeeds" {
   set_time_limit(5m)
   with_server(() => {
-    expect add_account(log_in("owner"), "other", "owner").status() == 201
-    owners = [person("owner"), person("other")]
+    first = log_in("owner")
+    owners = [copy first, add_person(first.client, "other", :owner)]
     var statuses = List<Int>()
     simulate(only: [], () => {
       statuses =
@@ -576,8 +573,8 @@ test "owners who each disable the next at once never all succeed" {
 
 test "a start with another password, or with an account's name, changes no account" {
   with_server(() => {
-    owner = log_in("owner")
-    _ = add_admin(owner, "ada")
+    owner = log_in("owner").client
+    _ = add_person(owner, "ada", :admin)
     before = owner.get("/accounts").body
     for name in ["owner", "ada"] {
       kill()
@@ -644,8 +641,8 @@ test "each channel numbers its messages from one, and a refused post uses no num
 test "a supervisor posts, and an operator or a link can't" {
   with_server(() => {
     Plant { owner, link, channel, station_id } = new_plant()
-    supervisor = add_person(owner, "sam", "supervisor")
-    expect post(add_person(owner, "olga", "operator"), channel, "stop").status() == 403
+    supervisor = add_person(owner, "sam", :supervisor).client
+    expect post(add_person(owner, "olga", :operator).client, channel, "stop").status() == 403
     expect post(link, channel, "stop").status() == 401
     expect post(supervisor, channel, "stop").int_at("number") == 1
     expect add_channel(supervisor, station_id, "valves").status() == 403
@@ -672,7 +669,7 @@ test "a post is a repeat for a day, and only if it's the same message to the sam
     expect post(sender, channel, "start").status() == 409
     expect post(sender, valves, "stop").status() == 409
 
-    other = add_person(owner, "sam", "supervisor").with_header("idempotency-key", "first")
+    other = add_person(owner, "sam", :supervisor).client.with_header("idempotency-key", "first")
     expect post(other, channel, "stop").int_at("number") == 2
 
     kill()
@@ -770,8 +767,7 @@ test "a fetch that reuses an idempotency key isn't given the same messages again
 test "a key that's kept outlasts the admin who made it, and a message outlasts its sender" {
   with_server(() => {
     north = new_plant()
-    id = add_account(north.owner, "ada", "admin").text_at("id")
-    admin = log_in("ada")
+    Person { id, client: admin } = add_person(north.owner, "ada", :admin)
     plant = Plant { ..copy north, link: new_link(admin, north.station_id) }
     expect post(admin, plant.channel, "set 1").status() == 201
 
@@ -1080,7 +1076,7 @@ test "a fetch's messages and copies are in order, however they're stored" {
 test "an operator sees each channel's window, and how far behind it is" {
   with_server(() => {
     (plant, idle) = (new_plant("North"), new_plant("South"))
-    operator = add_person(plant.owner, "olga", "operator")
+    operator = add_person(plant.owner, "olga", :operator).client
     plant.post_up_to(1)
     wait(5s)
     posted_at = Clock.now()
@@ -1162,11 +1158,11 @@ test "an operator looks up one message, which is as the history shows it" {
     expect post(plant.owner, plant.channel, "close").status() == 201
 
     path = "/channels/{plant.channel}/messages"
-    shown = add_person(plant.owner, "olga", "operator").get("{path}/1")
+    shown = add_person(plant.owner, "olga", :operator).client.get("{path}/1")
     expect shown.body == plant.owner.get(path).json_at("items.0")
     expect ["body", "posted_by_name", "state", "acknowledged_at"].map(name => field(shown, name))
       == ["open", "sam", "waiting", "null"]
-    expect shown.text_at("posted_by") == try_log_in("sam", password).text_at("id")
+    expect shown.text_at("posted_by") == log_in("sam").id
     expect plant.history("posted_by_name") == ["sam", "owner"]
 
     for number in [-1, 0, 3, Int.max_value()] { expect plant.look(number).status() == 404 }
@@ -1286,7 +1282,7 @@ test "a withdrawal needs a supervisor and a range that was posted, and a refusal
       expect is_conflict(withdraw(desk.sam, channel, 1, through), "beyond_posted")
     }
 
-    expect withdraw(add_person(owner, "olga", "operator"), channel, 1, 2).status() == 403
+    expect withdraw(add_person(owner, "olga", :operator).client, channel, 1, 2).status() == 403
     expect withdraw(link, channel, 1, 2).status() == 401
     expect withdraw(desk.sam, 99, 1, 2).status() == 404
       and withdraw(desk.sam, 99, 0, 2).status() == 400
@@ -1606,7 +1602,7 @@ test "a resize shows in the reply and to operators, and is of just the channel t
         == `{"id":2,"station_id":1,"name":"timed","window_size":32,"shrinking_to":null,"ack_timeout_ms":30000}`
     }
 
-    operator = add_person(plant.owner, "olga", "operator")
+    operator = add_person(plant.owner, "olga", :operator).client
     (listed, shown) = (operator.get("/channels"), operator.get("/channels/{plant.channel}"))
     for (name, value) in [("window_size", 32), ("sent", 0), ("waiting", 40)] {
       expect listed.int_at("items.1.{name}") == value and shown.int_at(name) == value
@@ -1694,8 +1690,8 @@ test "a resize needs an admin, a channel and a size of 1 to 256, and a refusal c
       expect office.ada.post("/channels/{channel}/resize", body).status() == 400
     }
 
-    for role in ["supervisor", "operator"] {
-      expect resize(add_person(owner, role, role), channel, 4).status() == 403
+    for role in [Role.supervisor, :operator] {
+      expect resize(add_person(owner, role.name, role).client, channel, 4).status() == 403
     }
 
     expect resize(link, channel, 4).status() == 401
@@ -2546,8 +2542,8 @@ fn set_up_station(name: Str) -> Customer {
   _ = post(plant.owner, plant.channel, "for {name}")
   _ = withdraw(plant.owner, plant.channel, 3, 3)
 
-  operator = add_person(plant.owner, "{name}-operator", "operator")
-  supervisor = add_person(plant.owner, "{name}-supervisor", "supervisor")
+  operator = add_person(plant.owner, "{name}-operator", :operator).client
+  supervisor = add_person(plant.owner, "{name}-supervisor", :supervisor).client
   Customer {
     people: [plant.link],
     staff: [plant.owner, copy supervisor, copy operator],

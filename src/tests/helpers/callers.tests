@@ -1,6 +1,7 @@
 // Those who call the server: people, and stations' links.
 import json
 import server/scenarios { Reply, TestClient, anonymous, as_user }
+import /src/access { Role }
 
 // ## Accounts
 
@@ -12,25 +13,19 @@ pub fn try_log_in(name: Str, typed: Str) -> Reply {
   anonymous().post("/login", json.object().put("name", name).put("password", typed).finish())
 }
 
-pub fn log_in(name: Str) -> TestClient { as_user(name).with_login(try_log_in(name, password)) }
-
-pub fn person(name: Str) -> Person {
+pub fn log_in(name: Str) -> Person {
   reply = try_log_in(name, password)
   Person { id: reply.text_at("id"), client: as_user(name).with_login(reply) }
 }
 
-pub fn add_account(admin: TestClient, name: Str, role: Str) -> Reply {
-  body = json.object().put("name", name).put("password", password).put("role", role).finish()
-  admin.post("/accounts", body)
+pub fn add_account(admin: TestClient, name: Str, role: Role) -> Reply {
+  body = json.object().put("name", name).put("password", password).put("role", role.name)
+  admin.post("/accounts", body.finish())
 }
 
-pub fn add_person(admin: TestClient, name: Str, role: Str) -> TestClient {
+pub fn add_person(admin: TestClient, name: Str, role: Role) -> Person {
   expect add_account(admin, name, role).status() == 201
   log_in(name)
-}
-
-pub fn add_admin(owner: TestClient, name: Str) -> Person {
-  Person { id: add_account(owner, name, "admin").text_at("id"), client: log_in(name) }
 }
 
 pub fn disable(admin: TestClient, id: Str, body: Str = "") -> Reply {

@@ -18,7 +18,7 @@ pub fn add_channel(admin: TestClient, station_id: Int, name: Str, window_size: I
 }
 
 pub fn new_plant(name: Str = "North") -> Plant {
-  owner = log_in("owner")
+  owner = log_in("owner").client
   station_id = add_station(owner, name)
   channel = add_channel(owner, station_id, "pumps").int_at("id")
   Plant { link: new_link(owner, station_id), owner, station_id, channel }
@@ -40,7 +40,7 @@ pub data Desk { plant: Plant, sam: TestClient }
 
 pub fn new_desk(timeout_ms: Int = 30_000, window_size: Int = 16) -> Desk {
   plant = timed_plant(timeout_ms, window_size)
-  Desk { sam: add_person(plant.owner, "sam", "supervisor"), plant }
+  Desk { sam: add_person(plant.owner, "sam", :supervisor).client, plant }
 }
 
 // The admin ada, and a channel of her plant's.
@@ -48,7 +48,7 @@ pub data Office { plant: Plant, ada: TestClient }
 
 pub fn new_office(timeout_ms: Int = 30_000, window_size: Int = 16) -> Office {
   plant = timed_plant(timeout_ms, window_size)
-  Office { ada: add_person(plant.owner, "ada", "admin"), plant }
+  Office { ada: add_person(plant.owner, "ada", :admin).client, plant }
 }
 
 pub fn post(sender: TestClient, channel: Int, body: Str) -> Reply {
