@@ -14,13 +14,12 @@ import ./tests/helpers/callers {
   key_works, log_in, new_link, password, revoke_keys, try_log_in,
 }
 import ./tests/helpers/plant {
-  Desk, Office, Plant, add_channel, new_desk, new_office, new_plant, post, resize, timed_plant,
-  wait_until, withdraw,
+  Desk, Office, Plant, add_channel, from_to, new_desk, new_office, new_plant, post, resize, sets,
+  timed_plant, wait_until, withdraw,
 }
 import ./tests/helpers/postgres { Lock, breaks, held_up, hold_locks, run_sql, store_backwards }
 import ./tests/helpers/replies {
-  carries, field, flights_in, from_to, has, is_conflict, items_in, keys_in, numbered_bodies,
-  numbers_in, sizes_in, time_at, window_in,
+  carries, field, flights_in, is_conflict, items_in, keys_in, sizes_in, time_at, window_in,
 }
 
 with scenarios
@@ -249,7 +248,7 @@ test "an admin who's disabled with `revoke` can't swallow a message, which waits
     expect north.owner.get("/channels/{north.channel}").int_at("behind") == 1
 
     mended = Plant { ..copy north, link: new_link(north.owner, north.station_id) }
-    expect numbered_bodies(mended.fetch(0), "messages") == [(1, "STOP")]
+    expect carries(mended.fetch(0), ["1 STOP"])
   })
 }
 
@@ -720,14 +719,14 @@ test "the database refuses a gap, a changed message and an overfull window" {
 test "a link gets a window of messages, and more as the station acknowledges them" {
   with_server(() => {
     plant = new_plant()
-    expect has(plant.fetch(0), [])
+    expect carries(plant.fetch(0), [])
     plant.post_up_to(7)
-    expect has(plant.fetch(0), [1, 2, 3]) and has(plant.fetch(3), [])
+    expect carries(plant.fetch(0), sets([1, 2, 3])) and carries(plant.fetch(3), [])
 
     expect plant.ack(1).int_at("acknowledged") == 1
-    expect has(plant.fetch(3), [4])
+    expect carries(plant.fetch(3), sets([4]))
     expect plant.ack(4).int_at("acknowledged") == 4
-    expect has(plant.fetch(4), [5, 6, 7])
+    expect carries(plant.fetch(4), sets([5, 6, 7]))
     expect plant.link.get("/link/channels").int_at("items.0.acknowledged") == 4
   })
 }
@@ -758,9 +757,9 @@ test "a fetch that reuses an idempotency key isn't given the same messages again
     north = new_plant()
     plant = Plant { ..copy north, link: north.link.with_header("idempotency-key", "always this") }
     plant.post_up_to(4)
-    expect has(plant.fetch(0), [1, 2, 3]) and has(plant.fetch(0), [])
+    expect carries(plant.fetch(0), sets([1, 2, 3])) and carries(plant.fetch(0), [])
     expect plant.ack(1).int_at("acknowledged") == 1 and plant.ack(2).int_at("acknowledged") == 2
-    expect has(plant.fetch(3), [4])
+    expect carries(plant.fetch(3), sets([4]))
   })
 }
 
@@ -774,7 +773,7 @@ test "a key that's kept outlasts the admin who made it, and a message outlasts i
     change = json.object().put("password", password).put("new_password", "another one").finish()
     expect admin.post("/password", change).status() == 200
     expect disable(north.owner, id, keep_keys).status() == 204
-    expect has(plant.fetch(0), [1]) and plant.ack(1).int_at("acknowledged") == 1
+    expect carries(plant.fetch(0), sets([1])) and plant.ack(1).int_at("acknowledged") == 1
     expect north.owner.get("/channels/{plant.channel}/messages").text_at("items.0.posted_by") == id
   })
 }
@@ -805,7 +804,7 @@ test "a station whose reply was lost isn't sent what comes after the gap" {
     plant.post_up_to(1)
     _ = plant.fetch(0)
     plant.post_up_to(2, from: 2)
-    expect has(plant.fetch(0), [])
+    expect carries(plant.fetch(0), [])
   })
 }
 
@@ -816,7 +815,7 @@ test "only a station's own key reaches its channels" {
     intruder = Plant { ..copy north, link: south.link }
     person = Plant { ..copy north, link: north.owner }
     expect intruder.fetch(0).status() == 404 and person.fetch(0).status() == 401
-    expect has(north.fetch(0), [1])
+    expect carries(north.fetch(0), sets([1]))
     expect intruder.ack(1).status() == 404 and person.ack(1).status() == 401
 
     listed = south.link.get("/link/channels")
@@ -832,7 +831,7 @@ test "of several fetches at the same time, one gets the messages" {
     plant = new_plant()
     plant.post_up_to(5)
     replies = tasks.map_index(4, _ => plant.fetch(0))
-    expect replies.flat_map(reply => numbers_in(reply, "messages")) == [1, 2, 3]
+    expect replies.flat_map(reply => items_in(reply, "messages")) == sets([1, 2, 3])
   })
 }
 
@@ -847,17 +846,17 @@ test "what isn't acknowledged by its deadline is sent again, once for each deadl
 
     // The station got 1 and 2, but 3 was lost.
     wait(9s)
-    expect has(plant.fetch(2), [])
+    expect carries(plant.fetch(2), [])
     wait(2s)
-    expect has(plant.fetch(2), [3, 4], copies: [2])
+    expect carries(plant.fetch(2), sets([3, 4]), copies: sets([2]))
     wait(9s)
-    expect has(plant.fetch(4), [])
+    expect carries(plant.fetch(4), [])
     wait(2s)
-    expect has(plant.fetch(4), [], copies: [2, 3, 4])
+    expect carries(plant.fetch(4), [], copies: sets([2, 3, 4]))
 
     _ = plant.ack(4)
     wait(11s)
-    expect has(plant.fetch(4), [5])
+    expect carries(plant.fetch(4), sets([5]))
   })
 }
 
@@ -873,9 +872,9 @@ test "each message has its own deadline" {
     // The first is acknowledged late, but before anyone has fetched it again.
     wait(5s)
     _ = plant.ack(1)
-    expect has(plant.fetch(2), [])
+    expect carries(plant.fetch(2), [])
     wait(6s)
-    expect has(plant.fetch(2), [], copies: [2])
+    expect carries(plant.fetch(2), [], copies: sets([2]))
   })
 }
 
@@ -887,7 +886,7 @@ test "a deadline that passes while the server is down isn't forgotten" {
     kill()
     wait(day)
     start([])
-    expect has(plant.fetch(0), [1, 2])
+    expect carries(plant.fetch(0), sets([1, 2]))
   })
 }
 
@@ -897,9 +896,9 @@ test "a fetch just after a deadline is sent the message again, once" {
     plant.post_up_to(1)
     _ = plant.fetch(0)
     wait_until(plant.deadline() + 50ms)
-    expect has(plant.fetch(0), [1])
+    expect carries(plant.fetch(0), sets([1]))
     expect flights_in(plant.show()) == [(2, false)]
-    expect has(plant.fetch(0), [])
+    expect carries(plant.fetch(0), [])
   })
 }
 
@@ -907,11 +906,11 @@ test "just after a deadline an operator sees what's overdue, and the rest of the
   with_server(() => {
     plant = timed_plant(1_000, window_size: 2)
     plant.post_up_to(3)
-    expect has(plant.fetch(0), [1, 2])
+    expect carries(plant.fetch(0), sets([1, 2]))
     wait_until(plant.deadline() + 50ms)
     expect flights_in(plant.show()) == [(1, true), (1, true)]
     expect plant.ack(1).status() == 200
-    expect has(plant.fetch(2), [3], copies: [2])
+    expect carries(plant.fetch(2), sets([3]), copies: sets([2]))
   })
 }
 
@@ -922,11 +921,11 @@ test "nothing is sent again before its deadline, or once it's acknowledged just 
     _ = plant.fetch(0)
     deadline = plant.deadline()
     wait(9s)
-    expect has(plant.fetch(0), []) and flights_in(plant.show()) == [(1, false)]
+    expect carries(plant.fetch(0), []) and flights_in(plant.show()) == [(1, false)]
 
     wait_until(deadline + 50ms)
     expect plant.ack(1).status() == 200
-    expect has(plant.fetch(1), [])
+    expect carries(plant.fetch(1), [])
   })
 }
 
@@ -937,9 +936,9 @@ test "a window that an older build saved goes by its deadlines, and not by that 
     _ = plant.fetch(0)
     run_sql("update in_flight set is_overdue = true")
     run_sql("update channel set next_deadline = now()")
-    expect has(plant.fetch(0), []) and flights_in(plant.show()) == [(1, false)]
+    expect carries(plant.fetch(0), []) and flights_in(plant.show()) == [(1, false)]
     wait_until(plant.deadline())
-    expect has(plant.fetch(0), [1]) and has(plant.fetch(0), [])
+    expect carries(plant.fetch(0), sets([1])) and carries(plant.fetch(0), [])
   })
 }
 
@@ -960,9 +959,9 @@ test "a fetch that had to wait for its channel still gives its messages a full t
   with_server(() => {
     plant = new_plant()
     plant.post_up_to(1)
-    expect has(held_up(:row, 12s, () => plant.fetch(0)), [1])
+    expect carries(held_up(:row, 12s, () => plant.fetch(0)), sets([1]))
     wait(2s)
-    expect has(plant.fetch(1), [])
+    expect carries(plant.fetch(1), [])
   })
 }
 
@@ -973,7 +972,7 @@ test "a fetch that waits past a deadline for another channel's lock is sent the 
     _ = plant.fetch(0)
     expect test_db.rows("select name from st_group").size == 1  // A channel only has the one.
     wait(9s)
-    expect has(held_up(:group, 2s, () => plant.fetch(0)), [1])
+    expect carries(held_up(:group, 2s, () => plant.fetch(0)), sets([1]))
   })
 }
 
@@ -1045,7 +1044,7 @@ test "a message is overdue and sent again from its deadline on, and never before
       delay = Duration.from_seconds(seconds)
       wait_until(turn - delay)
       reply = if seconds == 0 { plant.fetch(0) } else { held_up(lock, delay, () => plant.fetch(0)) }
-      expect if has(reply, [1]) { Clock.now() >= deadline } else { turn < deadline }
+      expect if carries(reply, sets([1])) { Clock.now() >= deadline } else { turn < deadline }
 
       next = plant.deadline()
       looked_at = next + Duration.from_ms(late_ms)
@@ -1053,7 +1052,7 @@ test "a message is overdue and sent again from its deadline on, and never before
       expect if flights_in(plant.show())[0].1 { Clock.now() >= next } else { looked_at < next }
 
       wait_until(next + 1s)
-      expect has(plant.fetch(0), [1])
+      expect carries(plant.fetch(0), sets([1]))
     }
   })
 }
@@ -1065,9 +1064,9 @@ test "a fetch's messages and copies are in order, however they're stored" {
     plant = Plant { ..north, channel: wide }
     plant.post_up_to(5)
     store_backwards()
-    expect has(plant.fetch(0), [1, 2, 3, 4])
+    expect carries(plant.fetch(0), sets([1, 2, 3, 4]))
     wait(11s)
-    expect has(plant.fetch(2), [3, 4], copies: [1, 2])
+    expect carries(plant.fetch(2), sets([3, 4]), copies: sets([1, 2]))
   })
 }
 
@@ -1129,8 +1128,8 @@ test "an operator pages through a channel's messages in order, even those acknow
 
     path = "/channels/{plant.channel}/messages?limit=2"
     first = plant.owner.get(path)
-    expect numbers_in(first, "items") == [1, 2]
-    expect numbers_in(plant.owner.get("{path}&after={first.text_at("next")}"), "items") == [3]
+    expect items_in(first, "items") == sets([1, 2])
+    expect items_in(plant.owner.get("{path}&after={first.text_at("next")}"), "items") == sets([3])
     expect plant.owner.get("/channels/99/messages").status() == 404
   })
 }
@@ -1351,7 +1350,7 @@ test "a serial is judged after the body and the channel, and before `received`" 
     (plant, other) = (new_plant("North"), new_plant("South"))
     plant.post_up_to(1)
     highest = 9_007_199_254_740_991
-    expect has(plant.fetch_with(0, highest), [1]) and plant.ack(1).status() == 200
+    expect carries(plant.fetch_with(0, highest), sets([1])) and plant.ack(1).status() == 200
     expect plant.fetch_with(-1, serial: 1).status() == 400
     expect Plant { ..copy plant, link: other.link }.fetch_with(1, serial: 1).status() == 404
     for received in 0..=2 {
@@ -1609,7 +1608,7 @@ test "a resize shows in the reply and to operators, and is of just the channel t
     }
 
     expect [0, 2].map(at => listed.int_at("items.{at}.window_size")) == [3, 16]
-    expect has(plant.fetch(0), from_to(1, 32))
+    expect carries(plant.fetch(0), sets(from_to(1, 32)))
   })
 }
 
@@ -1618,7 +1617,7 @@ test "a larger window leaves what's in flight alone, and the next fetch fills it
     office = new_office(window_size: 2)
     plant = office.plant
     plant.post_up_to(5)
-    expect has(plant.fetch(0), [1, 2])
+    expect carries(plant.fetch(0), sets([1, 2]))
     before = plant.show().json_at("window")
     wait(1s)
     expect office.resize(4).status() == 200
@@ -1626,7 +1625,7 @@ test "a larger window leaves what's in flight alone, and the next fetch fills it
     shown = plant.show()
     expect window_in(shown) == [1, 2] and flights_in(shown) == [(1, false), (1, false)]
     expect shown.json_at("window") == before and plant.fate_of(3) == "waiting, null"
-    expect has(plant.fetch(2), [3, 4]) and has(plant.fetch(4), [])
+    expect carries(plant.fetch(2), sets([3, 4])) and carries(plant.fetch(4), [])
   })
 }
 
@@ -1637,9 +1636,9 @@ test "a station whose reply was lost gets the larger window at the deadline, and
     plant.post_up_to(5)
     _ = plant.fetch(0)
     deadline = plant.deadline()
-    expect office.resize(4).status() == 200 and has(plant.fetch(0), [])
+    expect office.resize(4).status() == 200 and carries(plant.fetch(0), [])
     wait_until(deadline)
-    expect has(plant.fetch(0), [1, 2, 3, 4])
+    expect carries(plant.fetch(0), sets([1, 2, 3, 4]))
     expect flights_in(plant.show()).map(flight => flight.0) == [2, 2, 1, 1]
   })
 }
@@ -1649,12 +1648,12 @@ test "a smaller window lasts through a restart" {
     office = new_office(window_size: 8)
     plant = office.plant
     plant.post_up_to(10)
-    expect has(plant.fetch(0), from_to(1, 8)) and plant.ack(8).status() == 200
+    expect carries(plant.fetch(0), sets(from_to(1, 8))) and plant.ack(8).status() == 200
     expect office.resize(1).status() == 200
     kill()
     start([])
-    expect has(plant.fetch(8), [9]) and plant.ack(9).status() == 200
-    expect has(plant.fetch(9), [10])
+    expect carries(plant.fetch(8), sets([9])) and plant.ack(9).status() == 200
+    expect carries(plant.fetch(9), sets([10]))
   })
 }
 
@@ -1713,9 +1712,9 @@ test "a shrink that's undone changes nothing, and one that's finished leaves a p
     expect test_db.rows("select * from channel, in_flight") == before
 
     expect plant.ack(1).status() == 200 and sizes_in(office.resize(3)) == (3, none)
-    expect has(plant.fetch(4), [])
+    expect carries(plant.fetch(4), [])
     wait_until(plant.deadline())
-    expect has(plant.fetch(2), [3, 4], copies: [2])
+    expect carries(plant.fetch(2), sets([3, 4]), copies: sets([2]))
   })
 }
 
@@ -1733,10 +1732,10 @@ test "a window that's too large for its link shrinks, and a STOP gets through" {
     wait_until(plant.deadline())
     expect carries(plant.fetch(0), ["1 STOP", "2 set 2", "3 set 3", "4 set 4"])
     expect flights_in(plant.show()) == List.filled(4, (2, false)) + List.filled(252, (1, true))
-    expect has(plant.fetch(0), []) and has(plant.fetch(4), [])
+    expect carries(plant.fetch(0), []) and carries(plant.fetch(4), [])
     expect plant.ack(4).status() == 200 and sizes_in(plant.show()) == (252, 4)
     for received in 4..300 by 4 {
-      expect has(plant.fetch(received), from_to(received + 1, received + 4))
+      expect carries(plant.fetch(received), sets(from_to(received + 1, received + 4)))
       expect plant.ack(received + 4).status() == 200
     }
 
@@ -1749,15 +1748,16 @@ test "a window shrinks with each acknowledgement, even after a restart" {
     office = new_office()
     plant = office.plant
     plant.post_up_to(40)
-    expect has(plant.fetch(0), from_to(1, 16)) and office.resize(4).status() == 200
+    expect carries(plant.fetch(0), sets(from_to(1, 16))) and office.resize(4).status() == 200
     kill()
     start([])
 
     expect plant.ack(10).status() == 200
-    expect sizes_in(plant.owner.get("/channels"), "items.1.") == (6, 4) and has(plant.fetch(16), [])
+    expect sizes_in(plant.owner.get("/channels"), "items.1.") == (6, 4)
+      and carries(plant.fetch(16), [])
     expect plant.ack(14).status() == 200
     expect sizes_in(plant.owner.get("/channels"), "items.1.") == (4, none)
-    expect has(plant.fetch(16), [17, 18])
+    expect carries(plant.fetch(16), sets([17, 18]))
   })
 }
 
@@ -1766,9 +1766,9 @@ test "a later resize replaces the size that a window is shrinking to" {
     office = new_office()
     plant = office.plant
     plant.post_up_to(40)
-    expect has(plant.fetch(0), from_to(1, 16)) and plant.ack(10).status() == 200
+    expect carries(plant.fetch(0), sets(from_to(1, 16))) and plant.ack(10).status() == 200
     expect sizes_in(office.resize(2)) == (6, 2) and sizes_in(office.resize(8)) == (8, none)
-    expect has(plant.fetch(16), [17, 18])
+    expect carries(plant.fetch(16), sets([17, 18]))
   })
 }
 
@@ -2312,15 +2312,15 @@ test "a resend, two acknowledgements and a post at the same time lose nothing" {
     expect replies.map(reply => reply.status()) == [200, 200, 200, 201]
     resent = replies[0]
     expect match resent.int_at("acknowledged") {
-      0 => has(resent, [3], copies: [1, 2])
-      1 => has(resent, [3, 4], copies: [2])
-      else => has(resent, [3, 4]) or has(resent, [3, 4, 5])
+      0 => carries(resent, sets([3]), copies: sets([1, 2]))
+      1 => carries(resent, sets([3, 4]), copies: sets([2]))
+      else => carries(resent, sets([3, 4])) or carries(resent, sets([3, 4, 5]))
     }
 
     shown = plant.owner.get("/channels/{plant.channel}")
     expect shown.int_at("acknowledged") == 2 and shown.int_at("posted") == 5
-    acted_on = numbers_in(resent, "messages")
-    expect acted_on + numbers_in(plant.fetch(2 + acted_on.size), "messages") == [3, 4, 5]
+    acted_on = items_in(resent, "messages")
+    expect acted_on + items_in(plant.fetch(2 + acted_on.size), "messages") == sets([3, 4, 5])
   })
 }
 
@@ -2360,7 +2360,7 @@ test "whatever fails as a deadline passes, the message is sent again" {
     _ = plant.fetch(0)
     wait(9_500ms)
     simulate(() => wait(1_500ms))
-    expect has(plant.fetch(0), [1])
+    expect carries(plant.fetch(0), sets([1]))
   })
 }
 
@@ -2398,7 +2398,7 @@ test "in any order of several fetches, no serial is accepted twice or after a hi
 
     accepted = replies.map(reply => not is_conflict(reply, "overtaken"))
     expect accepted[1] != accepted[2] and plant.serials() == [2]
-    expect has(replies[if accepted[0] { 0 } else if accepted[1] { 1 } else { 2 }], [1])
+    expect carries(replies[if accepted[0] { 0 } else if accepted[1] { 1 } else { 2 }], sets([1]))
     expect flights_in(plant.show()) == [(1, false)]
   })
 }
@@ -2433,7 +2433,7 @@ test "in any order of a fetch and a resize, no more is in flight than the window
 
     size = replies[1].int_at("window_size")
     expect [(3, some(1)), (1, none)].has(sizes_in(replies[1]))
-    expect has(replies[0], from_to(1, size)) and replies[2].int_at("number") == 5
+    expect carries(replies[0], sets(from_to(1, size))) and replies[2].int_at("number") == 5
     shown = plant.show()
     expect sizes_in(shown) == sizes_in(replies[1])
     expect ["sent", "posted"].map(name => shown.int_at(name)) == [size, 5]
@@ -2449,7 +2449,7 @@ test "a fetch that's waiting for its channel goes by a resize that's ahead of it
       match task {
         0 => hold_locks("update st_group set count = count", 3s)
         1 => expect resize(plant.owner, plant.channel, 1).status() == 200
-        else => expect has(plant.fetch(0), [1])
+        else => expect carries(plant.fetch(0), sets([1]))
       }
     })
   })
@@ -2463,7 +2463,7 @@ test "a resize that's waiting for its channel counts what a fetch ahead of it ha
       wait(1s * task)
       match task {
         0 => hold_locks("update st_group set count = count", 3s)
-        1 => expect has(plant.fetch(0), [1, 2, 3])
+        1 => expect carries(plant.fetch(0), sets([1, 2, 3]))
         else => expect sizes_in(resize(plant.owner, plant.channel, 1)) == (3, 1)
       }
     })
@@ -2483,7 +2483,7 @@ test "whatever fails, a resize that was accepted lasts, and none touches what's 
     shown = plant.show()
     size = shown.int_at("window_size")
     expect size == 2 or (size == 1 and not was_accepted)
-    expect shown.json_at("window") == before and has(plant.fetch(1), from_to(2, size))
+    expect shown.json_at("window") == before and carries(plant.fetch(1), sets(from_to(2, size)))
   })
 }
 

@@ -62,6 +62,13 @@ pub fn Plant.post_up_to(self, last: Int, from: Int = 1) {
   }
 }
 
+// Some of those messages, as `items_in` shows them.
+pub fn sets(numbers: [Int]) -> List<Text> { numbers.map(number => "{number} set {number}") }
+
+pub fn from_to(first: Int, last: Int) -> List<Int> {
+  List.filled_by(last + 1 - first, at => first + at)
+}
+
 pub fn Desk.post_each(self, bodies: [Str]) {
   for body in bodies { expect post(@sam, @plant.channel, body).status() == 201 }
 }

@@ -15,20 +15,8 @@ pub fn time_at(reply: Reply, path: Str) -> Moment {
   time.parse(reply.text_at(path)) else panic("it's a time")
 }
 
-// The numbers in one of a fetch's lists, each of which has to come with its own body.
-pub fn numbers_in(reply: Reply, list: Str) -> List<Int> {
-  List.filled_by(reply.int_at("{list}.size"), at => {
-    number = reply.int_at("{list}.{at}.number")
-    expect reply.text_at("{list}.{at}.body") == "set {number}"
-    number
-  })
-}
-
-pub fn has(reply: Reply, messages: [Int], copies: [Int] = []) -> Bool {
-  numbers_in(reply, "messages") == messages and numbers_in(reply, "copies") == copies
-}
-
-// Each item in one of a fetch's lists, as its number and then its body, or why it's a blank.
+// Each message in one of a reply's lists, as its number and then its body, or why it's a blank. So
+// it's like "1 open" or "2 (withdrawn)".
 pub fn items_in(reply: Reply, list: Str) -> List<Text> {
   List.filled_by(reply.int_at("{list}.size"), at => {
     (body, stale) = (field(reply, "{list}.{at}.body"), field(reply, "{list}.{at}.stale"))
@@ -37,18 +25,9 @@ pub fn items_in(reply: Reply, list: Str) -> List<Text> {
   })
 }
 
+// Whether a fetch's reply has just these items.
 pub fn carries(reply: Reply, messages: List<Text>, copies: List<Text> = []) -> Bool {
   items_in(reply, "messages") == messages and items_in(reply, "copies") == copies
-}
-
-pub fn numbered_bodies(reply: Reply, list: Str) -> List<(Int, Text)> {
-  List.filled_by(reply.int_at("{list}.size"), at => {
-    (reply.int_at("{list}.{at}.number"), reply.text_at("{list}.{at}.body"))
-  })
-}
-
-pub fn from_to(first: Int, last: Int) -> List<Int> {
-  List.filled_by(last + 1 - first, at => first + at)
 }
 
 // The `window_size` and `shrinking_to` of a channel in a reply.
