@@ -1,6 +1,7 @@
 // These tests run the real server beside an empty database, on a simulated network and clock.
 import json
 import keys { FakeKeys }
+import sql
 import tasks
 import server/access_test { Customer }
 import server/db { Schema }
@@ -15,7 +16,7 @@ import ./tests/helpers/callers {
 }
 import ./tests/helpers/plant {
   Desk, Office, Plant, add_channel, from_to, new_desk, new_office, new_plant, post, resize, sets,
-  timed_plant, wait_until, withdraw,
+  wait_until, withdraw,
 }
 import ./tests/helpers/postgres { Lock, breaks, held_up, hold_locks, run_sql, store_backwards }
 import ./tests/helpers/replies {
@@ -29,7 +30,10 @@ with Keys, KeyChecks = FakeKeys.with_keys([("DATABASE_URL", "".bytes)])
 
 pub fn with_server(scene: fn()) {
   settings = ["OWNER_NAME=owner", "OWNER_PASSWORD=a password for tests"]
-  test_db.run(main, database.Migrations.steps, settings: settings, scene)
+
+  // No channel has the id of a station or the number 1, so mixing those up can't go unnoticed.
+  inserts: List<Sql> = ["alter sequence channel_id_seq restart with 1001"]
+  test_db.run(main, database.Migrations.steps, settings: settings, inserts: inserts, scene)
 }
 
 // ## People
@@ -687,7 +691,7 @@ test "the database refuses a gap, a changed message and an overfull window" {
     expect breaks("shrinks_while_full", "update channel set shrinking_to = 1")
     expect breaks("counts_in_order", "update channel set acknowledged = 1")
     expect breaks("counts_in_order", "update channel set window_size = 9, sent = 6")
-    expect breaks("number_fkey", "insert into in_flight values (1, 6, 1, now(), false)")
+    expect breaks("number_fkey", "insert into in_flight select id, 6, 1, now() from channel")
     expect breaks("message_is_final", "update message set body = 'other'")
     expect breaks("message_is_kept", "delete from message where number = 2")
     expect breaks(
@@ -892,7 +896,7 @@ test "a deadline that passes while the server is down isn't forgotten" {
 
 test "a fetch just after a deadline is sent the message again, once" {
   with_server(() => {
-    plant = timed_plant(1_000)
+    plant = new_plant(timeout_ms: 1_000)
     plant.post_up_to(1)
     _ = plant.fetch(0)
     wait_until(plant.deadline() + 50ms)
@@ -904,7 +908,7 @@ test "a fetch just after a deadline is sent the message again, once" {
 
 test "just after a deadline an operator sees what's overdue, and the rest of the window is resent" {
   with_server(() => {
-    plant = timed_plant(1_000, window_size: 2)
+    plant = new_plant(window_size: 2, timeout_ms: 1_000)
     plant.post_up_to(3)
     expect carries(plant.fetch(0), sets([1, 2]))
     wait_until(plant.deadline() + 50ms)
@@ -916,7 +920,7 @@ test "just after a deadline an operator sees what's overdue, and the rest of the
 
 test "nothing is sent again before its deadline, or once it's acknowledged just after it" {
   with_server(() => {
-    plant = timed_plant(10_000)
+    plant = new_plant()
     plant.post_up_to(1)
     _ = plant.fetch(0)
     deadline = plant.deadline()
@@ -944,7 +948,7 @@ test "a window that an older build saved goes by its deadlines, and not by that 
 
 test "setting the clock back doesn't hold up a STOP" {
   with_server(() => {
-    plant = timed_plant(2_000, window_size: 16)
+    plant = new_plant(window_size: 16, timeout_ms: 2_000)
     plant.post_up_to(1)
     _ = plant.fetch(0)
     move_clock(-1h)
@@ -1059,9 +1063,7 @@ test "a message is overdue and sent again from its deadline on, and never before
 
 test "a fetch's messages and copies are in order, however they're stored" {
   with_server(() => {
-    north = new_plant()
-    wide = add_channel(north.owner, north.station_id, "wide", window_size: 4).int_at("id")
-    plant = Plant { ..north, channel: wide }
+    plant = new_plant(window_size: 4)
     plant.post_up_to(5)
     store_backwards()
     expect carries(plant.fetch(0), sets([1, 2, 3, 4]))
@@ -1152,7 +1154,8 @@ test "an operator looks up one message, which is as the history shows it" {
   with_server(() => {
     desk = new_desk()
     plant = desk.plant
-    expect post(plant.owner, plant.channel - 1, "another channel's").status() == 201
+    other = plant.another_channel("valves")
+    expect post(plant.owner, other.channel, "another channel's").status() == 201
     desk.post_each(["open"])
     expect post(plant.owner, plant.channel, "close").status() == 201
 
@@ -1311,6 +1314,7 @@ test "a fetch that was overtaken can't cancel a message that the station got" {
   with_server(() => {
     desk = new_desk(timeout_ms: 1_000)
     plant = desk.plant
+    _ = plant.another_channel("valves")  // Its serial stays at 0.
     desk.post_each(["OPEN"])
     expect carries(plant.fetch_with(0, serial: 2), ["1 OPEN"]) and desk.withdraw(1, 1) == [0, 1, 0]
     wait_until(plant.deadline())
@@ -1321,7 +1325,7 @@ test "a fetch that was overtaken can't cancel a message that the station got" {
     for serial in [1, 2] { expect is_conflict(plant.fetch_with(0, serial), "overtaken") }
     expect test_db.rows("select * from channel, in_flight, stale_message") == before
     expect plant.ack(1).status() == 200 and plant.fate_of(1) == "delivered, withdrawn"
-    expect plant.serials() == [0, 2]
+    expect plant.serials() == [2, 0]
   })
 }
 
@@ -1329,6 +1333,7 @@ test "a later serial still cancels what the station missed, and a refused one is
   with_server(() => {
     desk = new_desk(timeout_ms: 1_000)
     plant = desk.plant
+    _ = plant.another_channel("valves")  // Its serial stays at 0.
     desk.post_each(["OPEN"])
     expect plant.fetch_with(0, serial: 1).status() == 200 and desk.withdraw(1, 1) == [0, 1, 0]
     wait_until(plant.deadline())
@@ -1341,7 +1346,7 @@ test "a later serial still cancels what the station missed, and a refused one is
     }
 
     expect is_conflict(plant.fetch_with(5, serial: 9), "beyond_sent")
-    expect plant.fetch(1).status() == 200 and plant.serials() == [0, 3]
+    expect plant.fetch(1).status() == 200 and plant.serials() == [3, 0]
   })
 }
 
@@ -1374,7 +1379,7 @@ test "a post supersedes its own channel's earlier messages with that subject" {
     }
 
     desk.post_each(["STOP"])
-    other = Desk { ..copy desk, plant: Plant { ..copy plant, channel: plant.channel - 1 } }
+    other = Desk { ..copy desk, plant: plant.another_channel("valves") }
     expect other.post_about("flow", "7").status() == 201
     expect plant.history("state") == ["cancelled", "cancelled", "waiting", "waiting", "waiting"]
     expect plant.history("subject") == ["flow", "flow", "mode", "flow", "null"]
@@ -1590,15 +1595,15 @@ test "setting the clock back puts off an expiry that nobody has seen, and no oth
 
 test "a resize shows in the reply and to operators, and is of just the channel that it names" {
   with_server(() => {
-    office = new_office()
-    plant = office.plant
+    plant = new_plant().another_channel("fans", window_size: 16, timeout_ms: 30_000)
+    office = Office { ada: add_person(plant.owner, "ada", :admin).client, plant }
     expect office.ada.post("/channels", `{"station_id":1,"name":"valves"}`).status() == 201
     plant.post_up_to(40)
     for _ in 0..2 {
       reply = office.resize(32)
       expect reply.status() == 200
       expect reply.body
-        == `{"id":2,"station_id":1,"name":"timed","window_size":32,"shrinking_to":null,"ack_timeout_ms":30000}`
+        == `{"id":1002,"station_id":1,"name":"fans","window_size":32,"shrinking_to":null,"ack_timeout_ms":30000}`
     }
 
     operator = add_person(plant.owner, "olga", :operator).client
@@ -1753,10 +1758,10 @@ test "a window shrinks with each acknowledgement, even after a restart" {
     start([])
 
     expect plant.ack(10).status() == 200
-    expect sizes_in(plant.owner.get("/channels"), "items.1.") == (6, 4)
+    expect sizes_in(plant.owner.get("/channels"), "items.0.") == (6, 4)
       and carries(plant.fetch(16), [])
     expect plant.ack(14).status() == 200
-    expect sizes_in(plant.owner.get("/channels"), "items.1.") == (4, none)
+    expect sizes_in(plant.owner.get("/channels"), "items.0.") == (4, none)
     expect carries(plant.fetch(16), sets([17, 18]))
   })
 }
@@ -1965,18 +1970,18 @@ fn Model.expect_operators_view(self) {
 
 // Two channels of one station, which have messages of the same numbers.
 fn two_models() -> List<Model> {
-  plant = new_plant()
-  [3, 1].map(window_size => {
-    body = json.object()
-      .put("station_id", plant.station_id)
-      .put("name", "window of {window_size}")
-      .put("window_size", window_size)
+  wide = new_plant(window_size: 3, timeout_ms: 30_000)
+  narrow = wide.another_channel("valves", window_size: 1, timeout_ms: 30_000)
+  var models: List<Model> = [
+    Model { plant: wide, window_size: 3 },
+    Model { plant: narrow, window_size: 1 },
+  ]
 
-    channel = plant.owner.post("/channels", body.finish()).int_at("id")
-    var model = Model { plant: Plant { ..copy plant, channel }, window_size }
+  for edit model in models {
     for _ in 0..2 { model.post() }
-    model
-  })
+  }
+
+  models
 }
 
 // How far a number is below the highest one sent, so -1 is just beyond it.
@@ -2026,7 +2031,7 @@ fn play(actions: [Action]) {
     }
 
     for model in models { model.expect_operators_view() }
-    expect models[0].plant.serials()[1..] == models.map(model => model.serials.max() else 0)
+    expect models[0].plant.serials() == models.map(model => model.serials.max() else 0)
   }
 }
 
@@ -2119,7 +2124,7 @@ type Steps = List<Step> where 20 <= it.size <= 30
 test "messages go stale as they do in the model" (steps: Steps) {
   set_time_limit(5m)
   with_server(() => {
-    var model = Model { plant: timed_plant(30_000), window_size: 3 }
+    var model = Model { plant: new_plant(timeout_ms: 30_000), window_size: 3 }
     for topic in Topic.all { model.post(topic.name, expires: topic == :flow) }
     for step in steps {
       (acknowledged, sent) = (model.acknowledged(), model.sent())
@@ -2473,7 +2478,7 @@ test "a resize that's waiting for its channel counts what a fetch ahead of it ha
 test "whatever fails, a resize that was accepted lasts, and none touches what's in flight" {
   set_time_limit(5m)
   with_server(() => {
-    plant = timed_plant(86_400_000, window_size: 1)
+    plant = new_plant(window_size: 1, timeout_ms: 86_400_000)
     plant.post_up_to(3)
     _ = plant.fetch(0)
     before = plant.show().json_at("window")

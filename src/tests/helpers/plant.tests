@@ -4,42 +4,49 @@ import server/scenarios { Reply, TestClient, wait }
 import ./callers { add_person, add_station, log_in, new_link }
 import ./replies { field, time_at }
 
-// A plant with one station, whose channel has a window of three and a timeout of ten seconds.
+// A station, with its link and one of its channels.
 pub data Plant { owner: TestClient, link: TestClient, station_id: Int, channel: Int }
 
-pub fn add_channel(admin: TestClient, station_id: Int, name: Str, window_size: Int = 3) -> Reply {
+pub fn add_channel(
+  admin: TestClient,
+  station_id: Int,
+  name: Str,
+  window_size: Int = 3,
+  timeout_ms: Int = 10_000,
+) -> Reply {
   body = json.object()
     .put("station_id", station_id)
     .put("name", name)
     .put("window_size", window_size)
-    .put("ack_timeout_ms", 10_000)
+    .put("ack_timeout_ms", timeout_ms)
 
   admin.post("/channels", body.finish())
 }
 
-pub fn new_plant(name: Str = "North") -> Plant {
+// Adds a station with just one channel. Many tests count on this window and timeout.
+pub fn new_plant(name: Str = "North", window_size: Int = 3, timeout_ms: Int = 10_000) -> Plant {
   owner = log_in("owner").client
   station_id = add_station(owner, name)
-  channel = add_channel(owner, station_id, "pumps").int_at("id")
+  channel = add_channel(owner, station_id, "pumps", window_size, timeout_ms).int_at("id")
   Plant { link: new_link(owner, station_id), owner, station_id, channel }
 }
 
-pub fn timed_plant(timeout_ms: Int, window_size: Int = 3) -> Plant {
-  plant = new_plant()
-  body = json.object()
-    .put("station_id", plant.station_id)
-    .put("name", "timed")
-    .put("window_size", window_size)
-    .put("ack_timeout_ms", timeout_ms)
-
-  Plant { ..copy plant, channel: plant.owner.post("/channels", body.finish()).int_at("id") }
+// Adds a channel to the same station, and returns the plant whose requests go to that one.
+pub fn Plant.another_channel(
+  self,
+  name: Str,
+  window_size: Int = 3,
+  timeout_ms: Int = 10_000,
+) -> Plant {
+  added = add_channel(@owner, @station_id, name, window_size, timeout_ms)
+  Plant { ..copy self, channel: added.int_at("id") }
 }
 
 // The supervisor sam, and a channel of his plant's.
 pub data Desk { plant: Plant, sam: TestClient }
 
 pub fn new_desk(timeout_ms: Int = 30_000, window_size: Int = 16) -> Desk {
-  plant = timed_plant(timeout_ms, window_size)
+  plant = new_plant(window_size: window_size, timeout_ms: timeout_ms)
   Desk { sam: add_person(plant.owner, "sam", :supervisor).client, plant }
 }
 
@@ -47,7 +54,7 @@ pub fn new_desk(timeout_ms: Int = 30_000, window_size: Int = 16) -> Desk {
 pub data Office { plant: Plant, ada: TestClient }
 
 pub fn new_office(timeout_ms: Int = 30_000, window_size: Int = 16) -> Office {
-  plant = timed_plant(timeout_ms, window_size)
+  plant = new_plant(window_size: window_size, timeout_ms: timeout_ms)
   Office { ada: add_person(plant.owner, "ada", :admin).client, plant }
 }
 
