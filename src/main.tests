@@ -14,13 +14,11 @@ import ./tests/helpers/callers {
   KeysBody, Person, add_account, add_person, add_station, ask_for_key, disable, keep_keys,
   key_works, log_in, new_link, password, revoke_keys, try_log_in,
 }
-import ./tests/helpers/plant {
-  Desk, Office, Plant, add_channel, from_to, new_desk, new_office, new_plant, post, resize, sets,
-  wait_until, withdraw,
-}
+import ./tests/helpers/plant { Plant, add_channel, from_to, new_plant, sets, wait_until }
 import ./tests/helpers/postgres { Lock, breaks, held_up, hold_locks, run_sql, store_backwards }
 import ./tests/helpers/replies {
-  carries, field, flights_in, is_conflict, items_in, keys_in, sizes_in, time_at, window_in,
+  carries, counts_in, field, flights_in, is_conflict, items_in, keys_in, sizes_in, time_at,
+  window_in,
 }
 
 with scenarios
@@ -148,7 +146,7 @@ fn two_admins() -> TwoAdmins {
   link = new_link(ann.client, north)
   _ = new_link(ann.client, south)
   TwoAdmins {
-    north: Plant { owner, link, station_id: north, channel },
+    north: Plant { caller: copy owner, owner, link, station_id: north, channel },
     south: new_link(bob.client, south),
     ann,
     bob,
@@ -245,7 +243,7 @@ test "whoever disables a key's maker has to choose, and a refusal changes nothin
 test "an admin who's disabled with `revoke` can't swallow a message, which waits for a new key" {
   with_server(() => {
     TwoAdmins { north, south, ann, .. } = two_admins()
-    expect post(north.owner, north.channel, "STOP").status() == 201
+    expect north.post("STOP").status() == 201
     expect disable(north.owner, ann.id, revoke_keys).status() == 204
     expect north.fetch(0).status() == 401 and north.ack(1).status() == 401 and key_works(south)
     expect keys_in(north.owner.get("/keys")) == ["South by bob"]
@@ -626,14 +624,12 @@ test "a timeout is a second to a day, and a name has 1 to 100 characters" {
 test "each channel numbers its messages from one, and a refused post uses no number" {
   with_server(() => {
     plant = new_plant()
-    valves = add_channel(plant.owner, plant.station_id, "valves").int_at("id")
+    valves = plant.another_channel("valves")
     plant.post_up_to(2)
-    expect post(plant.owner, valves, "open").int_at("number") == 1
-    expect post(plant.owner, valves + 1, "open").status() == 404
+    expect valves.post("open").int_at("number") == 1
+    expect Plant { ..copy plant, channel: valves.channel + 1 }.post("open").status() == 404
 
-    for body in ["", "x".repeat(4_097), "a\0b"] {
-      expect post(plant.owner, plant.channel, body).status() == 400
-    }
+    for body in ["", "x".repeat(4_097), "a\0b"] { expect plant.post(body).status() == 400 }
 
     plant.post_up_to(3, from: 3)
     listed = plant.owner.get("/channels/{plant.channel}/messages")
@@ -643,42 +639,37 @@ test "each channel numbers its messages from one, and a refused post uses no num
 
 test "a supervisor posts, and an operator or a link can't" {
   with_server(() => {
-    Plant { owner, link, channel, station_id } = new_plant()
-    supervisor = add_person(owner, "sam", :supervisor).client
-    expect post(add_person(owner, "olga", :operator).client, channel, "stop").status() == 403
-    expect post(link, channel, "stop").status() == 401
-    expect post(supervisor, channel, "stop").int_at("number") == 1
-    expect add_channel(supervisor, station_id, "valves").status() == 403
+    plant = new_plant().by_new("sam", :supervisor)
+    expect plant.by_new("olga", :operator).post("stop").status() == 403
+    expect plant.by(plant.link).post("stop").status() == 401
+    expect plant.post("stop").int_at("number") == 1
+    expect add_channel(plant.caller, plant.station_id, "valves").status() == 403
   })
 }
 
 test "posts at the same time get consecutive numbers, and a repeat gets its first one" {
   with_server(() => {
-    Plant { owner, channel, .. } = new_plant()
-    numbers = tasks.map_index(8, i => {
-      post(owner.with_header("idempotency-key", "key {i % 4}"), channel, "stop").int_at("number")
-    })
-
+    plant = new_plant()
+    numbers = tasks.map_index(8, i => plant.under_key("key {i % 4}").post("stop").int_at("number"))
     expect numbers[..4] == numbers[4..] and numbers[..4].sorted() == [1, 2, 3, 4]
   })
 }
 
 test "a post is a repeat for a day, and only if it's the same message to the same channel" {
   with_server(() => {
-    Plant { owner, channel, station_id, .. } = new_plant()
-    valves = add_channel(owner, station_id, "valves").int_at("id")
-    sender = owner.with_header("idempotency-key", "first")
-    expect post(sender, channel, "stop").int_at("number") == 1
-    expect post(sender, channel, "start").status() == 409
-    expect post(sender, valves, "stop").status() == 409
+    sender = new_plant().under_key("first")
+    valves = sender.another_channel("valves")
+    expect sender.post("stop").int_at("number") == 1
+    expect sender.post("start").status() == 409
+    expect valves.post("stop").status() == 409
 
-    other = add_person(owner, "sam", :supervisor).client.with_header("idempotency-key", "first")
-    expect post(other, channel, "stop").int_at("number") == 2
+    other = sender.by_new("sam", :supervisor).under_key("first")
+    expect other.post("stop").int_at("number") == 2
 
     kill()
     wait(23h)
     start([])
-    expect post(sender, channel, "stop").int_at("number") == 1
+    expect sender.post("stop").int_at("number") == 1
   })
 }
 
@@ -739,11 +730,9 @@ test "a station gets a body just as it was posted, with the time of its posting"
   with_server(() => {
     plant = new_plant()
     bodies = [" \"Mode\" = 'A';\\\r\n", "é".repeat(2_048), " "]
-    for body in bodies {
-      expect post(plant.owner, plant.channel, body).status() == 201
-    }
+    for body in bodies { expect plant.post(body).status() == 201 }
 
-    expect post(plant.owner, plant.channel, "é".repeat(2_049)).status() == 400
+    expect plant.post("é".repeat(2_049)).status() == 400
 
     kill()
     wait(7 * day)
@@ -772,7 +761,7 @@ test "a key that's kept outlasts the admin who made it, and a message outlasts i
     north = new_plant()
     Person { id, client: admin } = add_person(north.owner, "ada", :admin)
     plant = Plant { ..copy north, link: new_link(admin, north.station_id) }
-    expect post(admin, plant.channel, "set 1").status() == 201
+    expect plant.by(admin).post("set 1").status() == 201
 
     change = json.object().put("password", password).put("new_password", "another one").finish()
     expect admin.post("/password", change).status() == 200
@@ -952,7 +941,7 @@ test "setting the clock back doesn't hold up a STOP" {
     plant.post_up_to(1)
     _ = plant.fetch(0)
     move_clock(-1h)
-    expect post(plant.owner, plant.channel, "STOP").status() == 201
+    expect plant.post("STOP").status() == 201
     expect flights_in(plant.show()) == [(1, true)]
     expect carries(plant.fetch(0), ["1 set 1", "2 STOP"]) and carries(plant.fetch(0), [])
     expect flights_in(plant.show()) == [(2, false), (1, false)]
@@ -1014,7 +1003,7 @@ test "however long a request waits for its channel, its times are from when its 
       delay = Duration.from_seconds(seconds)
       turn = Clock.now() + delay
       reply = held_up(lock, delay, () => match call {
-        :post => post(plant.owner, plant.channel, "stop")
+        :post => plant.post("stop")
         :fetch => plant.fetch(sent)
         :ack => plant.ack(sent)
       })
@@ -1152,12 +1141,11 @@ test "an operator sees the oldest unacknowledged message first, however they're 
 
 test "an operator looks up one message, which is as the history shows it" {
   with_server(() => {
-    desk = new_desk()
-    plant = desk.plant
+    plant = new_plant().by_new("sam", :supervisor)
     other = plant.another_channel("valves")
-    expect post(plant.owner, other.channel, "another channel's").status() == 201
-    desk.post_each(["open"])
-    expect post(plant.owner, plant.channel, "close").status() == 201
+    other.post_each(["another channel's"])
+    plant.post_each(["open"])
+    plant.by(plant.owner).post_each(["close"])
 
     path = "/channels/{plant.channel}/messages"
     shown = add_person(plant.owner, "olga", :operator).client.get("{path}/1")
@@ -1210,13 +1198,11 @@ test "a message that an older build saw acknowledged is delivered, at no known t
 
 test "a withdrawal cancels what hasn't been sent, and its blanks take room in the window" {
   with_server(() => {
-    desk = new_desk(window_size: 2)
-    plant = desk.plant
-    desk.post_each(["a", "b", "c", "d", "e"])
+    plant = new_plant(window_size: 2).by_new("sam", :supervisor)
+    plant.post_each(["a", "b", "c", "d", "e"])
     expect carries(plant.fetch(0), ["1 a", "2 b"]) and plant.ack(1).status() == 200
     for _ in 0..2 {
-      expect withdraw(desk.sam, plant.channel, 1, 4).body
-        == `{"cancelled":2,"in_flight":1,"delivered":1}`
+      expect plant.withdraw(1, 4).body == `{"cancelled":2,"in_flight":1,"delivered":1}`
     }
 
     expect plant.history("stale") == ["null", "withdrawn", "withdrawn", "withdrawn", "null"]
@@ -1227,20 +1213,20 @@ test "a withdrawal cancels what hasn't been sent, and its blanks take room in th
       == ["delivered", "delivered", "cancelled", "cancelled", "in_flight"]
 
     // The first to withdraw a message is the one who's named.
-    expect withdraw(plant.owner, plant.channel, 1, 5).status() == 200
+    expect plant.by(plant.owner).withdraw(1, 5).status() == 200
     expect plant.history("withdrawn_by_name") == ["null", "sam", "sam", "sam", "owner"]
-    expect plant.look(2).text_at("stale") == "withdrawn" and desk.withdraw(2, 3) == [1, 0, 1]
+    expect plant.look(2).text_at("stale") == "withdrawn"
+      and counts_in(plant.withdraw(2, 3)) == [1, 0, 1]
   })
 }
 
 // A message has been fetched and then withdrawn, and nothing was sent again until its deadline.
 fn withdrawn_in_flight() -> Plant {
-  desk = new_desk(timeout_ms: 2_000)
-  plant = desk.plant
-  desk.post_each(["setpoint 900"])
+  plant = new_plant(timeout_ms: 2_000).by_new("sam", :supervisor)
+  plant.post_each(["setpoint 900"])
   expect carries(plant.fetch(0), ["1 setpoint 900"])
   deadline = plant.deadline()
-  expect desk.withdraw(1, 1) == [0, 1, 0]
+  expect counts_in(plant.withdraw(1, 1)) == [0, 1, 0]
   expect carries(plant.fetch(0), []) and plant.deadline() == deadline
   wait_until(deadline)
   plant
@@ -1269,34 +1255,33 @@ test "a withdrawn message that the station got isn't cancelled by a blank copy" 
 
 test "a withdrawal needs a supervisor and a range that was posted, and a refusal changes nothing" {
   with_server(() => {
-    desk = new_desk()
-    Plant { owner, link, channel, .. } = desk.plant
-    desk.post_each(["a", "b"])
+    plant = new_plant().by_new("sam", :supervisor)
+    plant.post_each(["a", "b"])
     for (from, through) in [(0, 1), (2, 1), (4, 3), (-1, -1)] {
-      expect withdraw(desk.sam, channel, from, through).status() == 400
+      expect plant.withdraw(from, through).status() == 400
     }
 
     for body in [`{"from":1}`, `{"from":null,"through":1}`, `{"from":1,"through":1.5}`] {
-      expect desk.sam.post("/channels/{channel}/withdraw", body).status() == 400
+      expect plant.caller.post("/channels/{plant.channel}/withdraw", body).status() == 400
     }
 
     for through in [3, Int.max_value()] {
-      expect is_conflict(withdraw(desk.sam, channel, 1, through), "beyond_posted")
+      expect is_conflict(plant.withdraw(1, through), "beyond_posted")
     }
 
-    expect withdraw(add_person(owner, "olga", :operator).client, channel, 1, 2).status() == 403
-    expect withdraw(link, channel, 1, 2).status() == 401
-    expect withdraw(desk.sam, 99, 1, 2).status() == 404
-      and withdraw(desk.sam, 99, 0, 2).status() == 400
-    expect desk.plant.history("state") == ["waiting", "waiting"]
+    expect plant.by_new("olga", :operator).withdraw(1, 2).status() == 403
+    expect plant.by(plant.link).withdraw(1, 2).status() == 401
+    missing = Plant { ..copy plant, channel: 99 }
+    expect missing.withdraw(1, 2).status() == 404 and missing.withdraw(0, 2).status() == 400
+    expect plant.history("state") == ["waiting", "waiting"]
   })
 }
 
 test "the database refuses to change why a message is stale, or to undo its cancelling" {
   with_server(() => {
-    desk = new_desk()
-    desk.post_each(["a"])
-    expect desk.withdraw(1, 1) == [1, 0, 0]
+    plant = new_plant().by_new("sam", :supervisor)
+    plant.post_each(["a"])
+    expect counts_in(plant.withdraw(1, 1)) == [1, 0, 0]
     expect breaks("stale_is_only_cancelled", "update stale_message set is_cancelled = false")
     expect breaks("stale_is_only_cancelled", "update stale_message set withdrawn_by = 'other'")
     expect breaks("stale_is_only_cancelled", "update stale_message set number = 2")
@@ -1312,11 +1297,11 @@ test "the database refuses to change why a message is stale, or to undo its canc
 
 test "a fetch that was overtaken can't cancel a message that the station got" {
   with_server(() => {
-    desk = new_desk(timeout_ms: 1_000)
-    plant = desk.plant
+    plant = new_plant(timeout_ms: 1_000).by_new("sam", :supervisor)
     _ = plant.another_channel("valves")  // Its serial stays at 0.
-    desk.post_each(["OPEN"])
-    expect carries(plant.fetch_with(0, serial: 2), ["1 OPEN"]) and desk.withdraw(1, 1) == [0, 1, 0]
+    plant.post_each(["OPEN"])
+    expect carries(plant.fetch_with(0, serial: 2), ["1 OPEN"])
+      and counts_in(plant.withdraw(1, 1)) == [0, 1, 0]
     wait_until(plant.deadline())
     kill()
     start([])
@@ -1331,11 +1316,11 @@ test "a fetch that was overtaken can't cancel a message that the station got" {
 
 test "a later serial still cancels what the station missed, and a refused one isn't counted" {
   with_server(() => {
-    desk = new_desk(timeout_ms: 1_000)
-    plant = desk.plant
+    plant = new_plant(timeout_ms: 1_000).by_new("sam", :supervisor)
     _ = plant.another_channel("valves")  // Its serial stays at 0.
-    desk.post_each(["OPEN"])
-    expect plant.fetch_with(0, serial: 1).status() == 200 and desk.withdraw(1, 1) == [0, 1, 0]
+    plant.post_each(["OPEN"])
+    expect plant.fetch_with(0, serial: 1).status() == 200
+      and counts_in(plant.withdraw(1, 1)) == [0, 1, 0]
     wait_until(plant.deadline())
     expect carries(plant.fetch_with(0, serial: 3), ["1 (withdrawn)"])
     expect plant.fate_of(1) == "cancelled, withdrawn"
@@ -1372,15 +1357,14 @@ test "a serial is judged after the body and the channel, and before `received`" 
 
 test "a post supersedes its own channel's earlier messages with that subject" {
   with_server(() => {
-    desk = new_desk()
-    plant = desk.plant
+    plant = new_plant(window_size: 16).by_new("sam", :supervisor)
     for (subject, body) in [("flow", "40"), ("flow", "41"), ("mode", "auto"), ("flow", "42")] {
-      expect desk.post_about(subject, body).status() == 201
+      expect plant.post(body, subject).status() == 201
     }
 
-    desk.post_each(["STOP"])
-    other = Desk { ..copy desk, plant: plant.another_channel("valves") }
-    expect other.post_about("flow", "7").status() == 201
+    plant.post_each(["STOP"])
+    other = plant.another_channel("valves")
+    expect other.post("7", subject: "flow").status() == 201
     expect plant.history("state") == ["cancelled", "cancelled", "waiting", "waiting", "waiting"]
     expect plant.history("subject") == ["flow", "flow", "mode", "flow", "null"]
     expect plant.show().int_at("behind") == 5
@@ -1397,31 +1381,30 @@ test "a post supersedes its own channel's earlier messages with that subject" {
       and plant.look(1).text_at("posted_by_name") == "sam"
 
     // One that has been acknowledged can't go stale.
-    expect desk.post_about("flow", "43").status() == 201 and field(plant.look(4), "stale") == "null"
+    expect plant.post("43", subject: "flow").status() == 201
+      and field(plant.look(4), "stale") == "null"
   })
 }
 
 test "a subject has 1 to 100 characters, and is compared exactly" {
   with_server(() => {
-    desk = new_desk()
-    for subject in ["", "é".repeat(101), "a\0b"] {
-      expect desk.post_about(subject, "x").status() == 400
-    }
+    plant = new_plant().by_new("sam", :supervisor)
+    for subject in ["", "é".repeat(101), "a\0b"] { expect plant.post("x", subject).status() == 400 }
 
-    expect desk.post_json(`{"body":"x","subject":null}`).status() == 400
+    expect plant.post_json(`{"body":"x","subject":null}`).status() == 400
 
     subjects = ["é".repeat(100), "flow", "Flow", "flow ", "fl%", "é", "e\u{301}"]
-    for subject in subjects { expect desk.post_about(subject, "x").status() == 201 }
-    expect desk.plant.history("subject") == subjects
-    expect desk.plant.history("state").all(state => state == "waiting")
+    for subject in subjects { expect plant.post("x", subject).status() == 201 }
+    expect plant.history("subject") == subjects
+    expect plant.history("state").all(state => state == "waiting")
   })
 }
 
 test "of several posts with one subject at the same time, only the last isn't superseded" {
   with_server(() => {
-    desk = new_desk()
-    _ = tasks.map_index(4, task => desk.post_about("flow", "{task}"))
-    expect desk.plant.history("stale") == ["superseded", "superseded", "superseded", "null"]
+    plant = new_plant().by_new("sam", :supervisor)
+    _ = tasks.map_index(4, task => plant.post("{task}", subject: "flow"))
+    expect plant.history("stale") == ["superseded", "superseded", "superseded", "null"]
   })
 }
 
@@ -1429,10 +1412,9 @@ test "of several posts with one subject at the same time, only the last isn't su
 
 test "a message expires with no call from the link, unless it has been acknowledged" {
   with_server(() => {
-    desk = new_desk()
-    plant = desk.plant
-    expires_at = desk.post_expiring("open", 1_000)
-    _ = desk.post_expiring("close", 60_000)
+    plant = new_plant().by_new("sam", :supervisor)
+    expires_at = plant.post_expiring("open", 1_000)
+    _ = plant.post_expiring("close", 60_000)
     expect plant.fate_of(1) == "waiting, null"
     wait_until(expires_at + 50ms)
     expect plant.fate_of(1) == "cancelled, expired"
@@ -1442,7 +1424,7 @@ test "a message expires with no call from the link, unless it has been acknowled
     expect time_at(reply, "messages.0.expires_at") == expires_at
     expect time_at(reply, "messages.1.expires_at") == time_at(reply, "messages.1.posted_at") + 60s
 
-    _ = desk.post_expiring("open", 1_000)
+    _ = plant.post_expiring("open", 1_000)
     expect carries(plant.fetch(2), ["3 open"]) and plant.ack(3).status() == 200
     wait(2s)
     expect plant.fate_of(3) == "delivered, null"
@@ -1451,36 +1433,34 @@ test "a message expires with no call from the link, unless it has been acknowled
 
 test "a lifetime is a second to a week, and a message with none has a null `expires_at`" {
   with_server(() => {
-    desk = new_desk()
-    desk.post_each(["a", "b"])
+    plant = new_plant().by_new("sam", :supervisor)
+    plant.post_each(["a", "b"])
     for ms in ["999", "604800001", "null", "-1", "1000.5", `"1000"`] {
-      expect desk.post_json(`{"body":"x","expires_in_ms":` + ms + "}").status() == 400
+      expect plant.post_json(`{"body":"x","expires_in_ms":` + ms + "}").status() == 400
     }
 
-    expect desk.plant.history("state") == ["waiting", "waiting"]
-    expect desk.plant.history("expires_at") == ["null", "null"]
-    expect desk.post_expiring("c", 604_800_000)
-      == time_at(desk.plant.look(3), "posted_at") + 7 * day
-    expect field(desk.plant.fetch(0), "messages.0.expires_at") == "null"
+    expect plant.history("state") == ["waiting", "waiting"]
+    expect plant.history("expires_at") == ["null", "null"]
+    expect plant.post_expiring("c", 604_800_000) == time_at(plant.look(3), "posted_at") + 7 * day
+    expect field(plant.fetch(0), "messages.0.expires_at") == "null"
   })
 }
 
 test "a repeated post supersedes nothing more and keeps its expiry, and the first reason stands" {
   with_server(() => {
-    desk = new_desk()
-    plant = desk.plant
-    keyed = Desk { ..copy desk, sam: desk.sam.with_header("idempotency-key", "first") }
+    plant = new_plant().by_new("sam", :supervisor)
+    keyed = plant.under_key("first")
     first = `{"body":"a","subject":"flow","expires_in_ms":60000}`
     expect keyed.post_json(first).int_at("number") == 1
     expires_at = plant.look(1).text_at("expires_at")
-    expect desk.post_about("flow", "b").status() == 201
-      and desk.post_about("Flow", "c").status() == 201
+    expect plant.post("b", subject: "flow").status() == 201
+      and plant.post("c", subject: "Flow").status() == 201
 
     wait(1s)
     expect keyed.post_json(first).int_at("number") == 1
     expect plant.look(1).text_at("expires_at") == expires_at
     expect plant.history("state") == ["cancelled", "waiting", "waiting"]
-    expect desk.withdraw(1, 1) == [1, 0, 0]
+    expect counts_in(plant.withdraw(1, 1)) == [1, 0, 0]
     wait(60s)
     expect plant.fate_of(1) == "cancelled, superseded"
     expect field(plant.look(1), "withdrawn_by_name") == "null"
@@ -1493,15 +1473,14 @@ type FirstToNotice = history | withdrawal | post | resend | copy_sent | ack
 test "whatever first meets an expired message in flight, its reason is `expired`" {
   first = each(FirstToNotice.all)
   with_server(() => {
-    desk = new_desk(timeout_ms: 2_000)
-    plant = desk.plant
-    expect desk.post_json(`{"body":"a","subject":"flow","expires_in_ms":1000}`).status() == 201
+    plant = new_plant(timeout_ms: 2_000).by_new("sam", :supervisor)
+    expect plant.post("a", subject: "flow", expires_in_ms: 1_000).status() == 201
     expect carries(plant.fetch(0), ["1 a"])
     wait(3s)
     expect match first {
       :history => plant.history("stale") == ["expired"]
-      :withdrawal => desk.withdraw(1, 1) == [0, 1, 0]
-      :post => desk.post_about("flow", "b").status() == 201
+      :withdrawal => counts_in(plant.withdraw(1, 1)) == [0, 1, 0]
+      :post => plant.post("b", subject: "flow").status() == 201
       :resend => carries(plant.fetch(0), ["1 (expired)"])
       :copy_sent => carries(plant.fetch(1), [], copies: ["1 (expired)"])
       :ack => plant.ack(1).status() == 200
@@ -1521,18 +1500,18 @@ test "whatever first meets an expired message in flight, its reason is `expired`
 
 test "a message that's first sent after it expired is cancelled, though nobody had looked at it" {
   with_server(() => {
-    desk = new_desk()
-    wait_until(desk.post_expiring("open", 1_000))
-    expect carries(desk.plant.fetch(0), ["1 (expired)"]) and desk.plant.ack(1).status() == 200
-    expect desk.plant.fate_of(1) == "cancelled, expired"
+    plant = new_plant().by_new("sam", :supervisor)
+    wait_until(plant.post_expiring("open", 1_000))
+    expect carries(plant.fetch(0), ["1 (expired)"]) and plant.ack(1).status() == 200
+    expect plant.fate_of(1) == "cancelled, expired"
   })
 }
 
 test "a fetch that waits for its turn until a message has expired gets a blank" {
   with_server(() => {
-    desk = new_desk()
-    _ = desk.post_expiring("open", 1_000)
-    expect carries(held_up(each(Lock.all), 2s, () => desk.plant.fetch(0)), ["1 (expired)"])
+    plant = new_plant().by_new("sam", :supervisor)
+    _ = plant.post_expiring("open", 1_000)
+    expect carries(held_up(each(Lock.all), 2s, () => plant.fetch(0)), ["1 (expired)"])
   })
 }
 
@@ -1540,9 +1519,8 @@ test "a fetch that waits for its turn until a message has expired gets a blank" 
 test "a look at an expired message waits for a fetch or an acknowledgement that was in time" {
   (is_ack, is_listed) = (each(false, true), each(false, true))
   with_server(() => {
-    desk = new_desk()
-    plant = desk.plant
-    _ = desk.post_expiring("open", 1_000)
+    plant = new_plant().by_new("sam", :supervisor)
+    _ = plant.post_expiring("open", 1_000)
     if is_ack { _ = plant.fetch(0) }
     _ = tasks.map_index(3, task => match task {
       0 => hold_locks("lock table in_flight in exclusive mode", 2s)
@@ -1566,25 +1544,24 @@ test "a look at an expired message waits for a fetch or an acknowledgement that 
 
 test "a look doesn't wait for its channel unless there's an expiry to record" {
   with_server(() => {
-    desk = new_desk()
-    wait_until(desk.post_expiring("open", 1_000))
-    _ = desk.post_expiring("close", 60_000)
-    expect desk.plant.fate_of(1) == "cancelled, expired"
+    plant = new_plant().by_new("sam", :supervisor)
+    wait_until(plant.post_expiring("open", 1_000))
+    _ = plant.post_expiring("close", 60_000)
+    expect plant.fate_of(1) == "cancelled, expired"
     released_at = Clock.now() + 2s
     _ = tasks.map_index(2, task => {
       if task == 0 { return hold_locks("update channel set name = name", 2s) }
       wait(200ms)
-      expect desk.plant.history("state") == ["cancelled", "waiting"] and Clock.now() < released_at
+      expect plant.history("state") == ["cancelled", "waiting"] and Clock.now() < released_at
     })
   })
 }
 
 test "setting the clock back puts off an expiry that nobody has seen, and no other" {
   with_server(() => {
-    desk = new_desk()
-    plant = desk.plant
-    _ = desk.post_expiring("seen", 1_000)
-    wait_until(desk.post_expiring("unseen", 1_000))
+    plant = new_plant().by_new("sam", :supervisor)
+    _ = plant.post_expiring("seen", 1_000)
+    wait_until(plant.post_expiring("unseen", 1_000))
     expect plant.fate_of(1) == "cancelled, expired"
     move_clock(-1h)
     expect carries(plant.fetch(0), ["1 (expired)", "2 unseen"])
@@ -1595,15 +1572,14 @@ test "setting the clock back puts off an expiry that nobody has seen, and no oth
 
 test "a resize shows in the reply and to operators, and is of just the channel that it names" {
   with_server(() => {
-    plant = new_plant().another_channel("fans", window_size: 16, timeout_ms: 30_000)
-    office = Office { ada: add_person(plant.owner, "ada", :admin).client, plant }
-    expect office.ada.post("/channels", `{"station_id":1,"name":"valves"}`).status() == 201
+    plant = new_plant().another_channel("fans", window_size: 16).by_new("ada", :admin)
+    expect plant.caller.post("/channels", `{"station_id":1,"name":"valves"}`).status() == 201
     plant.post_up_to(40)
     for _ in 0..2 {
-      reply = office.resize(32)
+      reply = plant.resize(32)
       expect reply.status() == 200
       expect reply.body
-        == `{"id":1002,"station_id":1,"name":"fans","window_size":32,"shrinking_to":null,"ack_timeout_ms":30000}`
+        == `{"id":1002,"station_id":1,"name":"fans","window_size":32,"shrinking_to":null,"ack_timeout_ms":10000}`
     }
 
     operator = add_person(plant.owner, "olga", :operator).client
@@ -1619,13 +1595,12 @@ test "a resize shows in the reply and to operators, and is of just the channel t
 
 test "a larger window leaves what's in flight alone, and the next fetch fills it" {
   with_server(() => {
-    office = new_office(window_size: 2)
-    plant = office.plant
+    plant = new_plant(window_size: 2).by_new("ada", :admin)
     plant.post_up_to(5)
     expect carries(plant.fetch(0), sets([1, 2]))
     before = plant.show().json_at("window")
     wait(1s)
-    expect office.resize(4).status() == 200
+    expect plant.resize(4).status() == 200
 
     shown = plant.show()
     expect window_in(shown) == [1, 2] and flights_in(shown) == [(1, false), (1, false)]
@@ -1636,12 +1611,11 @@ test "a larger window leaves what's in flight alone, and the next fetch fills it
 
 test "a station whose reply was lost gets the larger window at the deadline, and nothing before" {
   with_server(() => {
-    office = new_office(timeout_ms: 2_000, window_size: 2)
-    plant = office.plant
+    plant = new_plant(window_size: 2, timeout_ms: 2_000).by_new("ada", :admin)
     plant.post_up_to(5)
     _ = plant.fetch(0)
     deadline = plant.deadline()
-    expect office.resize(4).status() == 200 and carries(plant.fetch(0), [])
+    expect plant.resize(4).status() == 200 and carries(plant.fetch(0), [])
     wait_until(deadline)
     expect carries(plant.fetch(0), sets([1, 2, 3, 4]))
     expect flights_in(plant.show()).map(flight => flight.0) == [2, 2, 1, 1]
@@ -1650,11 +1624,10 @@ test "a station whose reply was lost gets the larger window at the deadline, and
 
 test "a smaller window lasts through a restart" {
   with_server(() => {
-    office = new_office(window_size: 8)
-    plant = office.plant
+    plant = new_plant(window_size: 8).by_new("ada", :admin)
     plant.post_up_to(10)
     expect carries(plant.fetch(0), sets(from_to(1, 8))) and plant.ack(8).status() == 200
-    expect office.resize(1).status() == 200
+    expect plant.resize(1).status() == 200
     kill()
     start([])
     expect carries(plant.fetch(8), sets([9])) and plant.ack(9).status() == 200
@@ -1665,12 +1638,11 @@ test "a smaller window lasts through a restart" {
 test "the largest window takes a STOP past 300 blanks in two fetches" {
   set_time_limit(2m)
   with_server(() => {
-    office = new_office()
-    plant = office.plant
+    plant = new_plant(window_size: 16).by_new("ada", :admin)
     plant.post_up_to(300)
-    expect withdraw(plant.owner, plant.channel, 1, 300).int_at("cancelled") == 300
-    expect post(plant.owner, plant.channel, "STOP").int_at("number") == 301
-    expect office.resize(256).status() == 200
+    expect plant.withdraw(1, 300).int_at("cancelled") == 300
+    expect plant.post("STOP").int_at("number") == 301
+    expect plant.resize(256).status() == 200
 
     blanks = from_to(1, 300).map(number => "{number} (withdrawn)")
     expect carries(plant.fetch(0), blanks[..256]) and plant.ack(256).status() == 200
@@ -1680,9 +1652,8 @@ test "the largest window takes a STOP past 300 blanks in two fetches" {
 
 test "a resize needs an admin, a channel and a size of 1 to 256, and a refusal changes nothing" {
   with_server(() => {
-    office = new_office()
-    Plant { owner, link, channel, .. } = office.plant
-    for size in [0, 257] { expect office.resize(size).status() == 400 }
+    plant = new_plant(window_size: 16).by_new("ada", :admin)
+    for size in [0, 257] { expect plant.resize(size).status() == 400 }
     for body in [
       `{"window_size":null}`,
       `{"window_size":"4"}`,
@@ -1691,32 +1662,32 @@ test "a resize needs an admin, a channel and a size of 1 to 256, and a refusal c
       `{}`,
       "",
     ] {
-      expect office.ada.post("/channels/{channel}/resize", body).status() == 400
+      expect plant.caller.post("/channels/{plant.channel}/resize", body).status() == 400
     }
 
     for role in [Role.supervisor, :operator] {
-      expect resize(add_person(owner, role.name, role).client, channel, 4).status() == 403
+      expect plant.by_new(role.name, role).resize(4).status() == 403
     }
 
-    expect resize(link, channel, 4).status() == 401
-    expect resize(office.ada, 99, 4).status() == 404 and resize(office.ada, 99, 0).status() == 400
-    expect office.plant.show().int_at("window_size") == 16
-    expect resize(owner, channel, 4).int_at("window_size") == 4
+    expect plant.by(plant.link).resize(4).status() == 401
+    missing = Plant { ..copy plant, channel: 99 }
+    expect missing.resize(4).status() == 404 and missing.resize(0).status() == 400
+    expect plant.show().int_at("window_size") == 16
+    expect plant.by(plant.owner).resize(4).int_at("window_size") == 4
   })
 }
 
 test "a shrink that's undone changes nothing, and one that's finished leaves a plain window" {
   with_server(() => {
-    office = new_office(window_size: 4)
-    plant = office.plant
+    plant = new_plant(window_size: 4).by_new("ada", :admin)
     plant.post_up_to(6)
     _ = plant.fetch(0)
     before = test_db.rows("select * from channel, in_flight")
-    expect sizes_in(office.resize(3)) == (4, 3)
-    expect office.resize(4).status() == 200
+    expect sizes_in(plant.resize(3)) == (4, 3)
+    expect plant.resize(4).status() == 200
     expect test_db.rows("select * from channel, in_flight") == before
 
-    expect plant.ack(1).status() == 200 and sizes_in(office.resize(3)) == (3, none)
+    expect plant.ack(1).status() == 200 and sizes_in(plant.resize(3)) == (3, none)
     expect carries(plant.fetch(4), [])
     wait_until(plant.deadline())
     expect carries(plant.fetch(2), sets([3, 4]), copies: sets([2]))
@@ -1726,12 +1697,11 @@ test "a shrink that's undone changes nothing, and one that's finished leaves a p
 test "a window that's too large for its link shrinks, and a STOP gets through" {
   set_time_limit(2m)
   with_server(() => {
-    office = new_office(timeout_ms: 2_000)
-    plant = office.plant
-    expect post(plant.owner, plant.channel, "STOP").status() == 201
+    plant = new_plant(window_size: 16, timeout_ms: 2_000).by_new("ada", :admin)
+    expect plant.post("STOP").status() == 201
     plant.post_up_to(300, from: 2)
-    expect office.resize(256).status() == 200 and plant.fetch(0).int_at("messages.size") == 256
-    reply = office.resize(4)
+    expect plant.resize(256).status() == 200 and plant.fetch(0).int_at("messages.size") == 256
+    reply = plant.resize(4)
     expect reply.status() == 200 and sizes_in(reply) == (256, 4)
 
     wait_until(plant.deadline())
@@ -1750,10 +1720,9 @@ test "a window that's too large for its link shrinks, and a STOP gets through" {
 
 test "a window shrinks with each acknowledgement, even after a restart" {
   with_server(() => {
-    office = new_office()
-    plant = office.plant
+    plant = new_plant(window_size: 16).by_new("ada", :admin)
     plant.post_up_to(40)
-    expect carries(plant.fetch(0), sets(from_to(1, 16))) and office.resize(4).status() == 200
+    expect carries(plant.fetch(0), sets(from_to(1, 16))) and plant.resize(4).status() == 200
     kill()
     start([])
 
@@ -1768,22 +1737,21 @@ test "a window shrinks with each acknowledgement, even after a restart" {
 
 test "a later resize replaces the size that a window is shrinking to" {
   with_server(() => {
-    office = new_office()
-    plant = office.plant
+    plant = new_plant(window_size: 16).by_new("ada", :admin)
     plant.post_up_to(40)
     expect carries(plant.fetch(0), sets(from_to(1, 16))) and plant.ack(10).status() == 200
-    expect sizes_in(office.resize(2)) == (6, 2) and sizes_in(office.resize(8)) == (8, none)
+    expect sizes_in(plant.resize(2)) == (6, 2) and sizes_in(plant.resize(8)) == (8, none)
     expect carries(plant.fetch(16), sets([17, 18]))
   })
 }
 
 test "a resize that's repeated under its idempotency key doesn't undo a later one" {
   with_server(() => {
-    office = new_office()
-    keyed = Office { ..copy office, ada: office.ada.with_header("idempotency-key", "first") }
+    plant = new_plant(window_size: 16).by_new("ada", :admin)
+    keyed = plant.under_key("first")
     first = keyed.resize(32)
-    expect first.status() == 200 and office.resize(8).status() == 200
-    expect keyed.resize(32).body == first.body and office.plant.show().int_at("window_size") == 8
+    expect first.status() == 200 and plant.resize(8).status() == 200
+    expect keyed.resize(32).body == first.body and plant.show().int_at("window_size") == 8
   })
 }
 
@@ -1830,16 +1798,13 @@ fn ModelMessage.state(self) -> Text {
 
 fn Model.post(edit self, subject: Text? = none, expires: Bool = false) {
   body = "channel {@plant.channel}, message {@messages.size + 1}"
-  var sent = json.object().put("body", body)
-  if expires { sent = sent.put("expires_in_ms", 30_000) }
-  if subject is some(text) {
-    sent = sent.put("subject", text)
+  if subject is not none {
     for edit earlier in @messages {
       if earlier.subject == subject { earlier.go_stale("superseded") }
     }
   }
 
-  reply = @plant.owner.post("/channels/{@plant.channel}/messages", sent.finish())
+  reply = @plant.post(body, subject, expires_in_ms: if expires { 30_000 } else { none })
   expect reply.int_at("number") == @messages.size + 1
   @messages.push(ModelMessage { body, subject, waits_to_live: if expires { 2 } else { none } })
 }
@@ -1853,7 +1818,7 @@ fn Model.count_wait(edit self) {
 }
 
 fn Model.withdraw(edit self, from: Int, through: Int) {
-  reply = withdraw(@plant.owner, @plant.channel, from, through)
+  reply = @plant.withdraw(from, through)
   if through > @messages.size {
     expect is_conflict(reply, "beyond_posted")
     return
@@ -1901,7 +1866,7 @@ fn Model.sizes(self) -> (Int, Int?) {
 }
 
 fn Model.resize(edit self, size: Int) {
-  reply = resize(@plant.owner, @plant.channel, size)
+  reply = @plant.resize(size)
   @window_size = size
   expect reply.int_at("id") == @plant.channel and sizes_in(reply) == @sizes()
 }
@@ -2185,9 +2150,8 @@ test "a station has had every delivered message and no cancelled one, and those 
 ) {
   set_time_limit(5m)
   with_server(() => {
-    desk = new_desk(timeout_ms: 2_000, window_size: 3)
-    plant = desk.plant
-    desk.post_each(["set 1", "set 2"])
+    plant = new_plant(timeout_ms: 2_000).by_new("sam", :supervisor)
+    plant.post_each(["set 1", "set 2"])
     var link = TrueLink { plant }, told = plant.history("state")
     _ = link.make_fetch()
 
@@ -2197,12 +2161,12 @@ test "a station has had every delivered message and no cancelled one, and those 
     for mishap in mishaps + ending {
       match mishap {
         :post(topic, expires) => {
-          message = json.object().put("body", "set {told.size + 1}").put("subject", topic.name)
-          sent = if expires { message.put("expires_in_ms", 1_000) } else { message }
-          expect desk.post_json(sent.finish()).status() == 201
+          lifetime: Int? = if expires { 1_000 } else { none }
+          expect plant.post("set {told.size + 1}", topic.name, lifetime).status() == 201
         }
-        :withdraw(lag) => _ = desk.withdraw(max(told.size - lag - 1, 1), told.size)
-        :resize(size) => expect resize(plant.owner, plant.channel, size).status() == 200
+        :withdraw(lag) =>
+          expect plant.withdraw(max(told.size - lag - 1, 1), told.size).status() == 200
+        :resize(size) => expect plant.by(plant.owner).resize(size).status() == 200
         :poll | :lose_ack => {
           at = link.make_fetch()
           link.got.append(items_in(link.arrive(at), "messages"))
@@ -2255,9 +2219,7 @@ test "while senders post, deadlines pass and old acknowledgements arrive, the or
             _ = plant.poll(edit acted_on)
           }
           1 => expect plant.ack(0).status() == 200
-          else => if turn < 4 {
-            expect post(plant.owner, plant.channel, "{task}.{turn}").status() == 201
-          }
+          else => if turn < 4 { expect plant.post("{task}.{turn}").status() == 201 }
         }
 
         wait(2s)
@@ -2310,7 +2272,7 @@ test "a resend, two acknowledgements and a post at the same time lose nothing" {
         0 => plant.fetch(2)
         1 => plant.ack(1)
         2 => plant.ack(2)
-        else => post(plant.owner, plant.channel, "set 5")
+        else => plant.post("set 5")
       })
     })
 
@@ -2334,11 +2296,11 @@ test "whatever fails, the station acts on each message once, in order" {
   set_time_limit(5m)
   with_server(() => {
     plant = new_plant()
-    sender = plant.owner.with_header("idempotency-key", "the second")
+    sender = plant.under_key("the second")
     plant.post_up_to(1)
     var acted_on = List<Text>(), was_posted = false, was_acknowledged = false
     simulate(() => {
-      was_posted = post(sender, plant.channel, "set 2").end is :status(201)
+      was_posted = sender.post("set 2").end is :status(201)
       was_acknowledged = plant.poll(edit acted_on)
     })
 
@@ -2348,7 +2310,7 @@ test "whatever fails, the station acts on each message once, in order" {
     if was_acknowledged { expect shown.int_at("acknowledged") == acted_on.size }
     expect shown.int_at("acknowledged") <= acted_on.size <= shown.int_at("sent")
 
-    expect post(sender, plant.channel, "set 2").int_at("number") == 2
+    expect sender.post("set 2").int_at("number") == 2
     _ = plant.poll(edit acted_on)
     wait(12s)
     _ = plant.poll(edit acted_on)
@@ -2372,14 +2334,13 @@ test "whatever fails as a deadline passes, the message is sent again" {
 test "in any order of a first fetch, a withdrawal and some looks, `cancelled` means a blank" {
   set_time_limit(2m)
   with_server(() => {
-    desk = new_desk()
-    plant = desk.plant
-    desk.post_each(["open"])
+    plant = new_plant().by_new("sam", :supervisor)
+    plant.post_each(["open"])
     var replies = List<Reply>()
     simulate(only: [], () => {
       replies = tasks.map_index(4, task => match task {
         0 => plant.fetch(0)
-        1 => withdraw(desk.sam, plant.channel, 1, 1)
+        1 => plant.withdraw(1, 1)
         else => plant.look(1)
       })
     })
@@ -2414,7 +2375,7 @@ test "whatever fails, a withdrawal is all or nothing" {
     plant = new_plant()
     plant.post_up_to(2)
     var was_accepted = false
-    simulate(() => was_accepted = withdraw(plant.owner, plant.channel, 1, 2).end is :status(200))
+    simulate(() => was_accepted = plant.withdraw(1, 2).end is :status(200))
 
     reply = plant.fetch(0)
     expect carries(reply, ["1 (withdrawn)", "2 (withdrawn)"])
@@ -2431,8 +2392,8 @@ test "in any order of a fetch and a resize, no more is in flight than the window
     simulate(only: [], () => {
       replies = tasks.map_index(3, task => match task {
         0 => plant.fetch(0)
-        1 => resize(plant.owner, plant.channel, 1)
-        else => post(plant.owner, plant.channel, "set 5")
+        1 => plant.resize(1)
+        else => plant.post("set 5")
       })
     })
 
@@ -2453,7 +2414,7 @@ test "a fetch that's waiting for its channel goes by a resize that's ahead of it
       wait(1s * task)
       match task {
         0 => hold_locks("update st_group set count = count", 3s)
-        1 => expect resize(plant.owner, plant.channel, 1).status() == 200
+        1 => expect plant.resize(1).status() == 200
         else => expect carries(plant.fetch(0), sets([1]))
       }
     })
@@ -2469,7 +2430,7 @@ test "a resize that's waiting for its channel counts what a fetch ahead of it ha
       match task {
         0 => hold_locks("update st_group set count = count", 3s)
         1 => expect carries(plant.fetch(0), sets([1, 2, 3]))
-        else => expect sizes_in(resize(plant.owner, plant.channel, 1)) == (3, 1)
+        else => expect sizes_in(plant.resize(1)) == (3, 1)
       }
     })
   })
@@ -2483,7 +2444,7 @@ test "whatever fails, a resize that was accepted lasts, and none touches what's 
     _ = plant.fetch(0)
     before = plant.show().json_at("window")
     var was_accepted = false
-    simulate(() => was_accepted = resize(plant.owner, plant.channel, 2).end is :status(200))
+    simulate(() => was_accepted = plant.resize(2).end is :status(200))
 
     shown = plant.show()
     size = shown.int_at("window_size")
@@ -2497,17 +2458,17 @@ test "whatever fails, a resize that was accepted lasts, and none touches what's 
 test "the server carries on if it loses its database connection as it starts" {
   with_server(() => {
     plant = new_plant()
-    sender = plant.owner.with_header("idempotency-key", "the second")
+    sender = plant.under_key("the second")
     plant.post_up_to(1)
     simulate(
       replay: "random_fault(step, 1), random_fault(step, 4), random_fault(step, 5), order(4115017472), dice(223448)",
       () => {
-        _ = post(sender, plant.channel, "set 2")
+        _ = sender.post("set 2")
         _ = plant.fetch(0)
       },
     )
 
-    expect post(sender, plant.channel, "set 2").int_at("number") == 2
+    expect sender.post("set 2").int_at("number") == 2
   })
 }
 
@@ -2541,11 +2502,11 @@ test "the server carries on if it loses its connection while it checks for the o
 fn set_up_station(name: Str) -> Customer {
   plant = new_plant(name)
   _ = add_channel(plant.owner, plant.station_id, name)
-  for _ in 0..2 { _ = post(plant.owner, plant.channel, "for {name}") }
+  for _ in 0..2 { _ = plant.post("for {name}") }
   _ = plant.fetch(0)
   _ = plant.ack(1)
-  _ = post(plant.owner, plant.channel, "for {name}")
-  _ = withdraw(plant.owner, plant.channel, 3, 3)
+  _ = plant.post("for {name}")
+  _ = plant.withdraw(3, 3)
 
   operator = add_person(plant.owner, "{name}-operator", :operator).client
   supervisor = add_person(plant.owner, "{name}-supervisor", :supervisor).client

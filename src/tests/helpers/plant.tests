@@ -1,11 +1,19 @@
 // A station with a channel, and the requests that are made of that channel.
 import json
 import server/scenarios { Reply, TestClient, wait }
+import /src/access { Role }
 import ./callers { add_person, add_station, log_in, new_link }
 import ./replies { field, time_at }
 
-// A station, with its link and one of its channels.
-pub data Plant { owner: TestClient, link: TestClient, station_id: Int, channel: Int }
+// A station, with its link and one of its channels. `caller` is who posts, withdraws and resizes,
+// and is the owner at first.
+pub data Plant {
+  owner: TestClient,
+  caller: TestClient,
+  link: TestClient,
+  station_id: Int,
+  channel: Int,
+}
 
 pub fn add_channel(
   admin: TestClient,
@@ -28,7 +36,7 @@ pub fn new_plant(name: Str = "North", window_size: Int = 3, timeout_ms: Int = 10
   owner = log_in("owner").client
   station_id = add_station(owner, name)
   channel = add_channel(owner, station_id, "pumps", window_size, timeout_ms).int_at("id")
-  Plant { link: new_link(owner, station_id), owner, station_id, channel }
+  Plant { link: new_link(owner, station_id), caller: copy owner, owner, station_id, channel }
 }
 
 // Adds a channel to the same station, and returns the plant whose requests go to that one.
@@ -42,31 +50,42 @@ pub fn Plant.another_channel(
   Plant { ..copy self, channel: added.int_at("id") }
 }
 
-// The supervisor sam, and a channel of his plant's.
-pub data Desk { plant: Plant, sam: TestClient }
+// The same plant, with someone else to post, withdraw and resize.
+pub fn Plant.by(self, caller: TestClient) -> Plant { Plant { ..copy self, caller } }
 
-pub fn new_desk(timeout_ms: Int = 30_000, window_size: Int = 16) -> Desk {
-  plant = new_plant(window_size: window_size, timeout_ms: timeout_ms)
-  Desk { sam: add_person(plant.owner, "sam", :supervisor).client, plant }
+// Likewise, for someone whose account it adds.
+pub fn Plant.by_new(self, name: Str, role: Role) -> Plant {
+  @by(add_person(@owner, name, role).client)
 }
 
-// The admin ada, and a channel of her plant's.
-pub data Office { plant: Plant, ada: TestClient }
+// The same plant, with this idempotency key on each post, withdrawal and resize.
+pub fn Plant.under_key(self, key: Str) -> Plant { @by(@caller.with_header("idempotency-key", key)) }
 
-pub fn new_office(timeout_ms: Int = 30_000, window_size: Int = 16) -> Office {
-  plant = new_plant(window_size: window_size, timeout_ms: timeout_ms)
-  Office { ada: add_person(plant.owner, "ada", :admin).client, plant }
+// ## What the caller does
+
+pub fn Plant.post(self, body: Str, subject: Str? = none, expires_in_ms: Int? = none) -> Reply {
+  var message = json.object().put("body", body)
+  if subject is some(text) { message = message.put("subject", text) }
+  if expires_in_ms is some(ms) { message = message.put("expires_in_ms", ms) }
+  @post_json(message.finish())
 }
 
-pub fn post(sender: TestClient, channel: Int, body: Str) -> Reply {
-  sender.post("/channels/{channel}/messages", json.object().put("body", body).finish())
+pub fn Plant.post_json(self, message: Str) -> Reply {
+  @caller.post("/channels/{@channel}/messages", message)
+}
+
+pub fn Plant.post_each(self, bodies: [Str]) {
+  for body in bodies { expect @post(body).status() == 201 }
+}
+
+// Returns when the message expires.
+pub fn Plant.post_expiring(self, body: Str, ms: Int) -> Moment {
+  time_at(@look(@post(body, expires_in_ms: ms).int_at("number")), "expires_at")
 }
 
 // Posts messages whose bodies are "set 1", "set 2" and so on.
 pub fn Plant.post_up_to(self, last: Int, from: Int = 1) {
-  for number in from..=last {
-    expect post(@owner, @channel, "set {number}").int_at("number") == number
-  }
+  for number in from..=last { expect @post("set {number}").int_at("number") == number }
 }
 
 // Some of those messages, as `items_in` shows them.
@@ -76,41 +95,16 @@ pub fn from_to(first: Int, last: Int) -> List<Int> {
   List.filled_by(last + 1 - first, at => first + at)
 }
 
-pub fn Desk.post_each(self, bodies: [Str]) {
-  for body in bodies { expect post(@sam, @plant.channel, body).status() == 201 }
-}
-
-pub fn Desk.post_json(self, message: Str) -> Reply {
-  @sam.post("/channels/{@plant.channel}/messages", message)
-}
-
-pub fn Desk.post_about(self, subject: Str, body: Str) -> Reply {
-  @post_json(json.object().put("body", body).put("subject", subject).finish())
-}
-
-// Returns when the message expires.
-pub fn Desk.post_expiring(self, body: Str, ms: Int) -> Moment {
-  reply = @post_json(json.object().put("body", body).put("expires_in_ms", ms).finish())
-  time_at(@plant.look(reply.int_at("number")), "expires_at")
-}
-
-pub fn withdraw(client: TestClient, channel: Int, from: Int, through: Int) -> Reply {
+pub fn Plant.withdraw(self, from: Int, through: Int) -> Reply {
   range = json.object().put("from", from).put("through", through).finish()
-  client.post("/channels/{channel}/withdraw", range)
+  @caller.post("/channels/{@channel}/withdraw", range)
 }
 
-// How many of the range are then cancelled, in flight and delivered.
-pub fn Desk.withdraw(self, from: Int, through: Int) -> List<Int> {
-  reply = withdraw(@sam, @plant.channel, from, through)
-  expect reply.status() == 200
-  ["cancelled", "in_flight", "delivered"].map(state => reply.int_at(state))
+pub fn Plant.resize(self, size: Int) -> Reply {
+  @caller.post("/channels/{@channel}/resize", json.object().put("window_size", size).finish())
 }
 
-pub fn resize(client: TestClient, channel: Int, size: Int) -> Reply {
-  client.post("/channels/{channel}/resize", json.object().put("window_size", size).finish())
-}
-
-pub fn Office.resize(self, size: Int) -> Reply { resize(@ada, @plant.channel, size) }
+// ## What the link does
 
 pub fn Plant.fetch(self, received: Int) -> Reply {
   @link.post("/link/channels/{@channel}/fetch", json.object().put("received", received).finish())
@@ -130,6 +124,8 @@ pub fn Plant.serials(self) -> List<Int> {
   listed = @link.get("/link/channels")
   List.filled_by(listed.int_at("items.size"), at => listed.int_at("items.{at}.serial"))
 }
+
+// ## What an operator sees
 
 pub fn Plant.show(self) -> Reply { @owner.get("/channels/{@channel}") }
 

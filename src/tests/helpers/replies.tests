@@ -30,6 +30,12 @@ pub fn carries(reply: Reply, messages: List<Text>, copies: List<Text> = []) -> B
   items_in(reply, "messages") == messages and items_in(reply, "copies") == copies
 }
 
+// How many of a withdrawal's range are cancelled, in flight and delivered.
+pub fn counts_in(reply: Reply) -> List<Int> {
+  expect reply.status() == 200
+  ["cancelled", "in_flight", "delivered"].map(state => reply.int_at(state))
+}
+
 // The `window_size` and `shrinking_to` of a channel in a reply.
 pub fn sizes_in(reply: Reply, prefix: Str = "") -> (Int, Int?) {
   (reply.int_at("{prefix}window_size"), reply.json_at("{prefix}shrinking_to").to_int())
