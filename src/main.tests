@@ -247,7 +247,7 @@ test "an admin who's disabled with `revoke` can't swallow a message, which waits
     expect disable(north.owner, ann.id, revoke_keys).status() == 204
     expect north.fetch(0).status() == 401 and north.ack(1).status() == 401 and key_works(south)
     expect keys_in(north.owner.get("/keys")) == ["South by bob"]
-    expect north.owner.get("/channels/{north.channel}").int_at("behind") == 1
+    expect north.show().int_at("behind") == 1
 
     mended = Plant { ..copy north, link: new_link(north.owner, north.station_id) }
     expect carries(mended.fetch(0), ["1 STOP"])
@@ -632,7 +632,7 @@ test "each channel numbers its messages from one, and a refused post uses no num
     for body in ["", "x".repeat(4_097), "a\0b"] { expect plant.post(body).status() == 400 }
 
     plant.post_up_to(3, from: 3)
-    listed = plant.owner.get("/channels/{plant.channel}/messages")
+    listed = plant.list_messages()
     expect listed.int_at("items.size") == 3 and listed.text_at("items.2.body") == "set 3"
   })
 }
@@ -767,7 +767,7 @@ test "a key that's kept outlasts the admin who made it, and a message outlasts i
     expect admin.post("/password", change).status() == 200
     expect disable(north.owner, id, keep_keys).status() == 204
     expect carries(plant.fetch(0), sets([1])) and plant.ack(1).int_at("acknowledged") == 1
-    expect north.owner.get("/channels/{plant.channel}/messages").text_at("items.0.posted_by") == id
+    expect north.list_messages().text_at("items.0.posted_by") == id
   })
 }
 
@@ -972,12 +972,12 @@ test "a fetch that waits past a deadline for another channel's lock is sent the 
 // Each time that's been saved, by what it's the time of: a posting, or a message's latest send.
 fn Plant.saved_times(self) -> Map<Text, Moment> {
   var times = Map<Text, Moment>()
-  listed = @owner.get("/channels/{@channel}/messages")
+  listed = @list_messages()
   for at in 0..listed.int_at("items.size") {
     times["post {at + 1}"] = time_at(listed, "items.{at}.posted_at")
   }
 
-  shown = @owner.get("/channels/{@channel}")
+  shown = @show()
   for at, number in window_in(shown) {
     sends = shown.int_at("window.{at}.sends")
     times["send {sends} of {number}"] = time_at(shown, "window.{at}.deadline") - 10s
@@ -998,7 +998,7 @@ test "however long a request waits for its channel, its times are from when its 
     plant = new_plant()
     plant.post_up_to(2)
     for (call, seconds, lock) in calls {
-      sent = plant.owner.get("/channels/{plant.channel}").int_at("sent")
+      sent = plant.show().int_at("sent")
       before = plant.saved_times()
       delay = Duration.from_seconds(seconds)
       turn = Clock.now() + delay
@@ -1076,7 +1076,7 @@ test "an operator sees each channel's window, and how far behind it is" {
     wait(11s)
     _ = plant.fetch(3)
     _ = plant.ack(2)
-    wait(posted_at + 23s - Clock.now())
+    wait_until(posted_at + 23s)
 
     shown = operator.get("/channels/{plant.channel}")
     counts = ["posted", "sent", "acknowledged", "in_flight", "waiting", "behind", "behind_seconds"]
@@ -1133,7 +1133,7 @@ test "an operator sees the oldest unacknowledged message first, however they're 
     _ = plant.ack(1)
     _ = plant.fetch(3)
     store_backwards()
-    expect window_in(plant.owner.get("/channels/{plant.channel}")) == [2, 3, 4]
+    expect window_in(plant.show()) == [2, 3, 4]
   })
 }
 
@@ -1300,14 +1300,14 @@ test "a fetch that was overtaken can't cancel a message that the station got" {
     plant = new_plant(timeout_ms: 1_000).by_new("sam", :supervisor)
     _ = plant.another_channel("valves")  // Its serial stays at 0.
     plant.post_each(["OPEN"])
-    expect carries(plant.fetch_with(0, serial: 2), ["1 OPEN"])
+    expect carries(plant.fetch(0, serial: 2), ["1 OPEN"])
       and counts_in(plant.withdraw(1, 1)) == [0, 1, 0]
     wait_until(plant.deadline())
     kill()
     start([])
 
     before = test_db.rows("select * from channel, in_flight, stale_message")
-    for serial in [1, 2] { expect is_conflict(plant.fetch_with(0, serial), "overtaken") }
+    for serial in [1, 2] { expect is_conflict(plant.fetch(0, serial), "overtaken") }
     expect test_db.rows("select * from channel, in_flight, stale_message") == before
     expect plant.ack(1).status() == 200 and plant.fate_of(1) == "delivered, withdrawn"
     expect plant.serials() == [2, 0]
@@ -1319,10 +1319,10 @@ test "a later serial still cancels what the station missed, and a refused one is
     plant = new_plant(timeout_ms: 1_000).by_new("sam", :supervisor)
     _ = plant.another_channel("valves")  // Its serial stays at 0.
     plant.post_each(["OPEN"])
-    expect plant.fetch_with(0, serial: 1).status() == 200
+    expect plant.fetch(0, serial: 1).status() == 200
       and counts_in(plant.withdraw(1, 1)) == [0, 1, 0]
     wait_until(plant.deadline())
-    expect carries(plant.fetch_with(0, serial: 3), ["1 (withdrawn)"])
+    expect carries(plant.fetch(0, serial: 3), ["1 (withdrawn)"])
     expect plant.fate_of(1) == "cancelled, withdrawn"
 
     for serial in ["0", "null", `"4"`, "9007199254740992", "-1", "4.5"] {
@@ -1330,7 +1330,7 @@ test "a later serial still cancels what the station missed, and a refused one is
       expect plant.link.post("/link/channels/{plant.channel}/fetch", body).status() == 400
     }
 
-    expect is_conflict(plant.fetch_with(5, serial: 9), "beyond_sent")
+    expect is_conflict(plant.fetch(5, serial: 9), "beyond_sent")
     expect plant.fetch(1).status() == 200 and plant.serials() == [3, 0]
   })
 }
@@ -1340,16 +1340,16 @@ test "a serial is judged after the body and the channel, and before `received`" 
     (plant, other) = (new_plant("North"), new_plant("South"))
     plant.post_up_to(1)
     highest = 9_007_199_254_740_991
-    expect carries(plant.fetch_with(0, highest), sets([1])) and plant.ack(1).status() == 200
-    expect plant.fetch_with(-1, serial: 1).status() == 400
-    expect Plant { ..copy plant, link: other.link }.fetch_with(1, serial: 1).status() == 404
+    expect carries(plant.fetch(0, highest), sets([1])) and plant.ack(1).status() == 200
+    expect plant.fetch(-1, serial: 1).status() == 400
+    expect Plant { ..copy plant, link: other.link }.fetch(1, serial: 1).status() == 404
     for received in 0..=2 {
-      expect is_conflict(plant.fetch_with(received, highest), "overtaken")
+      expect is_conflict(plant.fetch(received, highest), "overtaken")
     }
 
     // The serial is the channel's, whichever key gave it.
     rekeyed = Plant { ..copy plant, link: new_link(plant.owner, plant.station_id) }
-    expect rekeyed.serials() == [highest] and other.fetch_with(0, serial: 1).status() == 200
+    expect rekeyed.serials() == [highest] and other.fetch(0, serial: 1).status() == 200
   })
 }
 
@@ -1832,7 +1832,7 @@ fn Model.withdraw(edit self, from: Int, through: Int) {
 }
 
 fn Model.expect_history(self) {
-  listed = @plant.owner.get("/channels/{@plant.channel}/messages")
+  listed = @plant.list_messages()
   expect listed.int_at("items.size") == @messages.size
   for at, message in @messages {
     names = ["body", "subject", "state", "stale", "withdrawn_by_name"]
@@ -1872,12 +1872,7 @@ fn Model.resize(edit self, size: Int) {
 }
 
 fn Model.fetch(edit self, received: Int, serial: Int? = none) {
-  reply = if serial is some(given) {
-    @plant.fetch_with(received, given)
-  } else {
-    @plant.fetch(received)
-  }
-
+  reply = @plant.fetch(received, serial)
   if serial is some(given) and not @serials.all(earlier => given > earlier) {
     expect is_conflict(reply, "overtaken")
     return
@@ -1918,7 +1913,7 @@ fn Model.fetch(edit self, received: Int, serial: Int? = none) {
 }
 
 fn Model.expect_operators_view(self) {
-  shown = @plant.owner.get("/channels/{@plant.channel}")
+  shown = @plant.show()
   in_flight = @messages.filter(message => message.sends > 0 and not message.is_acknowledged)
   expect sizes_in(shown) == @sizes() and shown.int_at("ack_timeout_ms") == 30_000
   expect shown.int_at("posted") == @messages.size
@@ -2142,7 +2137,7 @@ fn TrueLink.make_fetch(edit self) -> Int {
 }
 
 // The network may deliver a fetch at any time, and more than once.
-fn TrueLink.arrive(self, at: Int) -> Reply { @plant.fetch_with(@fetches[at], serial: at + 1) }
+fn TrueLink.arrive(self, at: Int) -> Reply { @plant.fetch(@fetches[at], serial: at + 1) }
 
 // This knows none of the rules for states. It holds what people are told to what a station did.
 test "a station has had every delivered message and no cancelled one, and those never change" (
@@ -2246,7 +2241,7 @@ test "an operator who looks while the window slides sees it whole" {
         }
 
         for _ in 0..4 {
-          shown = plant.owner.get("/channels/{plant.channel}")
+          shown = plant.show()
           (acknowledged, sent) = (shown.int_at("acknowledged"), shown.int_at("sent"))
           expect window_in(shown)
             == List.filled_by(sent - acknowledged, at => acknowledged + 1 + at)
@@ -2254,7 +2249,7 @@ test "an operator who looks while the window slides sees it whole" {
       }
     })
 
-    expect plant.owner.get("/channels/{plant.channel}").int_at("acknowledged") == 12
+    expect plant.show().int_at("acknowledged") == 12
   })
 }
 
@@ -2284,7 +2279,7 @@ test "a resend, two acknowledgements and a post at the same time lose nothing" {
       else => carries(resent, sets([3, 4])) or carries(resent, sets([3, 4, 5]))
     }
 
-    shown = plant.owner.get("/channels/{plant.channel}")
+    shown = plant.show()
     expect shown.int_at("acknowledged") == 2 and shown.int_at("posted") == 5
     acted_on = items_in(resent, "messages")
     expect acted_on + items_in(plant.fetch(2 + acted_on.size), "messages") == sets([3, 4, 5])
@@ -2305,7 +2300,7 @@ test "whatever fails, the station acts on each message once, in order" {
     })
 
     // What was accepted is there already, before a retry could make up for its loss.
-    shown = plant.owner.get("/channels/{plant.channel}")
+    shown = plant.show()
     if was_posted { expect shown.int_at("posted") == 2 }
     if was_acknowledged { expect shown.int_at("acknowledged") == acted_on.size }
     expect shown.int_at("acknowledged") <= acted_on.size <= shown.int_at("sent")
@@ -2315,7 +2310,7 @@ test "whatever fails, the station acts on each message once, in order" {
     wait(12s)
     _ = plant.poll(edit acted_on)
     expect acted_on == ["set 1", "set 2"]
-    expect plant.owner.get("/channels/{plant.channel}").int_at("behind") == 0
+    expect plant.show().int_at("behind") == 0
   })
 }
 
@@ -2359,7 +2354,7 @@ test "in any order of several fetches, no serial is accepted twice or after a hi
     plant.post_up_to(1)
     var replies = List<Reply>()
     simulate(only: [], () => {
-      replies = tasks.map_index(3, task => plant.fetch_with(0, serial: min(task + 1, 2)))
+      replies = tasks.map_index(3, task => plant.fetch(0, serial: min(task + 1, 2)))
     })
 
     accepted = replies.map(reply => not is_conflict(reply, "overtaken"))

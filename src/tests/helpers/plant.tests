@@ -106,13 +106,10 @@ pub fn Plant.resize(self, size: Int) -> Reply {
 
 // ## What the link does
 
-pub fn Plant.fetch(self, received: Int) -> Reply {
-  @link.post("/link/channels/{@channel}/fetch", json.object().put("received", received).finish())
-}
-
-pub fn Plant.fetch_with(self, received: Int, serial: Int) -> Reply {
-  body = json.object().put("received", received).put("serial", serial).finish()
-  @link.post("/link/channels/{@channel}/fetch", body)
+pub fn Plant.fetch(self, received: Int, serial: Int? = none) -> Reply {
+  var position = json.object().put("received", received)
+  if serial is some(given) { position = position.put("serial", given) }
+  @link.post("/link/channels/{@channel}/fetch", position.finish())
 }
 
 pub fn Plant.ack(self, through: Int) -> Reply {
@@ -141,9 +138,11 @@ pub fn Plant.fate_of(self, number: Int) -> Text {
   "{shown.text_at("state")}, {field(shown, "stale")}"
 }
 
+pub fn Plant.list_messages(self) -> Reply { @owner.get("/channels/{@channel}/messages") }
+
 // One field of each message in the history.
 pub fn Plant.history(self, name: Str) -> List<Text> {
-  listed = @owner.get("/channels/{@channel}/messages")
+  listed = @list_messages()
   List.filled_by(listed.int_at("items.size"), at => field(listed, "items.{at}.{name}"))
 }
 
