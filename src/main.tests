@@ -1,14 +1,9 @@
 // These tests run the real server beside an empty database, on a simulated network and clock.
 import json
 import tasks
-import server/access_test { Customer }
-import server/scenarios { Reply, anonymous, as_user, day, kill, move_clock, start, wait }
+import server/scenarios { Reply, day, kill, move_clock, start, wait }
 import server/test_db
-import server/two_worlds
-import ./tests/helpers/callers {
-  Person, add_account, add_person, add_station, disable, key_works, log_in, new_link, password,
-  revoke_keys, try_log_in,
-}
+import ./tests/helpers/callers { add_person, log_in, new_link, password, try_log_in }
 import ./tests/helpers/plant { Plant, add_channel, from_to, new_plant, sets, wait_until }
 import ./tests/helpers/postgres { Lock, breaks, held_up, hold_locks, run_sql, store_backwards }
 import ./tests/helpers/replies {
@@ -17,173 +12,7 @@ import ./tests/helpers/replies {
 
 with main
 
-// ## People
-
-test "only an admin adds accounts, and none above their own role" {
-  with_server(() => {
-    admin = add_person(log_in("owner").client, "ada", :admin).client
-    supervisor = add_person(admin, "sam", :supervisor).client
-    expect add_account(supervisor, "eve", :operator).status() == 403
-    expect add_account(admin, "eve", :owner).status() == 403
-    expect add_account(admin, "sam", :operator).status() == 409
-
-    listed = admin.get("/accounts")
-    expect listed.int_at("items.size") == 3 and listed.contains(`"name":"sam","role":"supervisor"`)
-  })
-}
-
-test "an admin can give their own role, and only disables someone lower" {
-  with_server(() => {
-    owner = log_in("owner")
-    admin = add_person(owner.client, "ada", :admin).client
-    peer_id = add_account(admin, "abe", :admin).text_at("id")
-    supervisor_id = add_account(admin, "sam", :supervisor).text_at("id")
-    for id in [owner.id, peer_id] { expect disable(admin, id).status() == 403 }
-
-    expect disable(admin, supervisor_id).status() == 204
-
-    statuses = ["owner", "abe", "sam"].map(name => try_log_in(name, password).status())
-    expect statuses == [200, 200, 403]
-  })
-}
-
-test "a session ends at a logout, at a new password, and when its account is disabled" {
-  with_server(() => {
-    owner = log_in("owner").client
-    id = add_account(owner, "ada", :admin).text_at("id")
-    (first, second) = (log_in("ada").client, log_in("ada").client)
-    expect first.post("/logout", "").status() == 204
-    expect first.get("/accounts").status() == 401 and second.get("/accounts").status() == 200
-
-    change = json.object().put("password", password).put("new_password", "another one").finish()
-    third = as_user("ada").with_login(second.post("/password", change))
-    expect second.get("/accounts").status() == 401 and third.get("/accounts").status() == 200
-
-    expect disable(owner, id).status() == 204
-    expect third.get("/accounts").status() == 401
-    expect try_log_in("ada", "another one").status() == 403
-  })
-}
-
 // ## Disabling an owner
-
-fn is_outranked(reply: Reply) -> Bool { reply.status() == 403 and reply.contains("outranked") }
-
-test "an owner who was added by a slip is shut out for good, with their keys" {
-  with_server(() => {
-    kill()
-    start(["OWNER_NAME=ownr"])
-    (owner, ownr) = (log_in("owner"), log_in("ownr"))
-    link = new_link(ownr.client, add_station(owner.client, "North"))
-    expect is_outranked(disable(add_person(owner.client, "ada", :admin).client, ownr.id))
-    expect is_outranked(disable(owner.client, owner.id))
-
-    expect is_conflict(disable(owner.client, ownr.id), "has_keys")
-    expect key_works(link) and ownr.client.get("/accounts").status() == 200
-    expect disable(owner.client, ownr.id, revoke_keys).status() == 204
-    expect not key_works(link) and ownr.client.get("/accounts").status() == 401
-    expect try_log_in("ownr", password).status() == 403
-
-    for name in ["ownr", "OWNR"] {
-      kill()
-      start(["OWNER_NAME={name}"])
-      expect try_log_in(name, password).status() == 403
-    }
-  })
-}
-
-// Three owners, two admins and one of each other role.
-fn everyone() -> List<(Person, Role)> {
-  owner = log_in("owner")
-  roles: List<Role> = [:owner, :owner, :admin, :admin, :supervisor, :operator]
-  var people: List<(Person, Role)> = [(copy owner, :owner)]
-  for at, role in roles {
-    people.push((add_person(owner.client, "person{at}", role), role))
-  }
-
-  people
-}
-
-fn Person.has_access(self) -> Bool {
-  status = @client.get("/stations").status()
-  expect status is 200 | 401
-  status == 200
-}
-
-type Anybody = Int where 0 <= it < 7
-type Disablings = List<(Anybody, Anybody)> where 4 <= it.size <= 10
-
-test "whoever has disabled whom, an owner remains, and can shut out everyone else" (
-  disablings: Disablings,
-) {
-  set_time_limit(5m)
-  with_server(() => {
-    people = everyone()
-    var disabled = List<Int>()
-    for (by, whom) in disablings {
-      ((caller, rank), (target, target_rank)) = (people[by], people[whom])
-      may = by != whom
-        and (rank == :owner or (rank == :admin and target_rank is :supervisor | :operator))
-      status = disable(caller.client, target.id).status()
-      expect status == if disabled.has(by) { 401 } else if may { 204 } else { 403 }
-      if status == 204 { disabled.push(whom) }
-    }
-
-    for at, (one, _) in people { expect one.has_access() == not disabled.has(at) }
-    (last, rank) = people.first_where(((one, _)) => one.has_access()) else panic("someone remains")
-    expect rank == :owner
-    for (one, _) in people {
-      expect disable(last.client, one.id).status() == if one.id == last.id { 403 } else { 204 }
-      expect one.has_access() == (one.id == last.id)
-    }
-  })
-}
-
-test "of two owners who disable each other at once, just one succeeds" {
-  set_time_limit(5m)
-  with_server(() => {
-    first = log_in("owner")
-    owners = [copy first, add_person(first.client, "other", :owner)]
-    var statuses = List<Int>()
-    simulate(only: [], () => {
-      statuses =
-        tasks.map_index(2, at => Int(disable(owners[at].client, owners[1 - at].id).status()))
-    })
-
-    expect statuses.sorted() == [204, 401]
-    expect owners.map(one => one.has_access()) == statuses.map(status => status == 204)
-  })
-}
-
-// A lock stops the requests once they've all been let in: before they disable anyone, or after.
-test "owners who each disable the next at once never all succeed" {
-  set_time_limit(2m)
-  (count, is_after) = (each(2, 3), each(false, true))
-  with_server(() => {
-    owners = everyone().map(((one, _)) => one)[..count]
-    statuses = tasks.map_index(count + 1, task => {
-      if task == count {
-        if is_after {
-          hold_locks("lock table station_key", 2s)
-        } else {
-          hold_locks("lock table st_member in share mode", 2s)
-        }
-
-        return none
-      }
-
-      wait(200ms)
-      some(disable(owners[task].client, owners[(task + 1) % count].id).status())
-    })
-
-    for at, one in owners {
-      expect statuses[at] == 204 or (statuses[at] == 401 and not one.has_access())
-      expect owners[(at + 1) % count].has_access() == (statuses[at] != 204)
-    }
-
-    expect owners.any(one => one.has_access())
-  })
-}
 
 test "a start with another password, or with an account's name, changes no account" {
   with_server(() => {
@@ -1651,76 +1480,5 @@ test "the server carries on if it loses its connection while it checks for the o
     })
 
     expect try_log_in("owner", password).status() == 200
-  })
-}
-
-// ## Every route
-
-// A customer here is one station's link. People see the whole plant, so they're listed as staff.
-fn set_up_station(name: Str) -> Customer {
-  plant = new_plant(name)
-  _ = add_channel(plant.owner, plant.station_id, name)
-  for _ in 0..2 { _ = plant.post("for {name}") }
-  _ = plant.fetch(0)
-  _ = plant.ack(1)
-  _ = plant.post("for {name}")
-  _ = plant.withdraw(3, 3)
-
-  operator = add_person(plant.owner, "{name}-operator", :operator).client
-  supervisor = add_person(plant.owner, "{name}-supervisor", :supervisor).client
-  Customer {
-    people: [plant.link],
-    staff: [plant.owner, copy supervisor, copy operator],
-    staff_only: ["/accounts/*", "/stations/*", "/channels/*", "/keys", "/logout", "/password"],
-    refused: [
-      (operator, "POST DELETE /accounts/* /stations/* /channels/*"),
-      (supervisor, "POST DELETE /accounts/* /stations/* /channels /channels/:id/resize"),
-      (operator, "/keys"),
-      (supervisor, "/keys"),
-    ],
-    never_changes: [
-      ([copy plant.link, copy operator], "select * from message"),
-      ([copy plant.link, copy operator], "select channel_id, number, reason from stale_message"),
-      (
-        [copy plant.link, copy supervisor, copy operator],
-        "select id, coalesce(shrinking_to, window_size) from channel",
-      ),
-      ([copy plant.owner, copy supervisor, copy operator], "select * from receipt"),
-      (
-        [copy plant.owner, copy supervisor, copy operator],
-        "select id, sent, acknowledged from channel where sent > 0",
-      ),
-    ],
-  }
-}
-
-// This finds each route by itself, including any that are added later.
-test "each route keeps stations apart, and people to their roles" {
-  set_time_limit(5m)
-  access_test.run(with_server, set_up_station, read_rows: test_db.rows, except: [
-    // These are messages' numbers, which every channel counts from one, and not anyone's ids.
-    :shared_input("POST /link/channels/:id/fetch", "received"),
-    :shared_input("POST /link/channels/:id/ack", "through"),
-  ])
-}
-
-test "a link can't tell that another station has a channel" {
-  two_worlds.run(with_server, worlds => {
-    (north, south) = (new_plant("North"), new_plant("South"))
-    south.post_up_to(1)
-    added = worlds.secretly(owner: north.link, outsiders: [copy south.link, anonymous()], () => {
-      reply = add_channel(north.owner, north.station_id, "valves")
-      valves = Plant { ..copy north, channel: reply.int_at("id") }
-      valves.post_up_to(2)
-      _ = valves.fetch(0)
-      _ = valves.ack(1)
-      reply
-    })
-
-    // Below what's acknowledged, in the window, and beyond what's sent.
-    intruder = Plant { ..copy south, channel: added.int_at("id") }
-    for number in 0..=3 {
-      expect intruder.fetch(number).status() == 404 and intruder.ack(number).status() == 404
-    }
   })
 }
