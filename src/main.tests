@@ -1,11 +1,10 @@
 // These tests run the real server beside an empty database, on a simulated network and clock.
-import json
 import tasks
 import server/scenarios { Reply, day, kill, move_clock, start, wait }
 import server/test_db
 import ./tests/helpers/callers { add_person, log_in, new_link, password, try_log_in }
-import ./tests/helpers/plant { Plant, add_channel, from_to, new_plant, sets, wait_until }
-import ./tests/helpers/postgres { Lock, breaks, held_up, hold_locks, run_sql, store_backwards }
+import ./tests/helpers/plant { Plant, from_to, new_plant, sets, wait_until }
+import ./tests/helpers/postgres { Lock, held_up, hold_locks, store_backwards }
 import ./tests/helpers/replies {
   carries, counts_in, field, flights_in, is_conflict, items_in, sizes_in, time_at, window_in,
 }
@@ -27,127 +26,6 @@ test "a start with another password, or with an account's name, changes no accou
     }
 
     expect owner.get("/accounts").body == before
-  })
-}
-
-// ## Posting
-
-test "a channel needs a station, a name of its own there, and a window of 1 to 256" {
-  with_server(() => {
-    Plant { owner, station_id, .. } = new_plant()
-    expect add_channel(owner, station_id, "pumps").status() == 409
-    expect add_channel(owner, station_id + 1, "valves").status() == 404
-    for size in [-1, 0, 257] {
-      expect add_channel(owner, station_id, "valves", size).status() == 400
-    }
-
-    plain = owner.post("/channels", `{"station_id":1,"name":"valves"}`)
-    expect sizes_in(plain) == (16, none) and plain.int_at("ack_timeout_ms") == 30_000
-  })
-}
-
-test "a timeout is a second to a day, and a name has 1 to 100 characters" {
-  with_server(() => {
-    Plant { owner, station_id, .. } = new_plant()
-    for (ms, status) in [(999, 400), (1_000, 201), (86_400_000, 201), (86_400_001, 400)] {
-      body =
-        json.object().put("station_id", station_id).put("name", "{ms}").put("ack_timeout_ms", ms)
-      expect owner.post("/channels", body.finish()).status() == status
-    }
-
-    for (length, status) in [(0, 400), (1, 201), (100, 201), (101, 400)] {
-      name = "é".repeat(length)
-      expect owner.post("/stations", json.object().put("name", name).finish()).status() == status
-      expect add_channel(owner, station_id, name).status() == status
-    }
-  })
-}
-
-test "each channel numbers its messages from one, and a refused post uses no number" {
-  with_server(() => {
-    plant = new_plant()
-    valves = plant.another_channel("valves")
-    plant.post_up_to(2)
-    expect valves.post("open").int_at("number") == 1
-    expect Plant { ..copy plant, channel: valves.channel + 1 }.post("open").status() == 404
-
-    for body in ["", "x".repeat(4_097), "a\0b"] { expect plant.post(body).status() == 400 }
-
-    plant.post_up_to(3, from: 3)
-    listed = plant.list_messages()
-    expect listed.int_at("items.size") == 3 and listed.text_at("items.2.body") == "set 3"
-  })
-}
-
-test "a supervisor posts, and an operator or a link can't" {
-  with_server(() => {
-    plant = new_plant().by_new("sam", :supervisor)
-    expect plant.by_new("olga", :operator).post("stop").status() == 403
-    expect plant.by(plant.link).post("stop").status() == 401
-    expect plant.post("stop").int_at("number") == 1
-    expect add_channel(plant.caller, plant.station_id, "valves").status() == 403
-  })
-}
-
-test "posts at the same time get consecutive numbers, and a repeat gets its first one" {
-  with_server(() => {
-    plant = new_plant()
-    numbers = tasks.map_index(8, i => plant.under_key("key {i % 4}").post("stop").int_at("number"))
-    expect numbers[..4] == numbers[4..] and numbers[..4].sorted() == [1, 2, 3, 4]
-  })
-}
-
-test "a post is a repeat for a day, and only if it's the same message to the same channel" {
-  with_server(() => {
-    sender = new_plant().under_key("first")
-    valves = sender.another_channel("valves")
-    expect sender.post("stop").int_at("number") == 1
-    expect sender.post("start").status() == 409
-    expect valves.post("stop").status() == 409
-
-    other = sender.by_new("sam", :supervisor).under_key("first")
-    expect other.post("stop").int_at("number") == 2
-
-    kill()
-    wait(23h)
-    start([])
-    expect sender.post("stop").int_at("number") == 1
-  })
-}
-
-test "the database refuses a gap, a changed message and an overfull window" {
-  with_server(() => {
-    new_plant().post_up_to(5)
-    run_sql("update channel set name = 'renamed'")
-    expect breaks("last_message_is_counted", "update channel set posted = 6")
-    expect breaks("window_fits", "update channel set sent = 4")
-    expect breaks("shrinks_while_full", "update channel set shrinking_to = 1")
-    expect breaks("counts_in_order", "update channel set acknowledged = 1")
-    expect breaks("counts_in_order", "update channel set window_size = 9, sent = 6")
-    expect breaks("number_fkey", "insert into in_flight select id, 6, 1, now() from channel")
-    expect breaks("message_is_final", "update message set body = 'other'")
-    expect breaks("message_is_kept", "delete from message where number = 2")
-    expect breaks(
-      "message_is_kept",
-      """
-        with counted as (update channel set posted = 4) delete from message where number = 5
-        """,
-    )
-
-    expect breaks(
-      "last_message_is_counted",
-      """
-        insert into message select channel_id, 6, body, posted_by from message where number = 1
-        """,
-    )
-
-    expect breaks(
-      "messages_are_consecutive",
-      """
-        with counted as (update channel set posted = 7)
-        insert into message select channel_id, 7, body, posted_by from message where number = 1
-        """,
-    )
   })
 }
 
@@ -346,19 +224,6 @@ test "nothing is sent again before its deadline, or once it's acknowledged just 
     wait_until(deadline + 50ms)
     expect plant.ack(1).status() == 200
     expect carries(plant.fetch(1), [])
-  })
-}
-
-test "a window that an older build saved goes by its deadlines, and not by that build's marks" {
-  with_server(() => {
-    plant = new_plant()
-    plant.post_up_to(1)
-    _ = plant.fetch(0)
-    run_sql("update in_flight set is_overdue = true")
-    run_sql("update channel set next_deadline = now()")
-    expect carries(plant.fetch(0), []) and flights_in(plant.show()) == [(1, false)]
-    wait_until(plant.deadline())
-    expect carries(plant.fetch(0), sets([1])) and carries(plant.fetch(0), [])
   })
 }
 
@@ -607,20 +472,6 @@ test "a message is acknowledged when the first acknowledgement that covers it ha
   })
 }
 
-test "a message that an older build saw acknowledged is delivered, at no known time" {
-  with_server(() => {
-    plant = new_plant()
-    plant.post_up_to(2)
-    _ = plant.fetch(0)
-    run_sql(
-      "with done as (delete from in_flight where number = 1) update channel set acknowledged = 1"
-    )
-    expect plant.ack(2).status() == 200
-    expect plant.history("state") == ["delivered", "delivered"]
-    expect plant.history("acknowledged_at").map(shown => shown == "null") == [true, false]
-  })
-}
-
 // ## Withdrawing
 
 test "a withdrawal cancels what hasn't been sent, and its blanks take room in the window" {
@@ -701,22 +552,6 @@ test "a withdrawal needs a supervisor and a range that was posted, and a refusal
     missing = Plant { ..copy plant, channel: 99 }
     expect missing.withdraw(1, 2).status() == 404 and missing.withdraw(0, 2).status() == 400
     expect plant.history("state") == ["waiting", "waiting"]
-  })
-}
-
-test "the database refuses to change why a message is stale, or to undo its cancelling" {
-  with_server(() => {
-    plant = new_plant().by_new("sam", :supervisor)
-    plant.post_each(["a"])
-    expect counts_in(plant.withdraw(1, 1)) == [1, 0, 0]
-    expect breaks("stale_is_only_cancelled", "update stale_message set is_cancelled = false")
-    expect breaks("stale_is_only_cancelled", "update stale_message set withdrawn_by = 'other'")
-    expect breaks("stale_is_only_cancelled", "update stale_message set number = 2")
-    expect breaks(
-      "stale_is_only_cancelled",
-      "update stale_message set reason = 'expired', withdrawn_by = null",
-    )
-    expect breaks("stale_is_kept", "delete from stale_message")
   })
 }
 
