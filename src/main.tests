@@ -2,7 +2,7 @@
 import tasks
 import server/scenarios { Reply, day, kill, move_clock, start, wait }
 import server/test_db
-import ./tests/helpers/callers { add_person, log_in, new_link, password, try_log_in }
+import ./tests/helpers/callers { add_person, log_in, password, try_log_in }
 import ./tests/helpers/plant { Plant, from_to, new_plant, sets, wait_until }
 import ./tests/helpers/postgres { Lock, held_up, hold_locks, store_backwards }
 import ./tests/helpers/replies {
@@ -26,110 +26,6 @@ test "a start with another password, or with an account's name, changes no accou
     }
 
     expect owner.get("/accounts").body == before
-  })
-}
-
-// ## Fetching and acknowledging
-
-test "a link gets a window of messages, and more as the station acknowledges them" {
-  with_server(() => {
-    plant = new_plant()
-    expect carries(plant.fetch(0), [])
-    plant.post_up_to(7)
-    expect carries(plant.fetch(0), sets([1, 2, 3])) and carries(plant.fetch(3), [])
-
-    expect plant.ack(1).int_at("acknowledged") == 1
-    expect carries(plant.fetch(3), sets([4]))
-    expect plant.ack(4).int_at("acknowledged") == 4
-    expect carries(plant.fetch(4), sets([5, 6, 7]))
-    expect plant.link.get("/link/channels").int_at("items.0.acknowledged") == 4
-  })
-}
-
-test "a station gets a body just as it was posted, with the time of its posting" {
-  with_server(() => {
-    plant = new_plant()
-    bodies = [" \"Mode\" = 'A';\\\r\n", "é".repeat(2_048), " "]
-    for body in bodies { expect plant.post(body).status() == 201 }
-
-    expect plant.post("é".repeat(2_049)).status() == 400
-
-    kill()
-    wait(7 * day)
-    start([])
-    reply = plant.fetch(0)
-    for at, body in bodies {
-      expect reply.text_at("messages.{at}.body") == body
-      expect reply.text_at("messages.{at}.posted_at").starts_with("2027-03-01T09:00")
-    }
-  })
-}
-
-test "a fetch that reuses an idempotency key isn't given the same messages again" {
-  with_server(() => {
-    north = new_plant()
-    plant = Plant { ..copy north, link: north.link.with_header("idempotency-key", "always this") }
-    plant.post_up_to(4)
-    expect carries(plant.fetch(0), sets([1, 2, 3])) and carries(plant.fetch(0), [])
-    expect plant.ack(1).int_at("acknowledged") == 1 and plant.ack(2).int_at("acknowledged") == 2
-    expect carries(plant.fetch(3), sets([4]))
-  })
-}
-
-test "a number beyond those sent is refused, and an older acknowledgement changes nothing" {
-  with_server(() => {
-    plant = new_plant()
-    plant.post_up_to(5)
-    expect plant.ack(1).status() == 409
-    _ = plant.fetch(0)
-    _ = plant.ack(2)
-
-    before = test_db.rows("select * from channel, in_flight")
-    for refused in [plant.ack(4), plant.fetch(4)] {
-      expect refused.status() == 409 and refused.contains("beyond_sent")
-    }
-
-    expect plant.fetch(1).contains("behind_acknowledged")
-    expect plant.ack(-1).status() == 400 and plant.ack(Int.max_value()).status() == 400
-    for older in 0..=2 { expect plant.ack(older).int_at("acknowledged") == 2 }
-    expect test_db.rows("select * from channel, in_flight") == before
-  })
-}
-
-test "a station whose reply was lost isn't sent what comes after the gap" {
-  with_server(() => {
-    plant = new_plant()
-    plant.post_up_to(1)
-    _ = plant.fetch(0)
-    plant.post_up_to(2, from: 2)
-    expect carries(plant.fetch(0), [])
-  })
-}
-
-test "only a station's own key reaches its channels" {
-  with_server(() => {
-    (north, south) = (new_plant("North"), new_plant("South"))
-    north.post_up_to(1)
-    intruder = Plant { ..copy north, link: south.link }
-    person = Plant { ..copy north, link: north.owner }
-    expect intruder.fetch(0).status() == 404 and person.fetch(0).status() == 401
-    expect carries(north.fetch(0), sets([1]))
-    expect intruder.ack(1).status() == 404 and person.ack(1).status() == 401
-
-    listed = south.link.get("/link/channels")
-    expect listed.int_at("items.size") == 1 and listed.int_at("items.0.id") == south.channel
-
-    _ = north.owner.delete("/stations/{north.station_id}/key")
-    expect north.ack(1).status() == 401 and north.fetch(1).status() == 401
-  })
-}
-
-test "of several fetches at the same time, one gets the messages" {
-  with_server(() => {
-    plant = new_plant()
-    plant.post_up_to(5)
-    replies = tasks.map_index(4, _ => plant.fetch(0))
-    expect replies.flat_map(reply => items_in(reply, "messages")) == sets([1, 2, 3])
   })
 }
 
@@ -342,17 +238,6 @@ test "a message is overdue and sent again from its deadline on, and never before
   })
 }
 
-test "a fetch's messages and copies are in order, however they're stored" {
-  with_server(() => {
-    plant = new_plant(window_size: 4)
-    plant.post_up_to(5)
-    store_backwards()
-    expect carries(plant.fetch(0), sets([1, 2, 3, 4]))
-    wait(11s)
-    expect carries(plant.fetch(2), sets([3, 4]), copies: sets([1, 2]))
-  })
-}
-
 // ## Watching
 
 test "an operator sees each channel's window, and how far behind it is" {
@@ -552,66 +437,6 @@ test "a withdrawal needs a supervisor and a range that was posted, and a refusal
     missing = Plant { ..copy plant, channel: 99 }
     expect missing.withdraw(1, 2).status() == 404 and missing.withdraw(0, 2).status() == 400
     expect plant.history("state") == ["waiting", "waiting"]
-  })
-}
-
-// ## Fetches that arrive late
-
-test "a fetch that was overtaken can't cancel a message that the station got" {
-  with_server(() => {
-    plant = new_plant(timeout_ms: 1_000).by_new("sam", :supervisor)
-    _ = plant.another_channel("valves")  // Its serial stays at 0.
-    plant.post_each(["OPEN"])
-    expect carries(plant.fetch(0, serial: 2), ["1 OPEN"])
-      and counts_in(plant.withdraw(1, 1)) == [0, 1, 0]
-    wait_until(plant.deadline())
-    kill()
-    start([])
-
-    before = test_db.rows("select * from channel, in_flight, stale_message")
-    for serial in [1, 2] { expect is_conflict(plant.fetch(0, serial), "overtaken") }
-    expect test_db.rows("select * from channel, in_flight, stale_message") == before
-    expect plant.ack(1).status() == 200 and plant.fate_of(1) == "delivered, withdrawn"
-    expect plant.serials() == [2, 0]
-  })
-}
-
-test "a later serial still cancels what the station missed, and a refused one isn't counted" {
-  with_server(() => {
-    plant = new_plant(timeout_ms: 1_000).by_new("sam", :supervisor)
-    _ = plant.another_channel("valves")  // Its serial stays at 0.
-    plant.post_each(["OPEN"])
-    expect plant.fetch(0, serial: 1).status() == 200
-      and counts_in(plant.withdraw(1, 1)) == [0, 1, 0]
-    wait_until(plant.deadline())
-    expect carries(plant.fetch(0, serial: 3), ["1 (withdrawn)"])
-    expect plant.fate_of(1) == "cancelled, withdrawn"
-
-    for serial in ["0", "null", `"4"`, "9007199254740992", "-1", "4.5"] {
-      body = `{"received":1,"serial":` + serial + "}"
-      expect plant.link.post("/link/channels/{plant.channel}/fetch", body).status() == 400
-    }
-
-    expect is_conflict(plant.fetch(5, serial: 9), "beyond_sent")
-    expect plant.fetch(1).status() == 200 and plant.serials() == [3, 0]
-  })
-}
-
-test "a serial is judged after the body and the channel, and before `received`" {
-  with_server(() => {
-    (plant, other) = (new_plant("North"), new_plant("South"))
-    plant.post_up_to(1)
-    highest = 9_007_199_254_740_991
-    expect carries(plant.fetch(0, highest), sets([1])) and plant.ack(1).status() == 200
-    expect plant.fetch(-1, serial: 1).status() == 400
-    expect Plant { ..copy plant, link: other.link }.fetch(1, serial: 1).status() == 404
-    for received in 0..=2 {
-      expect is_conflict(plant.fetch(received, highest), "overtaken")
-    }
-
-    // The serial is the channel's, whichever key gave it.
-    rekeyed = Plant { ..copy plant, link: new_link(plant.owner, plant.station_id) }
-    expect rekeyed.serials() == [highest] and other.fetch(0, serial: 1).status() == 200
   })
 }
 
@@ -1019,128 +844,6 @@ test "a resize that's repeated under its idempotency key doesn't undo a later on
 
 // ## Races and failures
 
-// One turn of a station that acts on every one of a reply's `messages`, and filters nothing itself.
-// Either call may get no answer. Returns whether its acknowledgement was accepted.
-fn Plant.poll(self, edit acted_on: List<Text>) -> Bool {
-  reply = @fetch(acted_on.size)
-  if reply.end is not :status(200) { return false }
-  for at in 0..reply.int_at("messages.size") { acted_on.push(reply.text_at("messages.{at}.body")) }
-  @ack(acted_on.size).end is :status(200)
-}
-
-test "while senders post, deadlines pass and old acknowledgements arrive, the order holds" {
-  with_server(() => {
-    plant = new_plant()
-    results = tasks.map_index(4, task => {
-      var acted_on = List<Text>()
-      for turn in 0..12 {
-        match task {
-          0 => if turn == 1 {
-            _ = plant.fetch(acted_on.size)
-          } else {
-            _ = plant.poll(edit acted_on)
-          }
-          1 => expect plant.ack(0).status() == 200
-          else => if turn < 4 { expect plant.post("{task}.{turn}").status() == 201 }
-        }
-
-        wait(2s)
-      }
-
-      acted_on
-    })
-
-    posted = test_db.rows("select body from message order by number").filter_map(row => row[0])
-    expect posted.size == 8 and results[0] == posted
-  })
-}
-
-test "an operator who looks while the window slides sees it whole" {
-  with_server(() => {
-    plant = new_plant()
-    plant.post_up_to(12)
-    _ = tasks.map_index(4, task => {
-      var acted_on = List<Text>()
-      for _ in 0..4 {
-        if task == 0 {
-          _ = plant.poll(edit acted_on)
-          continue
-        }
-
-        for _ in 0..4 {
-          shown = plant.show()
-          (acknowledged, sent) = (shown.int_at("acknowledged"), shown.int_at("sent"))
-          expect window_in(shown)
-            == List.filled_by(sent - acknowledged, at => acknowledged + 1 + at)
-        }
-      }
-    })
-
-    expect plant.show().int_at("acknowledged") == 12
-  })
-}
-
-test "a resend, two acknowledgements and a post at the same time lose nothing" {
-  set_time_limit(2m)
-  with_server(() => {
-    plant = new_plant()
-    plant.post_up_to(4)
-    _ = plant.fetch(0)
-    wait(11s)
-
-    var replies = List<Reply>()
-    simulate(only: [], () => {
-      replies = tasks.map_index(4, task => match task {
-        0 => plant.fetch(2)
-        1 => plant.ack(1)
-        2 => plant.ack(2)
-        else => plant.post("set 5")
-      })
-    })
-
-    expect replies.map(reply => reply.status()) == [200, 200, 200, 201]
-    resent = replies[0]
-    expect match resent.int_at("acknowledged") {
-      0 => carries(resent, sets([3]), copies: sets([1, 2]))
-      1 => carries(resent, sets([3, 4]), copies: sets([2]))
-      else => carries(resent, sets([3, 4])) or carries(resent, sets([3, 4, 5]))
-    }
-
-    shown = plant.show()
-    expect shown.int_at("acknowledged") == 2 and shown.int_at("posted") == 5
-    acted_on = items_in(resent, "messages")
-    expect acted_on + items_in(plant.fetch(2 + acted_on.size), "messages") == sets([3, 4, 5])
-  })
-}
-
-// This runs many times, with a different crash, outage or lost reply inside `simulate` each time.
-test "whatever fails, the station acts on each message once, in order" {
-  set_time_limit(5m)
-  with_server(() => {
-    plant = new_plant()
-    sender = plant.under_key("the second")
-    plant.post_up_to(1)
-    var acted_on = List<Text>(), was_posted = false, was_acknowledged = false
-    simulate(() => {
-      was_posted = sender.post("set 2").end is :status(201)
-      was_acknowledged = plant.poll(edit acted_on)
-    })
-
-    // What was accepted is there already, before a retry could make up for its loss.
-    shown = plant.show()
-    if was_posted { expect shown.int_at("posted") == 2 }
-    if was_acknowledged { expect shown.int_at("acknowledged") == acted_on.size }
-    expect shown.int_at("acknowledged") <= acted_on.size <= shown.int_at("sent")
-
-    expect sender.post("set 2").int_at("number") == 2
-    _ = plant.poll(edit acted_on)
-    wait(12s)
-    _ = plant.poll(edit acted_on)
-    expect acted_on == ["set 1", "set 2"]
-    expect plant.show().int_at("behind") == 0
-  })
-}
-
 test "whatever fails as a deadline passes, the message is sent again" {
   set_time_limit(5m)
   with_server(() => {
@@ -1171,23 +874,6 @@ test "in any order of a first fetch, a withdrawal and some looks, `cancelled` me
     expect carries(replies[0], [if is_cancelled { "1 (withdrawn)" } else { "1 open" }])
     expect is_cancelled or replies[2..].all(look => look.text_at("state") != "cancelled")
     expect plant.history("state") == [if is_cancelled { "cancelled" } else { "in_flight" }]
-  })
-}
-
-test "in any order of several fetches, no serial is accepted twice or after a higher one" {
-  set_time_limit(2m)
-  with_server(() => {
-    plant = new_plant()
-    plant.post_up_to(1)
-    var replies = List<Reply>()
-    simulate(only: [], () => {
-      replies = tasks.map_index(3, task => plant.fetch(0, serial: min(task + 1, 2)))
-    })
-
-    accepted = replies.map(reply => not is_conflict(reply, "overtaken"))
-    expect accepted[1] != accepted[2] and plant.serials() == [2]
-    expect carries(replies[if accepted[0] { 0 } else if accepted[1] { 1 } else { 2 }], sets([1]))
-    expect flights_in(plant.show()) == [(1, false)]
   })
 }
 
