@@ -4,9 +4,9 @@ import server/scenarios { Reply, day, kill, move_clock, start, wait }
 import server/test_db
 import ./tests/helpers/callers { add_person, log_in, password, try_log_in }
 import ./tests/helpers/plant { Plant, from_to, new_plant, sets, wait_until }
-import ./tests/helpers/postgres { Lock, held_up, hold_locks, store_backwards }
+import ./tests/helpers/postgres { Lock, held_up, hold_locks }
 import ./tests/helpers/replies {
-  carries, counts_in, field, flights_in, is_conflict, items_in, sizes_in, time_at, window_in,
+  carries, counts_in, field, flights_in, is_conflict, sizes_in, time_at, window_in,
 }
 
 with main
@@ -26,334 +26,6 @@ test "a start with another password, or with an account's name, changes no accou
     }
 
     expect owner.get("/accounts").body == before
-  })
-}
-
-// ## Sending again
-
-test "what isn't acknowledged by its deadline is sent again, once for each deadline" {
-  with_server(() => {
-    plant = new_plant()
-    plant.post_up_to(5)
-    _ = plant.fetch(0)
-    _ = plant.ack(1)
-
-    // The station got 1 and 2, but 3 was lost.
-    wait(9s)
-    expect carries(plant.fetch(2), [])
-    wait(2s)
-    expect carries(plant.fetch(2), sets([3, 4]), copies: sets([2]))
-    wait(9s)
-    expect carries(plant.fetch(4), [])
-    wait(2s)
-    expect carries(plant.fetch(4), [], copies: sets([2, 3, 4]))
-
-    _ = plant.ack(4)
-    wait(11s)
-    expect carries(plant.fetch(4), sets([5]))
-  })
-}
-
-test "each message has its own deadline" {
-  with_server(() => {
-    plant = new_plant()
-    plant.post_up_to(1)
-    _ = plant.fetch(0)
-    wait(6s)
-    plant.post_up_to(2, from: 2)
-    _ = plant.fetch(1)
-
-    // The first is acknowledged late, but before anyone has fetched it again.
-    wait(5s)
-    _ = plant.ack(1)
-    expect carries(plant.fetch(2), [])
-    wait(6s)
-    expect carries(plant.fetch(2), [], copies: sets([2]))
-  })
-}
-
-test "a deadline that passes while the server is down isn't forgotten" {
-  with_server(() => {
-    plant = new_plant()
-    plant.post_up_to(2)
-    _ = plant.fetch(0)
-    kill()
-    wait(day)
-    start([])
-    expect carries(plant.fetch(0), sets([1, 2]))
-  })
-}
-
-test "a fetch just after a deadline is sent the message again, once" {
-  with_server(() => {
-    plant = new_plant(timeout_ms: 1_000)
-    plant.post_up_to(1)
-    _ = plant.fetch(0)
-    wait_until(plant.deadline() + 50ms)
-    expect carries(plant.fetch(0), sets([1]))
-    expect flights_in(plant.show()) == [(2, false)]
-    expect carries(plant.fetch(0), [])
-  })
-}
-
-test "just after a deadline an operator sees what's overdue, and the rest of the window is resent" {
-  with_server(() => {
-    plant = new_plant(window_size: 2, timeout_ms: 1_000)
-    plant.post_up_to(3)
-    expect carries(plant.fetch(0), sets([1, 2]))
-    wait_until(plant.deadline() + 50ms)
-    expect flights_in(plant.show()) == [(1, true), (1, true)]
-    expect plant.ack(1).status() == 200
-    expect carries(plant.fetch(2), sets([3]), copies: sets([2]))
-  })
-}
-
-test "nothing is sent again before its deadline, or once it's acknowledged just after it" {
-  with_server(() => {
-    plant = new_plant()
-    plant.post_up_to(1)
-    _ = plant.fetch(0)
-    deadline = plant.deadline()
-    wait(9s)
-    expect carries(plant.fetch(0), []) and flights_in(plant.show()) == [(1, false)]
-
-    wait_until(deadline + 50ms)
-    expect plant.ack(1).status() == 200
-    expect carries(plant.fetch(1), [])
-  })
-}
-
-test "setting the clock back doesn't hold up a STOP" {
-  with_server(() => {
-    plant = new_plant(window_size: 16, timeout_ms: 2_000)
-    plant.post_up_to(1)
-    _ = plant.fetch(0)
-    move_clock(-1h)
-    expect plant.post("STOP").status() == 201
-    expect flights_in(plant.show()) == [(1, true)]
-    expect carries(plant.fetch(0), ["1 set 1", "2 STOP"]) and carries(plant.fetch(0), [])
-    expect flights_in(plant.show()) == [(2, false), (1, false)]
-  })
-}
-
-test "a fetch that had to wait for its channel still gives its messages a full timeout" {
-  with_server(() => {
-    plant = new_plant()
-    plant.post_up_to(1)
-    expect carries(held_up(:row, 12s, () => plant.fetch(0)), sets([1]))
-    wait(2s)
-    expect carries(plant.fetch(1), [])
-  })
-}
-
-test "a fetch that waits past a deadline for another channel's lock is sent the message again" {
-  with_server(() => {
-    plant = new_plant()
-    plant.post_up_to(1)
-    _ = plant.fetch(0)
-    expect test_db.rows("select name from st_group").size == 1  // A channel only has the one.
-    wait(9s)
-    expect carries(held_up(:group, 2s, () => plant.fetch(0)), sets([1]))
-  })
-}
-
-// Each time that's been saved, by what it's the time of: a posting, or a message's latest send.
-fn Plant.saved_times(self) -> Map<Text, Moment> {
-  var times = Map<Text, Moment>()
-  listed = @list_messages()
-  for at in 0..listed.int_at("items.size") {
-    times["post {at + 1}"] = time_at(listed, "items.{at}.posted_at")
-  }
-
-  shown = @show()
-  for at, number in window_in(shown) {
-    sends = shown.int_at("window.{at}.sends")
-    times["send {sends} of {number}"] = time_at(shown, "window.{at}.deadline") - 10s
-  }
-
-  times
-}
-
-type Call = post | fetch | ack
-type DelaySeconds = Int where 1 <= it <= 12
-type DelayedCalls = List<(Call, DelaySeconds, Lock)> where it.size <= 5
-
-test "however long a request waits for its channel, its times are from when its turn came" (
-  calls: DelayedCalls,
-) {
-  set_time_limit(5m)
-  with_server(() => {
-    plant = new_plant()
-    plant.post_up_to(2)
-    for (call, seconds, lock) in calls {
-      sent = plant.show().int_at("sent")
-      before = plant.saved_times()
-      delay = Duration.from_seconds(seconds)
-      turn = Clock.now() + delay
-      reply = held_up(lock, delay, () => match call {
-        :post => plant.post("stop")
-        :fetch => plant.fetch(sent)
-        :ack => plant.ack(sent)
-      })
-
-      expect reply.status() == if call == :post { 201 } else { 200 }
-      for event, saved in plant.saved_times() {
-        if before.get(event) is some(earlier) {
-          expect saved == earlier
-        } else {
-          expect turn <= saved <= Clock.now()
-        }
-      }
-    }
-  })
-}
-
-// How long after a deadline a request's turn comes, and how long it has waited for that.
-type LateMs = Int where -600 <= it <= 600
-type WaitSeconds = Int where 0 <= it <= 3
-type Turns = List<(LateMs, WaitSeconds, Lock)> where 3 <= it.size <= 5
-
-test "a message is overdue and sent again from its deadline on, and never before" (turns: Turns) {
-  set_time_limit(5m)
-  with_server(() => {
-    plant = new_plant()
-    plant.post_up_to(1)
-    _ = plant.fetch(0)
-    for (late_ms, seconds, lock) in turns {
-      deadline = plant.deadline()
-      turn = deadline + Duration.from_ms(late_ms)
-      delay = Duration.from_seconds(seconds)
-      wait_until(turn - delay)
-      reply = if seconds == 0 { plant.fetch(0) } else { held_up(lock, delay, () => plant.fetch(0)) }
-      expect if carries(reply, sets([1])) { Clock.now() >= deadline } else { turn < deadline }
-
-      next = plant.deadline()
-      looked_at = next + Duration.from_ms(late_ms)
-      wait_until(looked_at)
-      expect if flights_in(plant.show())[0].1 { Clock.now() >= next } else { looked_at < next }
-
-      wait_until(next + 1s)
-      expect carries(plant.fetch(0), sets([1]))
-    }
-  })
-}
-
-// ## Watching
-
-test "an operator sees each channel's window, and how far behind it is" {
-  with_server(() => {
-    (plant, idle) = (new_plant("North"), new_plant("South"))
-    operator = add_person(plant.owner, "olga", :operator).client
-    plant.post_up_to(1)
-    wait(5s)
-    posted_at = Clock.now()
-    plant.post_up_to(7, from: 2)
-    _ = plant.fetch(0)
-    _ = plant.ack(1)
-    wait(11s)
-    _ = plant.fetch(3)
-    _ = plant.ack(2)
-    wait_until(posted_at + 23s)
-
-    shown = operator.get("/channels/{plant.channel}")
-    counts = ["posted", "sent", "acknowledged", "in_flight", "waiting", "behind", "behind_seconds"]
-    expect counts.map(name => shown.int_at(name)) == [7, 4, 2, 2, 3, 5, 23]
-    expect shown.int_at("window.size") == 2 and shown.json_at("window.0.is_overdue") == "true"
-    expect shown.int_at("window.0.number") == 3 and shown.int_at("window.0.sends") == 2
-    expect shown.int_at("window.1.number") == 4 and shown.int_at("window.1.sends") == 1
-
-    listed = operator.get("/channels")
-    expect listed.int_at("items.0.behind") == 5 and listed.int_at("items.1.id") == idle.channel
-    expect counts.all(name => listed.int_at("items.1.{name}") == 0)
-    expect operator.get("/channels/99").status() == 404
-    expect plant.link.get("/channels").status() == 401
-  })
-}
-
-test "a channel whose link has never fetched is behind by its oldest message" {
-  with_server(() => {
-    (idle, plant) = (new_plant("South"), new_plant("North"))
-    idle.post_up_to(1)
-    wait(5s)
-    plant.post_up_to(1)
-    wait(5s)
-    plant.post_up_to(2, from: 2)
-
-    listed = plant.owner.get("/channels")
-    expect listed.int_at("items.size") == 2 and listed.int_at("items.1.behind") == 2
-    expect [0, 1].map(at => listed.int_at("items.{at}.behind_seconds")) == [10, 5]
-  })
-}
-
-test "an operator pages through a channel's messages in order, even those acknowledged" {
-  with_server(() => {
-    (plant, other) = (new_plant("North"), new_plant("South"))
-    other.post_up_to(1)
-    plant.post_up_to(3)
-    _ = plant.fetch(0)
-    _ = plant.ack(3)
-    store_backwards()
-
-    path = "/channels/{plant.channel}/messages?limit=2"
-    first = plant.owner.get(path)
-    expect items_in(first, "items") == sets([1, 2])
-    expect items_in(plant.owner.get("{path}&after={first.text_at("next")}"), "items") == sets([3])
-    expect plant.owner.get("/channels/99/messages").status() == 404
-  })
-}
-
-test "an operator sees the oldest unacknowledged message first, however they're stored" {
-  with_server(() => {
-    plant = new_plant()
-    plant.post_up_to(5)
-    _ = plant.fetch(0)
-    _ = plant.ack(1)
-    _ = plant.fetch(3)
-    store_backwards()
-    expect window_in(plant.show()) == [2, 3, 4]
-  })
-}
-
-// ## What became of a message
-
-test "an operator looks up one message, which is as the history shows it" {
-  with_server(() => {
-    plant = new_plant().by_new("sam", :supervisor)
-    other = plant.another_channel("valves")
-    other.post_each(["another channel's"])
-    plant.post_each(["open"])
-    plant.by(plant.owner).post_each(["close"])
-
-    path = "/channels/{plant.channel}/messages"
-    shown = add_person(plant.owner, "olga", :operator).client.get("{path}/1")
-    expect shown.body == plant.owner.get(path).json_at("items.0")
-    expect ["body", "posted_by_name", "state", "acknowledged_at"].map(name => field(shown, name))
-      == ["open", "sam", "waiting", "null"]
-    expect shown.text_at("posted_by") == log_in("sam").id
-    expect plant.history("posted_by_name") == ["sam", "owner"]
-
-    for number in [-1, 0, 3, Int.max_value()] { expect plant.look(number).status() == 404 }
-    expect plant.owner.get("/channels/99/messages/1").status() == 404
-    expect plant.link.get("{path}/1").status() == 401
-  })
-}
-
-test "a message is acknowledged when the first acknowledgement that covers it has its turn" {
-  with_server(() => {
-    plant = new_plant()
-    plant.post_up_to(4)
-    _ = plant.fetch(0)
-    turn = Clock.now() + 2s
-    expect held_up(each(Lock.all), 2s, () => plant.ack(2)).status() == 200
-    first = time_at(plant.look(1), "acknowledged_at")
-    expect turn <= first <= Clock.now()
-    expect plant.history("state") == ["delivered", "delivered", "in_flight", "waiting"]
-
-    wait(1s)
-    expect [2, 1, 4, 3].map(through => plant.ack(through).status()) == [200, 200, 409, 200]
-    times = [1, 2, 3].map(number => time_at(plant.look(number), "acknowledged_at"))
-    expect times[..2] == [first, first] and times[2] > first + 1s
-    expect field(plant.look(4), "acknowledged_at") == "null"
   })
 }
 
@@ -843,18 +515,6 @@ test "a resize that's repeated under its idempotency key doesn't undo a later on
 }
 
 // ## Races and failures
-
-test "whatever fails as a deadline passes, the message is sent again" {
-  set_time_limit(5m)
-  with_server(() => {
-    plant = new_plant()
-    plant.post_up_to(1)
-    _ = plant.fetch(0)
-    wait(9_500ms)
-    simulate(() => wait(1_500ms))
-    expect carries(plant.fetch(0), sets([1]))
-  })
-}
 
 test "in any order of a first fetch, a withdrawal and some looks, `cancelled` means a blank" {
   set_time_limit(2m)

@@ -1,6 +1,5 @@
 // Plays drawn steps on the server and on a plain model of keys and their makers, which have to
 // agree.
-import keys
 import server/scenarios { TestClient }
 import /src/main { with_server }
 import /src/tests/helpers/callers {
