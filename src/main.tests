@@ -1,14 +1,17 @@
-// These tests run the real server beside an empty database, on a simulated network and clock.
+// How the server starts. Its other tests are in src/tests, where each subject has a file. The plain
+// models are in src/tests/models, and what tests share is in src/tests/helpers.
 import tasks
-import server/scenarios { kill, start, wait }
+import server/scenarios { anonymous, kill, start, wait }
 import server/test_db
 import ./tests/helpers/callers { add_person, log_in, password, try_log_in }
 import ./tests/helpers/plant { new_plant }
-import ./tests/helpers/postgres { Lock, hold_locks }
+import ./tests/helpers/postgres { hold_locks }
 
 with main
 
-// ## Disabling an owner
+test "anyone can ask whether the server is running" {
+  with_server(() => expect anonymous().get("/healthz").status() == 200)
+}
 
 test "a start with another password, or with an account's name, changes no account" {
   with_server(() => {
@@ -25,8 +28,6 @@ test "a start with another password, or with an account's name, changes no accou
     expect owner.get("/accounts").body == before
   })
 }
-
-// ## Races and failures
 
 // A long search found these faults: several power losses, and then a reset of every connection
 // during the next start. The scene fails if the server exits.

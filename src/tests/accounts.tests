@@ -61,6 +61,17 @@ test "a session ends at a logout, at a new password, and when its account is dis
   })
 }
 
+test "a wrong password changes neither the password nor the session" {
+  with_server(() => {
+    sam = add_person(log_in("owner").client, "sam", :supervisor)
+    change = `{"password":"a wrong guess","new_password":"another one"}`
+    refused = sam.client.post("/password", change)
+    expect refused.status() == 403 and refused.contains("bad_password")
+    expect sam.client.get("/stations").status() == 200
+    expect try_log_in("sam", password).status() == 200
+  })
+}
+
 // ## Disabling an owner
 
 fn is_outranked(reply: Reply) -> Bool { reply.status() == 403 and reply.contains("outranked") }

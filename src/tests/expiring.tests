@@ -106,6 +106,21 @@ test "a message that's first sent after it expired is cancelled, though nobody h
   })
 }
 
+test "a fetch that sends one expired message records every expiry in flight, and no other" {
+  with_server(() => {
+    plant = new_plant(window_size: 2)
+    _ = plant.post_expiring("sent before", 1_000)
+    expect carries(plant.fetch(0), ["1 sent before"])
+    _ = plant.post_expiring("sent now", 1_000)
+    wait_until(plant.post_expiring("waiting", 1_000))
+    expect carries(plant.fetch(1), ["2 (expired)"])
+
+    move_clock(-1h)  // Only what's on record is still stale.
+    expect [1, 2, 3].map(number => plant.fate_of(number))
+      == ["in_flight, expired", "cancelled, expired", "waiting, null"]
+  })
+}
+
 test "a fetch that waits for its turn until a message has expired gets a blank" {
   with_server(() => {
     plant = new_plant().by_new("sam", :supervisor)

@@ -105,6 +105,25 @@ test "only a station's own key reaches its channels" {
   })
 }
 
+test "a link pages through its own channels" {
+  with_server(() => {
+    north = new_plant("North")
+    _ = new_plant("South")
+    for name in ["valves", "fans"] { _ = north.another_channel(name) }
+
+    first = north.link.get("/link/channels?limit=2")
+    expect first.int_at("items.size") == 2
+    expect [0, 1].map(at => first.text_at("items.{at}.name")) == ["pumps", "valves"]
+
+    last = north.link.get("/link/channels?limit=2&after={first.text_at("next")}")
+    expect last.int_at("items.size") == 1 and last.text_at("items.0.name") == "fans"
+    expect not last.contains(`"next"`)
+    for limit in [0, 101] {
+      expect north.link.get("/link/channels?limit={limit}").status() == 400
+    }
+  })
+}
+
 test "of several fetches at the same time, one gets the messages" {
   with_server(() => {
     plant = new_plant()

@@ -41,6 +41,15 @@ test "a key signs in as its own station, until it's replaced or revoked" {
   })
 }
 
+test "revoking a key needs a station, but not that it has one" {
+  with_server(() => {
+    owner = log_in("owner").client
+    north = add_station(owner, "North")
+    expect owner.delete("/stations/{north}/key").status() == 204
+    expect owner.delete("/stations/{north + 1}/key").status() == 404
+  })
+}
+
 test "a key needs an admin and their password, and isn't a person's session" {
   with_server(() => {
     owner = log_in("owner").client

@@ -38,6 +38,18 @@ test "a post supersedes its own channel's earlier messages with that subject" {
   })
 }
 
+test "a message stays superseded when the one that superseded it is withdrawn" {
+  with_server(() => {
+    plant = new_plant()
+    for body in ["40", "41"] { expect plant.post(body, subject: "flow").status() == 201 }
+    expect plant.withdraw(2, 2).status() == 200
+      and plant.post("42", subject: "flow").status() == 201
+    expect carries(plant.fetch(0), ["1 (superseded)", "2 (withdrawn)", "3 42"])
+    expect [1, 2, 3].map(number => plant.fate_of(number))
+      == ["cancelled, superseded", "cancelled, withdrawn", "in_flight, null"]
+  })
+}
+
 test "a subject has 1 to 100 characters, and is compared exactly" {
   with_server(() => {
     plant = new_plant().by_new("sam", :supervisor)

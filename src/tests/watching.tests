@@ -108,6 +108,28 @@ test "an operator looks up one message, which is as the history shows it" {
   })
 }
 
+test "a message and a channel are shown with just these fields, even those that are null" {
+  with_server(() => {
+    plant = new_plant()
+    plant.post_each(["open"])
+    shown = plant.look(1)
+    expect shown.body
+      == `{"number":1,"body":"open","posted_by":`
+        + shown.json_at("posted_by")
+        + `,"posted_by_name":"owner","posted_at":`
+        + shown.json_at("posted_at")
+        + `,"subject":null,"expires_at":null,"stale":null,"withdrawn_by_name":null,`
+        + `"acknowledged_at":null,"state":"waiting"}`
+
+    idle = plant.another_channel("valves")
+    status = `{"id":1002,"station_id":1,"name":"valves","window_size":3,"shrinking_to":null,`
+      + `"ack_timeout_ms":10000,"posted":0,"sent":0,"acknowledged":0,"in_flight":0,"waiting":0,`
+      + `"behind":0,"behind_seconds":0`
+    expect plant.owner.get("/channels").json_at("items.1") == status + "}"
+    expect idle.show().body == status + `,"window":[]}`
+  })
+}
+
 test "a message is acknowledged when the first acknowledgement that covers it has its turn" {
   with_server(() => {
     plant = new_plant()

@@ -64,6 +64,35 @@ test "a withdrawn message that the station got isn't cancelled by a blank copy" 
   })
 }
 
+test "a withdrawal that's repeated gets its first counts under its key, and otherwise new ones" {
+  with_server(() => {
+    plant = new_plant()
+    plant.post_each(["a"])
+    expect carries(plant.fetch(0), ["1 a"])
+    plant.post_each(["b"])
+
+    keyed = plant.under_key("first")
+    expect counts_in(keyed.withdraw(1, 2)) == [1, 1, 0] and plant.ack(1).status() == 200
+    expect counts_in(keyed.withdraw(1, 2)) == [1, 1, 0]
+    expect counts_in(plant.withdraw(1, 2)) == [1, 0, 1]
+  })
+}
+
+test "a withdrawn message that's out of a shrinking window's reach stays in flight until it's sent" {
+  with_server(() => {
+    plant = new_plant(window_size: 3, timeout_ms: 1_000)
+    plant.post_each(["a", "b", "c"])
+    expect carries(plant.fetch(0), ["1 a", "2 b", "3 c"])  // This reply is lost.
+    expect plant.resize(1).status() == 200 and counts_in(plant.withdraw(2, 3)) == [0, 2, 0]
+
+    wait_until(plant.deadline())
+    expect carries(plant.fetch(0), ["1 a"])
+    expect plant.history("state") == ["in_flight", "in_flight", "in_flight"]
+    expect plant.ack(1).status() == 200 and carries(plant.fetch(1), ["2 (withdrawn)"])
+    expect plant.history("state") == ["delivered", "cancelled", "in_flight"]
+  })
+}
+
 test "a withdrawal needs a supervisor and a range that was posted, and a refusal changes nothing" {
   with_server(() => {
     plant = new_plant().by_new("sam", :supervisor)
