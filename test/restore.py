@@ -1,83 +1,33 @@
 #!/usr/bin/env python3
 # Backs up and restores the built server's database, and then follows README.md's steps, by running
-# its own commands. It's given the program's path in PROGRAM, a free port in PORT, and an empty
-# database in DATABASE_URL.
-import http.client
-import json
+# its own commands.
 import os
 import re
-import socket
 import subprocess
 import time
-from contextlib import contextmanager
 from itertools import product
 from pathlib import Path
 
-PORT = int(os.environ["PORT"])
-DATABASE_URL = os.environ["DATABASE_URL"]
-PASSWORD = "a password for the script"
+from relay import DATABASE_URL, PORT, Relay
+
 README = (Path(__file__).resolve().parent.parent / "README.md").read_text()
-
-
-@contextmanager
-def serving():
-    settings = {"OWNER_NAME": "owner", "OWNER_PASSWORD": PASSWORD}
-    server = subprocess.Popen([os.environ["PROGRAM"]], env={**os.environ, **settings})
-    try:
-        while True:
-            assert server.poll() is None, "the server didn't start"
-            try:
-                socket.create_connection(("127.0.0.1", PORT)).close()
-                break
-            except ConnectionRefusedError:
-                time.sleep(0.05)
-        yield
-    finally:
-        server.kill()
-        server.wait()
-
-
-def send(token, path, body=None):
-    """Returns the reply's status and JSON."""
-    headers = {"Content-Type": "application/json"}
-    if token:
-        headers["Authorization"] = f"Bearer {token}"
-    connection = http.client.HTTPConnection("127.0.0.1", PORT, timeout=60)
-    connection.request("GET" if body is None else "POST", path, None if body is None else json.dumps(body), headers)
-    response = connection.getresponse()
-    text = response.read()
-    connection.close()
-    return response.status, json.loads(text) if text else None
-
-
-def call(token, path, body=None):
-    status, reply = send(token, path, body)
-    assert status in (200, 201, 204), (path, status, reply)
-    return reply
-
-
-def log_in():
-    return call(None, "/login", {"name": "owner", "password": PASSWORD})["token"]
-
-
-def new_key(owner, station):
-    return call(owner, f"/stations/{station}/key", {"password": PASSWORD})["key"]
+relay = Relay()
 
 
 class Channel:
     """A channel, and a link that keeps README.md's rules for it. `got` has each body, or None for a blank."""
 
     def __init__(self, owner, station, name, **settings):
-        self.id = call(owner, "/channels", {"station_id": station, "name": name, **settings})["id"]
+        self.id = relay.call(owner, "/channels", {"station_id": station, "name": name, **settings})["id"]
         self.path, self.got, self.serial = f"/channels/{self.id}", [], 0
 
     def post(self, owner, *bodies):
         for body in bodies:
-            call(owner, f"{self.path}/messages", {"body": body})
+            relay.call(owner, f"{self.path}/messages", {"body": body})
 
     def fetch(self, key):
         self.serial += 1
-        return send(key, f"/link{self.path}/fetch", {"received": len(self.got), "serial": self.serial})
+        return relay.send(key, f"/link{self.path}/fetch", {"received": len(self.got), "serial": self.serial})
 
     def poll(self, key):
         status, reply = self.fetch(key)
@@ -85,10 +35,10 @@ class Channel:
         for message in reply["messages"]:
             assert message["number"] == len(self.got) + 1, reply
             self.got.append(message["body"])
-        call(key, f"/link{self.path}/ack", {"through": len(self.got)})
+        relay.call(key, f"/link{self.path}/ack", {"through": len(self.got)})
 
     def states(self, owner):
-        return [message["state"] for message in call(owner, f"{self.path}/messages")["items"]]
+        return [message["state"] for message in relay.call(owner, f"{self.path}/messages")["items"]]
 
 
 def from_readme(pattern):
@@ -116,26 +66,26 @@ def catch_up(owner, key, channel, window_size):
 
 def check_station_that_is_ahead():
     """After the backup, the station gets "OPEN" and one more, and its key is replaced."""
-    with serving():
-        owner = log_in()
-        station = call(owner, "/stations", {"name": "North"})["id"]
-        old_key, pumps = new_key(owner, station), Channel(owner, station, "pumps")
+    with relay:
+        owner = relay.log_in()["token"]
+        station = relay.call(owner, "/stations", {"name": "North"})["id"]
+        old_key, pumps = relay.new_key(owner, station), Channel(owner, station, "pumps")
         pumps.post(owner, "a", "b", "c", "d", "e")
         pumps.poll(old_key)
         pumps.post(owner, "OPEN")
         back_up()
         pumps.post(owner, "CLOSE")
         pumps.poll(old_key)
-        lost_key = new_key(owner, station)
+        lost_key = relay.new_key(owner, station)
 
     restore()
-    with serving():
+    with relay:
         status, reply = pumps.fetch(old_key)
         assert len(pumps.got) == 7 and (status, reply["code"]) == (409, "beyond_sent"), reply
-        assert send(owner, "/channels")[0] == 401 and pumps.fetch(lost_key)[0] == 401
+        assert relay.send(owner, "/channels")[0] == 401 and pumps.fetch(lost_key)[0] == 401
 
-        owner = log_in()
-        key = new_key(owner, station)
+        owner = relay.log_in()["token"]
+        key = relay.new_key(owner, station)
         catch_up(owner, key, pumps, 16)
         assert pumps.fetch(old_key)[0] == 401
 
@@ -151,35 +101,35 @@ def check_every_position():
 
     At the backup, each channel has 1 acknowledged, 2 and 3 in flight, and 4 to 6 waiting."""
     cases = list(product(range(1, 9), (1, 2), (False, True)))
-    with serving():
-        owner = log_in()
-        station = call(owner, "/stations", {"name": "South"})["id"]
-        key, channels = new_key(owner, station), []
+    with relay:
+        owner = relay.log_in()["token"]
+        station = relay.call(owner, "/stations", {"name": "South"})["id"]
+        key, channels = relay.new_key(owner, station), []
         for case in cases:
             channel = Channel(owner, station, str(case), window_size=2, ack_timeout_ms=1000)
             channel.post(owner, "set 1")
             channel.poll(key)
             channel.post(owner, *(f"set {number}" for number in range(2, 7)))
             channel.fetch(key)
-            call(owner, f"{channel.path}/resize", {"window_size": case[1]})
+            relay.call(owner, f"{channel.path}/resize", {"window_size": case[1]})
             channels.append(channel)
 
         back_up()
         time.sleep(1)
         for channel, (received, _, _) in zip(channels, cases):
             channel.post(owner, "set 7", "set 8")
-            call(owner, f"{channel.path}/resize", {"window_size": 1})
+            relay.call(owner, f"{channel.path}/resize", {"window_size": 1})
             while len(channel.got) < received:
                 channel.poll(key)
 
     restore()
-    with serving():
-        owner = log_in()
-        key = new_key(owner, station)
+    with relay:
+        owner = relay.log_in()["token"]
+        key = relay.new_key(owner, station)
         for channel, (received, _, is_posted_to) in zip(channels, cases):
             if is_posted_to:
                 channel.post(owner, "too soon")
-                call(owner, f"{channel.path}/withdraw", {"from": 7, "through": 7})
+                relay.call(owner, f"{channel.path}/withdraw", {"from": 7, "through": 7})
             for _ in range(2 if is_posted_to else 1):  # It's safe to repeat.
                 catch_up(owner, key, channel, 8)
 

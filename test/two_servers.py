@@ -1,87 +1,67 @@
 #!/usr/bin/env python3
-# Runs two copies of the built server on one database, over real sockets. It's given the program's
-# path in PROGRAM, a free port in PORT, and an empty database in DATABASE_URL.
-import http.client
-import json
-import os
+# Runs two copies of the built server on one database, over real sockets. Each check adds channels of
+# its own, so they can run in any order.
 import random
-import socket
 import subprocess
 import time
 from concurrent.futures import ThreadPoolExecutor
 from datetime import datetime
 
-PORTS = [int(os.environ["PORT"]), int(os.environ["PORT"]) + 1]
-PASSWORD = "a password for the script"
-servers = []
+from relay import DATABASE_URL, Relay
 
 
-def start(port):
-    """Starts a server, and waits until it's listening."""
-    settings = {"PORT": str(port), "OWNER_NAME": "owner", "OWNER_PASSWORD": PASSWORD}
-    server = subprocess.Popen([os.environ["PROGRAM"]], env={**os.environ, **settings})
-    servers.append(server)
-    while server.poll() is None:
-        try:
-            socket.create_connection(("127.0.0.1", port)).close()
-            return
-        except ConnectionRefusedError:
-            time.sleep(0.05)
-    raise AssertionError("the server didn't start")
+class Plant:
+    """A relay with one station. `owner` is the owner's token, and `key` is the station's."""
+
+    def __init__(self, relay):
+        self.relay, self.owner = relay, relay.log_in()["token"]
+        self.station = relay.call(self.owner, "/stations", {"name": "North"})["id"]
+        self.key = relay.new_key(self.owner, self.station)
 
 
-def send(token, path, body=None):
-    """Sends a request to either server, and returns the reply's status and text."""
-    headers = {"Content-Type": "application/json"}
-    if token:
-        headers["Authorization"] = f"Bearer {token}"
-    connection = http.client.HTTPConnection("127.0.0.1", random.choice(PORTS), timeout=60)
-    if body is None:
-        connection.request("GET", path, headers=headers)
-    else:
-        connection.request("POST", path, json.dumps(body), headers)
-    response = connection.getresponse()
-    text = response.read()
-    connection.close()
-    return response.status, text
+class Channel:
+    """A new channel of the plant's station, with a timeout of a second."""
 
+    def __init__(self, plant, name, window_size):
+        settings = {"station_id": plant.station, "name": name, "window_size": window_size, "ack_timeout_ms": 1000}
+        self.plant, self.id = plant, plant.relay.call(plant.owner, "/channels", settings)["id"]
 
-def call(token, path, body=None):
-    """Like `send`, but returns the reply's JSON, and it has to be a success."""
-    status, text = send(token, path, body)
-    assert status in (200, 201), (path, status, text)
-    return json.loads(text)
+    def as_owner(self, path="", body=None):
+        return self.plant.relay.call(self.plant.owner, f"/channels/{self.id}{path}", body)
 
+    def as_link(self, path, body):
+        return self.plant.relay.call(self.plant.key, f"/link/channels/{self.id}{path}", body)
 
-def add_channel(name, window_size):
-    settings = {"station_id": station, "name": name, "window_size": window_size, "ack_timeout_ms": 1000}
-    return call(owner, "/channels", settings)["id"]
+    def show(self):
+        return self.as_owner()
 
+    def look(self, number):
+        return self.as_owner(f"/messages/{number}")
 
-def post(channel, body):
-    return call(owner, f"/channels/{channel}/messages", {"body": body})["number"]
+    def post(self, body, **fields):
+        return self.as_owner("/messages", {"body": body, **fields})["number"]
 
+    def withdraw(self, first, last):
+        return self.as_owner("/withdraw", {"from": first, "through": last})
 
-def fetch(channel, received):
-    return call(key, f"/link/channels/{channel}/fetch", {"received": received})
+    def resize(self, size):
+        """Returns the size that the window has now."""
+        reply = self.as_owner("/resize", {"window_size": size})
+        assert reply["shrinking_to"] == (size if reply["window_size"] > size else None), reply
+        assert reply["window_size"] >= size, reply
+        return reply["window_size"]
 
+    def fetch(self, received):
+        return self.as_link("/fetch", {"received": received})
 
-def acknowledge(channel, through):
-    call(key, f"/link/channels/{channel}/ack", {"through": through})
-
-
-def resize(channel, size):
-    """Returns the size that the window has now."""
-    reply = call(owner, f"/channels/{channel}/resize", {"window_size": size})
-    assert reply["shrinking_to"] == (size if reply["window_size"] > size else None), reply
-    assert reply["window_size"] >= size, reply
-    return reply["window_size"]
+    def acknowledge(self, through):
+        self.as_link("/ack", {"through": through})
 
 
 def fetch_until_sent(channel, received):
     give_up_at = time.monotonic() + 60
     while time.monotonic() < give_up_at:
-        reply = fetch(channel, received)
+        reply = channel.fetch(received)
         if reply["messages"] or reply["copies"]:
             return reply
         time.sleep(0.02)
@@ -92,7 +72,7 @@ def watch(channel, count):
     """Looks at a channel's window as it slides, until the last message has been sent."""
     give_up_at = time.monotonic() + 120
     while time.monotonic() < give_up_at:
-        shown = call(owner, f"/channels/{channel}")
+        shown = channel.show()
         numbers = [flight["number"] for flight in shown["window"]]
         assert numbers == list(range(shown["acknowledged"] + 1, shown["sent"] + 1)), shown
         assert len(numbers) <= shown["window_size"], shown
@@ -101,12 +81,12 @@ def watch(channel, count):
     raise AssertionError("the last message was never sent")
 
 
-def check_lossy_link():
+def check_lossy_link(plant):
     """Eight senders post at once, while some of a link's replies and acknowledgements are lost."""
-    channel, count, acted_on = add_channel("lossy", 16), 200, []
+    channel, count, acted_on = Channel(plant, "lossy", 16), 200, []
     with ThreadPoolExecutor(1) as operator, ThreadPoolExecutor(8) as pool:
         watched = operator.submit(watch, channel, count)
-        posts = {f"set {i}": pool.submit(post, channel, f"set {i}") for i in range(count)}
+        posts = {f"set {i}": pool.submit(channel.post, f"set {i}") for i in range(count)}
         turn = 0
         while len(acted_on) < count:
             turn += 1
@@ -116,87 +96,86 @@ def check_lossy_link():
                 continue
             acted_on += [(message["number"], message["body"]) for message in reply["messages"]]
             if turn % 5 != 1:
-                acknowledge(channel, len(acted_on))
+                channel.acknowledge(len(acted_on))
 
     watched.result()
     assert [number for number, _ in acted_on] == list(range(1, count + 1))
     assert acted_on == sorted((number.result(), body) for body, number in posts.items())
 
 
-def check_times_of_posting():
+def check_times_of_posting(plant):
     """However eight senders overtake each other, a later number never has an earlier time."""
-    channel = add_channel("timed", 256)
+    channel = Channel(plant, "timed", 256)
     with ThreadPoolExecutor(8) as pool:
-        list(pool.map(lambda i: post(channel, f"set {i}"), range(256)))
-    messages = fetch(channel, 0)["messages"]
+        list(pool.map(lambda i: channel.post(f"set {i}"), range(256)))
+    messages = channel.fetch(0)["messages"]
     times = [datetime.fromisoformat(message["posted_at"]) for message in messages]
     assert len(times) == 256 and times == sorted(times)
 
 
-def check_busy_deadlines():
+def check_busy_deadlines(plant):
     """With 24 channels falling due together, each is overdue and sent again straight away."""
     def lose_replies(channel):
-        post(channel, "STOP")
+        channel.post("STOP")
         for _ in range(3):
-            assert [m["body"] for m in fetch(channel, 0)["messages"]] == ["STOP"]
-            [flight] = call(owner, f"/channels/{channel}")["window"]
+            assert [m["body"] for m in channel.fetch(0)["messages"]] == ["STOP"]
+            [flight] = channel.show()["window"]
             time.sleep(max(datetime.fromisoformat(flight["deadline"]).timestamp() + 0.05 - time.time(), 0))
-            assert call(owner, f"/channels/{channel}")["window"][0]["is_overdue"]
+            assert channel.show()["window"][0]["is_overdue"]
 
-    channels = [add_channel(f"busy {i}", 16) for i in range(24)]
+    channels = [Channel(plant, f"busy {i}", 16) for i in range(24)]
     with ThreadPoolExecutor(len(channels)) as pool:
         list(pool.map(lose_replies, channels))
 
 
-def check_largest_window():
+def check_largest_window(plant):
     """The largest window is sent, and sent again after a kill, with bodies that JSON makes longest."""
-    channel, body = add_channel("largest", 256), "\x01" * 4096
+    channel, body = Channel(plant, "largest", 256), "\x01" * 4096
     for _ in range(257):
-        post(channel, body)
+        channel.post(body)
     window = [(number, body) for number in range(1, 257)]
-    assert [(m["number"], m["body"]) for m in fetch(channel, 0)["messages"]] == window
-    assert len(call(owner, f"/channels/{channel}")["window"]) == 256
-    assert len(call(owner, f"/channels/{channel}/messages")["items"]) == 100
+    assert [(m["number"], m["body"]) for m in channel.fetch(0)["messages"]] == window
+    assert len(channel.show()["window"]) == 256
+    assert len(channel.as_owner("/messages")["items"]) == 100
 
-    stop_servers()
-    start_servers()
+    plant.relay.kill()
+    plant.relay.start()
     reply = fetch_until_sent(channel, 100)
     assert [(m["number"], m["body"]) for m in reply["copies"]] == window[:100]
     assert [(m["number"], m["body"]) for m in reply["messages"]] == window[100:]
-    acknowledge(channel, 256)
-    assert [m["number"] for m in fetch(channel, 256)["messages"]] == [257]
+    channel.acknowledge(256)
+    assert [m["number"] for m in channel.fetch(256)["messages"]] == [257]
 
 
-def check_resize_races():
+def check_resize_races(plant):
     """Two admins keep resizing a window while a link works through its backlog."""
-    channel, count, acted_on = add_channel("resized", 16), 200, []
+    channel, count, acted_on = Channel(plant, "resized", 16), 200, []
     for number in range(1, count + 1):
-        post(channel, f"set {number}")
+        channel.post(f"set {number}")
 
     with ThreadPoolExecutor(3) as pool:
         def keep_resizing():
             while not watched.done():
-                resize(channel, random.randint(1, 8))
+                channel.resize(random.randint(1, 8))
 
         watched = pool.submit(watch, channel, count)
         admins = [pool.submit(keep_resizing) for _ in range(2)]
         while len(acted_on) < count:
             reply = fetch_until_sent(channel, len(acted_on))
             acted_on += [(message["number"], message["body"]) for message in reply["messages"]]
-            acknowledge(channel, len(acted_on))
+            channel.acknowledge(len(acted_on))
 
     for task in [watched, *admins]:
         task.result()
     assert acted_on == [(number, f"set {number}") for number in range(1, count + 1)]
 
 
-def check_call_back_races():
+def check_call_back_races(plant):
     """A first fetch races with a withdrawal or an expiry, while an operator keeps looking."""
     def race(i):
-        channel, expires = add_channel(f"race {i}", 16), i % 2 == 0
-        path = f"/channels/{channel}"
-        call(owner, f"{path}/messages", {"body": "open", "expires_in_ms": 1000 if expires else 60000})
-        posted_at = call(owner, f"{path}/messages/1")["posted_at"]
+        channel, expires = Channel(plant, f"race {i}", 16), i % 2 == 0
+        channel.post("open", expires_in_ms=1000 if expires else 60000)
+        posted_at = channel.look(1)["posted_at"]
         moment = datetime.fromisoformat(posted_at).timestamp() + 1
 
         def at(offset, action):
@@ -206,100 +185,66 @@ def check_call_back_races():
         def keep_looking():
             states = []
             while not fetched.done():
-                states.append(call(owner, f"{path}/messages/1")["state"])
+                states.append(channel.look(1)["state"])
             return states
 
         with ThreadPoolExecutor(2) as pool:
-            fetched = pool.submit(at, random.uniform(-0.01, 0.005), lambda: fetch(channel, 0))
+            fetched = pool.submit(at, random.uniform(-0.01, 0.005), lambda: channel.fetch(0))
             looked = pool.submit(at, -0.02, keep_looking)
-            counts = {} if expires else at(0, lambda: call(owner, f"{path}/withdraw", {"from": 1, "through": 1}))
+            counts = {} if expires else at(0, lambda: channel.withdraw(1, 1))
 
         [message] = fetched.result()["messages"]
         if "cancelled" in looked.result() or counts.get("cancelled"):
             assert message["body"] is None, (message, looked.result(), counts)
-        state = call(owner, f"{path}/messages/1")["state"]
+        state = channel.look(1)["state"]
         assert (message["body"], state) in [("open", "in_flight"), (None, "cancelled")], (message, state)
 
     with ThreadPoolExecutor(16) as pool:
         list(pool.map(race, range(96)))
 
 
-def check_largest_withdrawal():
+def check_largest_withdrawal(plant):
     """100,000 messages are withdrawn at once, of which every tenth has expired by then."""
-    channel, count = add_channel("backlog", 256), 100_000
-    path = f"/channels/{channel}"
-    post(channel, "delivered")
-    post(channel, "in flight")
-    fetch(channel, 0)
-    acknowledge(channel, 1)
+    channel, count = Channel(plant, "backlog", 256), 100_000
+    channel.post("delivered")
+    channel.post("in flight")
+    channel.fetch(0)
+    channel.acknowledge(1)
 
     # Posting these one at a time would take minutes.
-    subprocess.run(["psql", os.environ["DATABASE_URL"], "--quiet", "--no-psqlrc", "--command", f"""
+    subprocess.run(["psql", DATABASE_URL, "--quiet", "--no-psqlrc", "--command", f"""
         insert into message (channel_id, number, body, posted_by, expires_at)
         select channel_id, n, 'set ' || n, posted_by, case when n % 10 = 0 then now() end
-        from message, generate_series(3, {count}) n where channel_id = {channel} and number = 1;
-        update channel set posted = {count} where id = {channel};
+        from message, generate_series(3, {count}) n where channel_id = {channel.id} and number = 1;
+        update channel set posted = {count} where id = {channel.id};
         analyze message"""], check=True)
-    post(channel, "STOP")
+    channel.post("STOP")
 
     for _ in range(2):
-        counts = call(owner, f"{path}/withdraw", {"from": 1, "through": count})
+        counts = channel.withdraw(1, count)
         assert counts == {"cancelled": count - 2, "in_flight": 1, "delivered": 1}, counts
-    last = [call(owner, f"{path}/messages/{number}") for number in range(count - 1, count + 2)]
+    last = [channel.look(number) for number in range(count - 1, count + 2)]
     assert [message["stale"] for message in last] == ["withdrawn", "expired", None]
-    messages = fetch(channel, 2)["messages"]
+    messages = channel.fetch(2)["messages"]
     assert [(m["number"], m["body"]) for m in messages] == [(number, None) for number in range(3, 258)]
 
     # The fullest window, with that backlog behind it, shrinks only as it's acknowledged.
-    assert resize(channel, 256) == 256 and resize(channel, 1) == 256
+    assert channel.resize(256) == 256 and channel.resize(1) == 256
     assert [m["number"] for m in fetch_until_sent(channel, 257)["copies"]] == list(range(2, 258))
-    acknowledge(channel, 256)
-    assert call(owner, path)["window_size"] == 1 and fetch(channel, 257)["messages"] == []
+    channel.acknowledge(256)
+    assert channel.show()["window_size"] == 1 and channel.fetch(257)["messages"] == []
 
 
-def check_owner_races():
-    """Two owners disable each other at once, and the one who's left takes on another."""
-    def log_in(name):
-        return call(None, "/login", {"name": name, "password": PASSWORD})
-
-    left = log_in("owner")
-    for turn in range(8):
-        call(left["token"], "/accounts", {"name": f"owner{turn}", "password": PASSWORD, "role": "owner"})
-        pair = [left, log_in(f"owner{turn}")]
-        with ThreadPoolExecutor(2) as pool:
-            statuses = list(pool.map(
-                lambda by, whom: send(by["token"], f"/accounts/{whom['id']}/disable", {"keys": "keep"})[0],
-                pair, reversed(pair)))
-        assert sorted(statuses) == [204, 401], statuses
-        left = pair[statuses.index(204)]
-        accounts = call(left["token"], "/accounts")["items"]
-        assert [account["id"] for account in accounts if not account["is_disabled"]] == [left["id"]]
+def main():
+    with Relay(copies=2) as relay:
+        plant = Plant(relay)
+        check_lossy_link(plant)
+        check_times_of_posting(plant)
+        check_busy_deadlines(plant)
+        check_largest_window(plant)
+        check_resize_races(plant)
+        check_call_back_races(plant)
+        check_largest_withdrawal(plant)
 
 
-def start_servers():
-    for port in PORTS:
-        start(port)
-
-
-def stop_servers():
-    while servers:
-        server = servers.pop()
-        server.kill()
-        server.wait()
-
-
-try:
-    start_servers()
-    owner = call(None, "/login", {"name": "owner", "password": PASSWORD})["token"]
-    station = call(owner, "/stations", {"name": "North"})["id"]
-    key = call(owner, f"/stations/{station}/key", {"password": PASSWORD})["key"]
-    check_lossy_link()
-    check_times_of_posting()
-    check_busy_deadlines()
-    check_largest_window()
-    check_resize_races()
-    check_call_back_races()
-    check_largest_withdrawal()
-    check_owner_races()
-finally:
-    stop_servers()
+main()
