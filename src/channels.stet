@@ -10,7 +10,7 @@ import server/row_ids { Id }
 import server/verbs { Verbs }
 import ./access { Admin, Channels, Supervisor }
 import ./fate { Counts }
-import ./stations { Name }
+import ./inputs { Name }
 import ./window { Number, TimeoutMs, Window, WindowSize }
 import ./window_store
 

@@ -7,7 +7,7 @@ import server/http { SignedIn }
 import server/verbs { Verbs }
 import ./access
 import ./fate { Reason, State }
-import ./stations { Paging }
+import ./inputs { Paging }
 import ./window_store
 
 pub fn add_routes(edit router: http.Router<Text>) {

@@ -7,8 +7,8 @@ import server/http { SignedIn }
 import server/verbs { Verbs }
 import ./access { Link }
 import ./fate { Reason }
+import ./inputs { Paging }
 import ./numbered
-import ./stations { Paging }
 import ./window { Number, Refusal, Serial, Window }
 import ./window_store { Turn }
 

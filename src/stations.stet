@@ -10,10 +10,10 @@ import server/http { Created, Request, Response, SignedIn }
 import server/idempotency_sql
 import server/members
 import server/members_sql
-import server/owned
 import server/row_ids { Id }
 import server/verbs { Verbs }
 import ./access { Admin, Link, Stations, people }
+import ./inputs { Name, Paging }
 
 pub fn add_routes(edit router: http.Router<Text>) {
   router.change("POST /stations", add_station)
@@ -23,8 +23,6 @@ pub fn add_routes(edit router: http.Router<Text>) {
   router.read("GET /keys", list_keys)
   router.with(access.for_links, group => group.read("GET /link", show_own_station))
 }
-
-pub type Name = Text where 1 <= it.char_count() <= 100
 
 data NewStation is Json { name: Name }
 data Station is Json, Row { id: Id<Stations>, name: Text }
@@ -37,9 +35,6 @@ fn add_station(admin: Admin, edit tx: Tx, new: NewStation) -> Created<Station> {
 
   Created(added else fail error.conflict("A station already has that name.", code: "name_taken"))
 }
-
-// Reads a list's `after` and `limit` from the query string.
-pub type Paging = owned.Wanted<100>
 
 fn list_stations(person: SignedIn<Text>, paging: Paging) -> Page<Station> {
   db.page<Station>(access.all_stations(person), "id", paging.page())

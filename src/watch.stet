@@ -7,8 +7,8 @@ import server/db { Page, Tx }
 import server/http { SignedIn }
 import server/verbs { Verbs }
 import ./access
+import ./inputs { Paging }
 import ./numbered
-import ./stations { Paging }
 import ./window { Flight }
 
 pub fn add_routes(edit router: http.Router<Text>) {
