@@ -8,7 +8,7 @@ import server/members
 import server/members_sql
 import server/verbs { Verbs }
 import ./access { Admin, Role, people }
-import ./stations
+import ./station_keys
 
 pub fn add_routes(edit router: http.Router<Text>) {
   // These hash a password, which may have to wait its turn.
@@ -105,25 +105,25 @@ fn disable(admin: Admin, edit tx: Tx, id: Str, choice: KeyChoice?) {
 
   // Disabling waits for the account's writes and refuses any more, so it has to come first, or a
   // key that's being made would be missed. A failure afterward rolls it back.
-  claim before stations.keys_made_by(_, _, maker) {
+  claim before station_keys.keys_made_by(_, _, maker) {
     maker == id and members.disable(id: id) returned _
   }
 
   // No key is left working unless the caller chose that.
   claim if succeeds and choice != :keep {
-    last stations.keys_made_by returned keys
-      and every key in keys { stations.revoke_made_key(key: key) returned _ }
+    last station_keys.keys_made_by returned keys
+      and every key in keys { station_keys.revoke_made_key(key: key) returned _ }
   }
 
   // No key is revoked unless the caller chose that, and it's one of this account's.
-  claim before stations.revoke_made_key(_, _, key) {
-    choice == :revoke and last stations.keys_made_by returned keys and keys.has(key)
+  claim before station_keys.revoke_made_key(_, _, key) {
+    choice == :revoke and last station_keys.keys_made_by returned keys and keys.has(key)
   }
 
   members.disable(edit tx, id, permission_to_disable(admin, id), people)
-  keys = stations.keys_made_by(admin, edit tx, id)
+  keys = station_keys.keys_made_by(admin, edit tx, id)
   match choice {
-    some(:revoke) => for key in keys { stations.revoke_made_key(admin, edit tx, key) }
+    some(:revoke) => for key in keys { station_keys.revoke_made_key(admin, edit tx, key) }
     some(:keep) => {}
     none => if not keys.is_empty() {
       fail error.conflict(

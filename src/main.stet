@@ -18,6 +18,7 @@ import ./database
 import ./fate
 import ./history
 import ./links
+import ./station_keys
 import ./stations
 import ./watch
 import ./window { Window }
@@ -35,7 +36,7 @@ claim never uses Db.write except [
   fate.cancel,
   fate.record_acknowledgement,
   stations.add_station,
-  stations.record_key,
+  station_keys.record_key,
 ]
 
 // Messages are only sent or acknowledged in a request that has locked a station's key.
@@ -57,6 +58,7 @@ claim never uses members.allowed_by_app except [accounts.disable]
 fn add_routes(edit router: http.Router<Text>) {
   accounts.add_routes(edit router)
   stations.add_routes(edit router)
+  station_keys.add_routes(edit router)
   channels.add_routes(edit router)
   links.add_routes(edit router)
   watch.add_routes(edit router)
