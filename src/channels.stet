@@ -28,7 +28,8 @@ data NewChannel is Json {
   ack_timeout_ms: TimeoutMs = window.default_timeout_ms,
 }
 
-data Settings is Row {
+// What an admin is shown of a channel. An operator's view of one begins with these too.
+pub data Settings {
   id: Id<Channels>,
   station_id: Int,
   name: Text,
@@ -37,7 +38,8 @@ data Settings is Row {
   ack_timeout_ms: Int,
 }
 
-Settings is Json { writes_null = true }
+pub Settings is Row
+pub Settings is Json { writes_null = true }
 
 fn add_channel(admin: Admin, edit tx: Tx, new: NewChannel) -> Created<Settings> {
   all_stations = access.stations_to_manage(admin)

@@ -7,6 +7,7 @@ import server/db { Page, Tx }
 import server/http { SignedIn }
 import server/verbs { Verbs }
 import ./access
+import ./channels { Settings }
 import ./inputs { Paging }
 import ./numbered
 import ./window { Flight }
@@ -17,12 +18,7 @@ pub fn add_routes(edit router: http.Router<Text>) {
 }
 
 data Status is Row {
-  id: Int,
-  station_id: Int,
-  name: Text,
-  window_size: Int,
-  shrinking_to: Int?,
-  ack_timeout_ms: Int,
+  settings: format.Flat<Settings>,
   posted: Int,
   sent: Int,
   acknowledged: Int,
@@ -49,7 +45,7 @@ fn list_channels(person: SignedIn<Text>, paging: Paging) -> Page<Status> {
   db.page<Status>(statuses(person), "id", paging.page())
 }
 
-data Stored is Row { number: Int, flight: Flight, now: Moment }
+data FlightRow is Row { number: Int, flight: Flight, now: Moment }
 data InFlight is Json { number: Int, sends: Int, deadline: Moment, is_overdue: Bool }
 data Detail is Json { status: format.Flat<Status>, window: List<InFlight> }
 
@@ -65,15 +61,15 @@ fn show_channel(person: SignedIn<Text>, edit tx: Tx, id: Int) -> Detail {
   status = error.found(tx.find<Status>(statuses(person), id))
 
   // The subquery reads the clock once, for the whole window.
-  rows = tx.all<Stored>("""
+  rows = tx.all<FlightRow>("""
     select number, sends, deadline, (select clock_timestamp()) as now
     from {access.all_in_flight(person)} where channel_id = {id}
     """)
 
   numbers = numbered.run(status.acknowledged + 1, status.sent)
   window = numbered.pick(rows, numbers, row => row.number).map(row => {
-    Stored { number, flight, now } = row
-    is_overdue = flight.is_overdue(now, status.ack_timeout_ms)
+    FlightRow { number, flight, now } = row
+    is_overdue = flight.is_overdue(now, status.settings.value.ack_timeout_ms)
     InFlight { number, sends: flight.sends, deadline: flight.deadline, is_overdue }
   })
 
