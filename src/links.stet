@@ -6,11 +6,10 @@ import server/db { Page, Tx }
 import server/http { SignedIn }
 import server/verbs { Verbs }
 import ./access { Link }
-import ./fate { Reason }
+import ./fate { Message }
 import ./inputs { Paging }
-import ./numbered
 import ./window { Number, Refusal, Serial, Window }
-import ./window_store { Turn }
+import ./window_store
 
 pub fn add_routes(edit router: http.Router<Text>) {
   router.with(access.for_links, group => {
@@ -37,42 +36,6 @@ table explain(refusal: Refusal) -> error.Error {
 // `received` is the last message that the station holds.
 data Position { received: Number, serial: Serial? = none }
 Position is Json { null_is_none = false }
-
-data Stored is Row {
-  number: Int,
-  body: Text,
-  posted_at: Moment,
-  expires_at: Moment?,
-  stale: Reason?,
-}
-
-// One that's stale is a blank, which has no body.
-data Message { number: Int, body: Text?, posted_at: Moment, expires_at: Moment?, stale: Reason? }
-Message is Json { writes_null = true }
-
-fn Message.of(stored: Stored, now: Moment) -> Message {
-  claim result.number == stored.number and result.expires_at == stored.expires_at
-
-  // The first reason stands, and a message that has none goes out with its own body.
-  claim if stored.stale is not none {
-    result.stale == stored.stale and result.body is none
-  } else if stored.expires_at is some(moment) and now >= moment {
-    result.stale == :expired and result.body is none
-  } else {
-    result.stale is none and result.body == stored.body
-  }
-
-  Stored { number, body, posted_at, expires_at, .. } = stored
-  has_expired = expires_at is some(moment) and moment <= now
-  stale: Reason? = if stored.stale is none and has_expired { :expired } else { stored.stale }
-  Message { number, body: if stale is none { body } else { none }, posted_at, expires_at, stale }
-}
-
-// It has a body unless it's stale, and none from the moment that it expires.
-spec fn Message.is_fit_to_send(self, now: Moment) -> Bool {
-  (@body is none) == (@stale is not none)
-    and if @expires_at is some(moment) and moment <= now { @body is none }
-}
 
 data Fetched is Json { messages: List<Message>, copies: List<Message>, acknowledged: Number }
 
@@ -127,15 +90,7 @@ fn fetch(caller: SignedIn<Text>, edit tx: Tx, id: Int, position: Position) -> ht
     fail explain(refusal)
   }
 
-  messages = load_messages(edit tx, turn, batch.fresh)
-  copies = load_messages(edit tx, turn, batch.copies)
-  if [messages, copies].any(list => list.any(message => message.stale == :expired)) {
-    fate.record_expiries(edit tx, turn, 1, saved.channel.sent)
-  }
-
-  // A blank among the copies says nothing about what the station got before.
-  blanks = messages.filter(message => message.stale is not none)
-  fate.cancel(edit tx, turn, blanks.map(blank => blank.number))
+  (messages, copies) = fate.send(edit tx, turn, batch)
   respond(Fetched { messages, copies, acknowledged: saved.channel.acknowledged })
 }
 
@@ -143,26 +98,6 @@ fn respond(reply: Fetched) -> http.Response {
   claim result.status == 200 and result.bytes() is some(body) and json.spells(body, reply)
 
   http.json(200, json.encode(reply))
-}
-
-// A foreign key sees to it that each number in flight has its message.
-fn load_messages(edit tx: Tx, turn: Turn, numbers: [Int]) -> List<Message> {
-  claim if succeeds {
-    result.size == numbers.size and every at, message in result { message.number == numbers[at] }
-  }
-
-  claim if succeeds {
-    every message in result { message.is_fit_to_send(turn.now) }
-  }
-
-  if numbers.is_empty() { return [] }
-  rows = tx.all<Stored>("""
-    select number, body, posted_at, expires_at,
-      (select reason from {access.stale_in(turn)} where stale_message.number = message.number) as stale
-    from {access.messages_in(turn)} where number = any({numbers})
-    """)
-
-  numbered.pick(rows, numbers, row => row.number).map(row => Message.of(row, turn.now))
 }
 
 data Acknowledgement is Json { through: Number }
