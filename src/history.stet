@@ -1,5 +1,6 @@
 // Operators look up a channel's messages, and what became of each.
 import error
+import format
 import json { Json }
 import sql { Row }
 import server/db { Page }
@@ -15,7 +16,8 @@ pub fn add_routes(edit router: http.Router<Text>) {
   router.read("GET /channels/:id/messages/:number", show_message)
 }
 
-data Stored is Row {
+// What's shown of a message just as the database has it.
+data Details is Row {
   number: Int,
   body: Text,
   posted_by: Text,
@@ -26,15 +28,32 @@ data Stored is Row {
   stale: Reason?,
   withdrawn_by_name: Text?,
   acknowledged_at: Moment?,
+}
+
+Details is Json { writes_null = true }
+
+data Entry is Json { details: format.Flat<Details>, state: State }
+
+data EntryRow is Row {
+  details: Details,
   is_cancelled: Bool,
   is_sent: Bool,
   is_acknowledged: Bool,
-  is_due: Bool,  // Its time has run out, but that hasn't been recorded.
+  now: Moment,
+}
+
+fn EntryRow.is_due(self) -> Bool {
+  not @is_acknowledged and fate.is_due(@details.stale, @details.expires_at, @now)
+}
+
+fn Entry.of(row: EntryRow) -> Entry {
+  state = fate.state(row.is_cancelled, row.is_acknowledged, row.is_sent)
+  Entry { details: format.Flat(row.details), state }
 }
 
 // One statement reads all of this, so it's as it was at one moment. The subqueries look up each
 // message by its key, where a plain join might scan the channel up to the page.
-fn stored_messages(person: SignedIn<Text>, channel_id: Int) -> sql.Rows<Stored> {
+fn entry_rows(person: SignedIn<Text>, channel_id: Int) -> sql.Rows<EntryRow> {
   """
     select message.number, body, posted_by, sender.name as posted_by_name, posted_at, subject, expires_at,
       stale.reason as stale, coalesce(stale.is_cancelled, false) as is_cancelled,
@@ -44,8 +63,7 @@ fn stored_messages(person: SignedIn<Text>, channel_id: Int) -> sql.Rows<Stored> 
         where receipt.channel_id = message.channel_id and receipt.number = message.number),
       message.number <= channel.sent as is_sent,
       message.number <= channel.acknowledged as is_acknowledged,
-      coalesce(expires_at <= statement_timestamp(), false)
-        and stale.reason is null and message.number > channel.acknowledged as is_due
+      statement_timestamp() as now
     from {access.all_messages(person)}
     join {access.all_channels(person)} on channel.id = message.channel_id
     join {access.names(person)} sender on sender.id = posted_by
@@ -57,71 +75,43 @@ fn stored_messages(person: SignedIn<Text>, channel_id: Int) -> sql.Rows<Stored> 
     """
 }
 
-data Entry {
-  number: Int,
-  body: Text,
-  posted_by: Text,
-  posted_by_name: Text,
-  posted_at: Moment,
-  subject: Text?,
-  expires_at: Moment?,
-  stale: Reason?,
-  withdrawn_by_name: Text?,
-  acknowledged_at: Moment?,
-  state: State,
-}
-
-Entry is Json { writes_null = true }
-
-fn Entry.of(stored: Stored) -> Entry {
-  Entry {
-    number: stored.number,
-    body: stored.body,
-    posted_by: stored.posted_by,
-    posted_by_name: stored.posted_by_name,
-    posted_at: stored.posted_at,
-    subject: stored.subject,
-    expires_at: stored.expires_at,
-    stale: stored.stale,
-    withdrawn_by_name: stored.withdrawn_by_name,
-    acknowledged_at: stored.acknowledged_at,
-    state: fate.state(stored.is_cancelled, stored.is_acknowledged, stored.is_sent),
-  }
-}
-
+// Returns the entries for the rows that `load` reads, which have to be in order.
+//
 // The clock alone can't say what became of a message that's due to expire. A fetch or an
-// acknowledgement may have had its turn just in time, and not have been committed yet. So this
-// waits for the channel and records what has expired. Returns whether `rows` have to be read again.
-fn settle(person: SignedIn<Text>, channel_id: Int, rows: [Stored]) -> Bool {
+// acknowledgement may have had its turn just in time, and not have been committed yet. So if any is
+// due, this waits for the channel, records what has expired, and reads the rows again.
+fn settled_entries(
+  person: SignedIn<Text>,
+  channel_id: Int,
+  load: fn() -> Page<EntryRow> fails error.Error,
+) -> Page<Entry> {
   claim never uses window_store.update
 
-  if not rows.any(row => row.is_due) { return false }
-  db.beside_the_request(() => db.transaction(tx => {
-    turn = window_store.take_turn(edit tx, access.channels_to_look_into(person), channel_id)
-    fate.record_expiries(edit tx, turn, rows[0].number, rows[rows.size - 1].number)
-  }))
+  var page = load()
+  if page.items.any(row => row.is_due()) {
+    numbers = page.items.map(row => row.details.number)
+    db.beside_the_request(() => db.transaction(tx => {
+      turn = window_store.take_turn(edit tx, access.channels_to_look_into(person), channel_id)
+      fate.record_expiries(edit tx, turn, numbers[0], numbers[numbers.size - 1])
+    }))
 
-  true
+    page = load()
+  }
+
+  Page { items: page.items.map(row => Entry.of(row)), next: page.next }
 }
 
 fn list_messages(person: SignedIn<Text>, id: Int, paging: Paging) -> Page<Entry> {
   _ = error.found(db.one<Int>("select id from {access.all_channels(person)} where id = {id}"))
-  var page = load_page(person, id, paging)
-  if settle(person, id, page.items) { page = load_page(person, id, paging) }
-  Page { items: page.items.map(stored => Entry.of(stored)), next: page.next }
-}
-
-fn load_page(person: SignedIn<Text>, channel_id: Int, paging: Paging) -> Page<Stored> {
-  db.page<Stored>(stored_messages(person, channel_id), "number", paging.page())
+  rows = entry_rows(person, id)
+  settled_entries(person, id, () => db.page<EntryRow>(rows, "number", paging.page()))
 }
 
 fn show_message(person: SignedIn<Text>, id: Int, number: Int) -> Entry {
-  var stored = load_message(person, id, number)
-  if settle(person, id, [stored]) { stored = load_message(person, id, number) }
-  Entry.of(stored)
-}
+  rows = entry_rows(person, id).where("number = {number}")
+  page = settled_entries(person, id, () => {
+    Page { items: [error.found(db.one<EntryRow>("select * from {rows}"))], next: none }
+  })
 
-fn load_message(person: SignedIn<Text>, channel_id: Int, number: Int) -> Stored {
-  rows = stored_messages(person, channel_id).where("number = {number}")
-  error.found(db.one<Stored>("select * from {rows}"))
+  page.items[0]
 }
