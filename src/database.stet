@@ -111,8 +111,7 @@ pub Migrations is db.Schema {
         """,
     ),
 
-    // Only older builds use in_flight.is_overdue and channel.next_deadline. One may still be
-    // serving when this runs, so they're left for a later release to drop.
+    // This let a build leave the column out, until `drop_is_overdue` below.
     db.step("default_is_overdue", "alter table in_flight alter is_overdue set default false"),
 
     // A message that was acknowledged before there were receipts has none.
@@ -174,5 +173,10 @@ pub Migrations is db.Schema {
         """,
     ).block_rollback(),
     db.step("add_serial", "alter table channel add column serial bigint not null default 0"),
+
+    // No build that can still start uses these columns, so one may go on serving while they're
+    // dropped. The index channel_by_deadline goes with its column.
+    db.step("drop_is_overdue", "alter table in_flight drop column is_overdue").ignorable(),
+    db.step("drop_next_deadline", "alter table channel drop column next_deadline").ignorable(),
   ]
 }

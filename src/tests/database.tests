@@ -1,6 +1,11 @@
 // The rules that the database keeps by itself, and its migrations.
-import /src/main { with_server }
-import ./helpers/plant { new_plant, sets, wait_until }
+import sql
+import server/db { Schema }
+import server/test_db
+import /src/database { Migrations }
+import /src/main { with_server, with_server_on }
+import ./helpers/callers { log_in, new_link }
+import ./helpers/plant { Plant, new_plant, sets, wait_until }
 import ./helpers/postgres { breaks, run_sql }
 import ./helpers/replies { carries, counts_in, flights_in }
 
@@ -62,16 +67,37 @@ test "the database refuses to change why a message is stale, or to undo its canc
 
 // ## Data from older builds
 
-test "a window that an older build saved goes by its deadlines, and not by that build's marks" {
-  with_server(() => {
-    plant = new_plant()
-    plant.post_up_to(1)
-    _ = plant.fetch(0)
-    run_sql("update in_flight set is_overdue = true")
-    run_sql("update channel set next_deadline = now()")
+// The migrations up to `add_serial`, which leave in place what the job for resending used.
+fn steps_with_leftovers() -> List<db.Step> { copy Migrations.steps[..27] }
+
+test "a window that an older build saved goes by its deadlines, and that build's marks are dropped" {
+  // In these, `now()` is an hour before the scene begins.
+  saved: List<Sql> = [
+    """
+      insert into st_member (id, name, stamp) values ('sam', 'sam', '');
+      insert into station (name) values ('North');
+      with added as (
+        insert into channel (station_id, name, window_size, ack_timeout_ms, posted, sent, next_deadline)
+        values (1, 'pumps', 3, 120000, 1, 1, now()) returning id)
+      insert into message (channel_id, number, body, posted_by) select id, 1, 'set 1', 'sam' from added;
+      insert into in_flight (channel_id, number, sends, deadline, is_overdue)
+      values (1, 1, 1, now() + interval '61 minutes', true)
+      """,
+  ]
+
+  with_server_on(steps_with_leftovers(), saved, () => {
+    owner = log_in("owner").client
+    plant = Plant { link: new_link(owner, 1), caller: copy owner, owner, station_id: 1, channel: 1 }
     expect carries(plant.fetch(0), []) and flights_in(plant.show()) == [(1, false)]
     wait_until(plant.deadline())
     expect carries(plant.fetch(0), sets([1])) and carries(plant.fetch(0), [])
+
+    left = test_db.rows("""
+      select attname from pg_attribute where attname in ('is_overdue', 'next_deadline')
+      union select relname from pg_class where relname = 'channel_by_deadline'
+      """)
+
+    expect left.is_empty()
   })
 }
 
