@@ -4,7 +4,6 @@ import server/db
 import server/db_group
 import server/db_rules
 import server/idempotency_sql
-import server/jobs_sql
 import server/members_sql
 import server/session_sql
 
@@ -74,7 +73,6 @@ pub Migrations is db.Schema {
     ),
     db_rules.on_update("message_is_final", "message", "false"),
     db_rules.on_delete("message_is_kept", "message", "false"),
-    jobs_sql.create_calls_table,
     db.step(
       "add_next_deadline",
       """
@@ -178,5 +176,17 @@ pub Migrations is db.Schema {
     // dropped. The index channel_by_deadline goes with its column.
     db.step("drop_is_overdue", "alter table in_flight drop column is_overdue").ignorable(),
     db.step("drop_next_deadline", "alter table channel drop column next_deadline").ignorable(),
+
+    // The relay has no jobs, but older builds listed `jobs_sql.create_calls_table`. That can't stay
+    // in the list, since an upgrade of Stet may add steps that expect these tables. Forgetting its
+    // steps lets a later build list it again at the end, and get new tables.
+    db.step(
+      "drop_jobs",
+      """
+        drop view if exists st_jobs;
+        drop table if exists st_call, st_call_done, st_cause, st_line, st_timer, st_database;
+        delete from st_step where name ~ '^stet/.*_st_(call|timer|jobs)'
+        """,
+    ).ignorable(),
   ]
 }

@@ -1,6 +1,7 @@
 // The rules that the database keeps by itself, and its migrations.
 import sql
 import server/db { Schema }
+import server/jobs_sql
 import server/test_db
 import /src/database { Migrations }
 import /src/main { with_server, with_server_on }
@@ -67,8 +68,10 @@ test "the database refuses to change why a message is stale, or to undo its canc
 
 // ## Data from older builds
 
-// The migrations up to `add_serial`, which leave in place what the job for resending used.
-fn steps_with_leftovers() -> List<db.Step> { copy Migrations.steps[..27] }
+// The migrations up to `add_serial`, with all that the job for resending once used.
+fn steps_with_leftovers() -> List<db.Step> {
+  Migrations.steps[..26] + [jobs_sql.create_calls_table]
+}
 
 test "a window that an older build saved goes by its deadlines, and that build's marks are dropped" {
   // In these, `now()` is an hour before the scene begins.
@@ -98,6 +101,17 @@ test "a window that an older build saved goes by its deadlines, and that build's
       """)
 
     expect left.is_empty()
+  })
+}
+
+test "an upgrade drops the tables for jobs, and the record of their steps" {
+  with_server_on(steps_with_leftovers(), [], () => {
+    left = test_db.rows("""
+      select relname from pg_class where relname ~ '^st_(call|cause|line|timer|jobs|database)'
+      union select name from st_step where name ~ 'st_(call|timer|jobs)'
+      """)
+
+    expect left.is_empty() and log_in("owner").client.get("/channels").status() == 200
   })
 }
 
