@@ -17,7 +17,7 @@ import ./window_store { Turn }
 // ## Callers
 
 // In order of rank, since the library knows a role by its number. Each may do all that those before
-// it may. The settings name the first owner.
+// it may. A start makes an owner of the OWNER_NAME that it's given, if that has no account yet.
 pub type Role = operator | supervisor | admin | owner
 pub Role is Json
 

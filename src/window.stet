@@ -27,6 +27,8 @@ pub const default_size: WindowSize = 16
 pub const default_timeout_ms: TimeoutMs = 30_000
 
 pub data Channel {
+  // The size that an admin chose, unless more than that are in flight. Then it's the number in
+  // flight, and `shrinking_to` has the size that was chosen. `chosen_size` gives that either way.
   window_size: WindowSize = default_size,
   shrinking_to: WindowSize? = none,
   ack_timeout_ms: TimeoutMs = default_timeout_ms,
