@@ -4,7 +4,7 @@
 None.
 
 ## What must always hold
-A restore from a backup takes the relay back in time, and README.md says what that undoes.
+A restore from a backup takes the relay back in time, and docs/RESTORE.md says what that undoes.
 
 1. A channel's messages are numbered 1, 2, 3 and so on. One that was accepted is never changed, lost or
    deleted, even once it's acknowledged.
@@ -32,10 +32,13 @@ A restore from a backup takes the relay back in time, and README.md says what th
     that of the channel that they named.
 11. Disabling an account with `revoke` ends every key that it made, and no other.
 12. Only an owner disables an owner, nobody disables themselves, and one owner always remains.
-13. After a restore, the relay refuses a station that's ahead of it. README.md's steps bring that
-    station back without its lowering `received`, and give it no body from before the restore.
+13. After a restore, the relay refuses a station that's ahead of it. The steps in
+    docs/RESTORE.md bring that station back without its lowering `received`, and give it no body
+    from before the restore.
 
 ## Other rules
+These are in neither SPEC.md nor README.md and its pages in docs/.
+
 **Times**
 - A deadline runs from the fetch that sends the message. The timeout never grows, and the relay never
   gives up.

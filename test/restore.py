@@ -1,5 +1,5 @@
 #!/usr/bin/env python3
-# Backs up and restores the built server's database, and then follows README.md's steps, by running
+# Backs up and restores the built server's database, and then follows docs/RESTORE.md, by running
 # its own commands.
 import os
 import re
@@ -10,7 +10,8 @@ from pathlib import Path
 
 from relay import DATABASE_URL, PORT, Relay
 
-README = (Path(__file__).resolve().parent.parent / "README.md").read_text()
+PROJECT = Path(__file__).resolve().parent.parent
+DOCS = (PROJECT / "README.md").read_text() + (PROJECT / "docs/RESTORE.md").read_text()
 relay = Relay()
 
 
@@ -41,9 +42,9 @@ class Channel:
         return [message["state"] for message in relay.call(owner, f"{self.path}/messages")["items"]]
 
 
-def from_readme(pattern):
-    found = re.search(pattern, README, re.MULTILINE | re.DOTALL)
-    assert found, f"README.md has no command that matches {pattern}"
+def from_docs(pattern):
+    found = re.search(pattern, DOCS, re.MULTILINE | re.DOTALL)
+    assert found, f"no command in the docs matches {pattern}"
     return found.group(0)
 
 
@@ -53,12 +54,12 @@ def back_up():
 
 def restore():
     subprocess.run(["pg_restore", "--clean", "--dbname", DATABASE_URL, "backup"], check=True)
-    subprocess.run(["sh", "-c", from_readme(r"^ +psql [^\n]*")], check=True)
+    subprocess.run(["sh", "-c", from_docs(r"^ +psql [^\n]*")], check=True)
 
 
 def catch_up(owner, key, channel, window_size):
     patterns = [r"^ +api\(\)[^\n]*", r"^ +field\(\)[^\n]*", r"^ +catch_up\(\) \($.*?^ +\)$"]
-    script = "\n".join(map(from_readme, patterns)).replace(":8080", f":{PORT}")
+    script = "\n".join(map(from_docs, patterns)).replace(":8080", f":{PORT}")
     script += f"\ncatch_up {channel.id} {len(channel.got)} {window_size}"
     settings = {**os.environ, "OWNER": owner, "KEY": key}
     subprocess.run(["sh", "-c", script], env=settings, check=True, stdout=subprocess.DEVNULL)

@@ -8,7 +8,7 @@ with main
 
 // ## The model
 
-// A channel as the spec and README.md describe it. It shares no code with the server. Time passes
+// A channel as the spec and the docs describe it. It shares no code with the server. Time passes
 // in waits of 20 s, and a timeout or a lifetime is 30 s, so it's over after two of them. The other
 // actions take less than 10 s in all.
 data ModelMessage {

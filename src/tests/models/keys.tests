@@ -20,7 +20,7 @@ type KeyAction =
 
 type KeyActions = List<KeyAction> where 8 <= it.size <= 12
 
-// Keys and accounts as README.md describes them. `keys` has every one that was ever given out.
+// Keys and accounts as docs/API.md describes them. `keys` has every one that was ever given out.
 data ModelKey { link: TestClient, maker: Maker, site: Site, works: Bool = true }
 data KeysModel { people: List<Person>, disabled: List<Maker> = [], keys: List<ModelKey> = [] }
 
