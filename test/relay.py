@@ -7,9 +7,11 @@ import http.client
 import json
 import os
 import random
+import re
 import socket
 import subprocess
 import time
+from pathlib import Path
 
 PORT = int(os.environ["PORT"])
 DATABASE_URL = os.environ["DATABASE_URL"]
@@ -82,3 +84,11 @@ def is_listening(port):
         return True
     except ConnectionRefusedError:
         return False
+
+
+def commands_in(page, pattern):
+    """Returns the commands in one of the project's pages that match, as they'd be for this script's server."""
+    text = (Path(__file__).resolve().parent.parent / page).read_text()
+    found = re.search(pattern, text, re.MULTILINE | re.DOTALL)
+    assert found, f"{page} has no command that matches {pattern}"
+    return found.group(0).replace(":8080", f":{PORT}").replace("choose a long one", PASSWORD) + "\n"

@@ -2,16 +2,12 @@
 # Backs up and restores the built server's database, and then follows docs/RESTORE.md, by running
 # its own commands.
 import os
-import re
 import subprocess
 import time
 from itertools import product
-from pathlib import Path
 
-from relay import DATABASE_URL, PORT, Relay
+from relay import DATABASE_URL, Relay, commands_in
 
-PROJECT = Path(__file__).resolve().parent.parent
-DOCS = (PROJECT / "README.md").read_text() + (PROJECT / "docs/RESTORE.md").read_text()
 relay = Relay()
 
 
@@ -42,25 +38,19 @@ class Channel:
         return [message["state"] for message in relay.call(owner, f"{self.path}/messages")["items"]]
 
 
-def from_docs(pattern):
-    found = re.search(pattern, DOCS, re.MULTILINE | re.DOTALL)
-    assert found, f"no command in the docs matches {pattern}"
-    return found.group(0)
-
-
 def back_up():
     subprocess.run(["pg_dump", "--format=custom", "--file=backup", DATABASE_URL], check=True)
 
 
 def restore():
     subprocess.run(["pg_restore", "--clean", "--dbname", DATABASE_URL, "backup"], check=True)
-    subprocess.run(["sh", "-c", from_docs(r"^ +psql [^\n]*")], check=True)
+    subprocess.run(["sh", "-c", commands_in("docs/RESTORE.md", r"^ +psql [^\n]*")], check=True)
 
 
 def catch_up(owner, key, channel, window_size):
-    patterns = [r"^ +api\(\)[^\n]*", r"^ +field\(\)[^\n]*", r"^ +catch_up\(\) \($.*?^ +\)$"]
-    script = "\n".join(map(from_docs, patterns)).replace(":8080", f":{PORT}")
-    script += f"\ncatch_up {channel.id} {len(channel.got)} {window_size}"
+    script = commands_in("README.md", r"^ +api\(\)[^\n]*\n +field\(\)[^\n]*")
+    script += commands_in("docs/RESTORE.md", r"^ +catch_up\(\) \($.*?^ +\)$")
+    script += f"catch_up {channel.id} {len(channel.got)} {window_size}"
     settings = {**os.environ, "OWNER": owner, "KEY": key}
     subprocess.run(["sh", "-c", script], env=settings, check=True, stdout=subprocess.DEVNULL)
 
