@@ -32,7 +32,8 @@ pub table state(is_cancelled: Bool, is_acknowledged: Bool, is_sent: Bool) -> Sta
 //
 // The rule is written twice, and the two have to agree. `is_due` is in Stet, so that it can be
 // proved that no expired body goes out. `record_expiries` is in SQL, since a withdrawal may cover
-// far more messages than could be loaded.
+// far more messages than could be loaded. The claims below spell it out again, as a check on
+// `is_due`, so they mustn't call that.
 
 // Whether an unacknowledged message has expired, though that hasn't been recorded yet.
 pub fn is_due(recorded: Reason?, expires_at: Moment?, now: Moment) -> Bool {
